@@ -1,0 +1,56 @@
+// A route lists the streets that a rider takes from the depot, in order. A street is listed once
+// for each time that it's ridden.
+import ./town { Street, Town, depot }
+
+// With no limit, riding one loop ten times and the next a hundred would read off every delay from
+// the digits of a single total.
+pub const max_streets = 16
+
+spec fn leads(street: Street, from: Int, to: Int) -> Bool {
+  is_forward = street.from == from and street.to == to
+  is_backward = street.from == to and street.to == from
+  is_forward or (is_backward and not street.is_one_way)
+}
+
+// The corners that a rider passes, from the depot on. It's none if the route has a gap, goes the
+// wrong way up a one-way street, or turns straight back.
+pub fn corners_of(town: Town, route: [Int]) -> List<Int>? {
+  claim if result is some(corners) {
+    corners.size == route.size + 1 and corners[0] == depot and every i, street in route {
+      0 <= street < town.streets.size and leads(town.streets[street], corners[i], corners[i + 1])
+    }
+  }
+
+  claim if result is not none {
+    every i in 1..route.size { route[i - 1] != route[i] }
+  }
+
+  var corners: List<Int> = [depot]
+  for i, id in route {
+    if i > 0 and route[i - 1] == id { return none }
+    street = try town.streets.get(id)
+    corners.push(try street.exit(corners[i]))
+  }
+
+  corners
+}
+
+// Whether a rider may take this route, and would finish it at `corner`.
+pub fn is_trip_to(town: Town, route: [Int], corner: Int) -> Bool {
+  corners = corners_of(town, route) else return false
+  1 <= route.size <= max_streets and corners[route.size] == corner
+}
+
+pub fn is_round_trip(town: Town, route: [Int]) -> Bool { is_trip_to(town, route, depot) }
+
+// What the route takes on a day with no jams.
+pub fn usual_minutes(town: Town, route: [Int]) -> Int {
+  route.sum(street => town.streets[street].minutes)
+}
+
+// What the stopwatch shows, where `delays` has the extra minutes on each of the town's streets.
+pub fn total_minutes(town: Town, delays: [Int], route: [Int]) -> Int {
+  claim result == route.sum(street => town.streets[street].minutes + delays[street])
+
+  usual_minutes(town, route) + route.sum(street => delays[street])
+}
