@@ -1,0 +1,29 @@
+import ../rules/town { Town }
+import ./gridlock_heights
+import ./little_wicket
+import ./market_circus
+import ./point { Point }
+import ./port_snarl
+import ./twin_bridges
+
+// `corners` has the depot's place on the map, and then A's, B's and so on. The river runs through
+// its points, and a park lies round each of its own.
+pub data Plan { town: Town, corners: List<Point>, river: List<Point> = [], parks: List<Point> = [] }
+
+pub table District | title: Str         | jam_count: Int | blurb: Str {
+  wicket           | "Little Wicket"    | 2              | "A village to learn the job in."
+  circus           | "Market Circus"    | 2              | "The inner ring only runs clockwise."
+  bridges          | "Twin Bridges"     | 3              | "Every trip east crosses the river twice."
+  heights          | "Gridlock Heights" | 3              | "A tidy grid, with untidy one-way streets."
+  port             | "Port Snarl"       | 4              | "The whole waterfront, at rush hour."
+}
+
+pub fn District.plan(self) -> read Plan {
+  match self {
+    :wicket => little_wicket.plan
+    :circus => market_circus.plan
+    :bridges => twin_bridges.plan
+    :heights => gridlock_heights.plan
+    :port => port_snarl.plan
+  }
+}
