@@ -39,6 +39,8 @@ pub fn Notebook.new(street_count: Size) -> Notebook {
 
 pub fn Notebook.delay(self, street: Int) -> Int? { @entries[street]?.delay }
 
+pub fn Notebook.jams_found(self) -> Int { @entries.count(entry => (entry?.delay else 0) > 0) }
+
 pub fn Notebook.record(edit self, take trip: Trip) {
   require trip.route.all(street => 0 <= street < @entries.size)
   claim @trips == old @trips + [trip] and @entries == old @entries

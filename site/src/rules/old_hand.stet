@@ -1,0 +1,67 @@
+// The old hand is a dispatcher who chooses trips from the notebook alone, as a player has to. They
+// set each shift's par, and give the hints.
+import random
+import ./deduction { open_trips }
+import ./equation { Equation }
+import ./notebook { Notebook }
+import ./route { is_round_trip }
+import ./town { Town, depot }
+import ./wayfinding { cheapest }
+
+// A trip teaches the most when it's about as likely as not to meet a new jam.
+const ideal_suspicion = 0.6
+
+// A few hundred different round trips to choose from, with the shortest first.
+pub fn repertoire(town: Town) -> List<List<Int>> {
+  var rng = random.new(1), routes = Map<List<Int>, List<Int>>()
+  for _ in 0..10 * town.streets.size {
+    route = wander(town, edit rng) else continue
+    if is_round_trip(town, route) { routes[route.sorted()] = route }
+  }
+
+  routes.values().sorted_by(route => route.size)
+}
+
+fn wander(town: Town, edit rng: random.Rng) -> List<Int>? {
+  costs = town.streets.map(_ => rng.between(1, 5).pow(2))
+  var route = List<Int>()
+  for goal in [rng.below(town.corner_count), rng.below(town.corner_count), depot] {
+    route = try cheapest(town, route, goal, costs)
+  }
+
+  route
+}
+
+// The trip to send next. It's none once every jam is inked, or if every route has been tried.
+pub fn suggest(notebook: Notebook, jam_count: Int, routes: [List<Int>]) -> List<Int>? {
+  jams_left = jam_count - notebook.jams_found()
+  if jams_left <= 0 { return none }
+  clues = open_trips(notebook).map(trip => notebook.remainder(trip))
+  suspicion = List.filled_by(
+    notebook.entries.size,
+    street => suspicion_of(street, notebook, clues, jams_left),
+  )
+  routes.filter(route => is_news(route, notebook, clues)).min_by(route => misfit(route, suspicion))
+}
+
+// A rough chance that the street hides a jam. Each clue has at least one among its streets.
+fn suspicion_of(street: Int, notebook: Notebook, clues: [Equation], jams_left: Int) -> F64 {
+  if notebook.delay(street) is not none { return 0.0 }
+  crowds = clues.filter(clue => clue.counts[street] != 0).map(clue => clue.streets().size)
+  if crowds.min() is some(crowd) { return 1.0 / F64(crowd) }
+  F64(jams_left) / F64(notebook.entries.count(entry => entry is none))
+}
+
+// This is in coarse steps, so that a short route beats a long one that's only a little better.
+fn misfit(route: [Int], suspicion: [F64]) -> Int {
+  var total = 0.0
+  for street in Set.of(route) { total += suspicion[street] }
+  ((total - ideal_suspicion).abs() * 10.0).to_int_clamped(0, 1000)
+}
+
+fn is_news(route: [Int], notebook: Notebook, clues: [Equation]) -> Bool {
+  unknown = route.filter(street => notebook.delay(street) is none)
+  var question = Equation.empty(notebook.entries.size)
+  question.add(unknown, 0, 1)
+  not unknown.is_empty() and clues.all(clue => clue.counts != question.counts)
+}

@@ -1,0 +1,84 @@
+// A puzzle is a town with its secret jams. The only way to make one is to have the old hand solve
+// it, so there's no puzzle that can't be solved.
+import ./deduction { deduce }
+import ./notebook { Notebook, Trip, explains }
+import ./old_hand
+import ./route { is_round_trip, total_minutes, usual_minutes }
+import ./town { Town }
+
+pub const max_delay = 9
+pub const max_trips = 24
+
+pub type Delay = Int where 0 <= it <= max_delay
+
+pub spec fn are_delays(delays: [Int], town: Town) -> Bool {
+  delays.size == town.streets.size and delays.all(delay => delay >= 0)
+}
+
+// Whether the trip is a legal round trip, and its total is the sum of its streets' minutes.
+pub spec fn is_true_trip(trip: Trip, town: Town, delays: [Int]) -> Bool {
+  delays.size == town.streets.size
+    and trip.route.all(street => 0 <= street < delays.size)
+    and is_round_trip(town, trip.route)
+    and trip.usual == trip.route.sum(street => town.streets[street].minutes)
+    and trip.total == trip.usual + trip.route.sum(street => delays[street])
+}
+
+// `survey` has the trips by which the old hand found every jam.
+pub type Puzzle {
+  pub readonly town: Town,
+  pub readonly delays: List<Int>,
+  pub readonly survey: List<Trip>,
+}
+  claim are_delays(@delays, @town)
+  claim every trip in @survey { is_true_trip(trip, @town, @delays) }
+  // Any delays that give the same totals on those round trips agree about every jam.
+  claim every other: List<Int> {
+    if other.size == @delays.size and explains(other, @survey) {
+      every street, delay in @delays { delay == 0 or other[street] == delay }
+    }
+  }
+
+// It's none if the old hand, choosing among `routes`, can't pin down every jam.
+pub fn Puzzle.new(town: Town, delays: [Int], routes: [List<Int>]) -> Puzzle? {
+  require delays.size == town.streets.size and delays.all(delay => delay >= 0)
+
+  jam_count = delays.count(delay => delay > 0)
+  var notebook = Notebook(delays.size)
+  for _ in 0..max_trips {
+    route = old_hand.suggest(notebook, jam_count, routes) else break
+    notebook.record(try ride(town, delays, route))
+    deduce(edit notebook)
+  }
+
+  for street, delay in delays {
+    if delay > 0 and notebook.entries[street] is none { return none }
+  }
+
+  Puzzle { town, delays, survey: notebook.trips }
+}
+
+pub fn Puzzle.jam_count(self) -> Int { @delays.count(delay => delay > 0) }
+
+pub fn Puzzle.par(self) -> Int { @survey.size }
+
+// Times a rider. It's none unless the route is a legal round trip.
+pub fn ride(town: Town, delays: [Int], route: [Int]) -> Trip? {
+  require delays.size == town.streets.size
+  claim (result is not none) == is_round_trip(town, route)
+  claim if result is some(trip) { trip.route == route and is_true_trip(trip, town, delays) }
+
+  if not is_round_trip(town, route) { return none }
+  Trip { route, usual: usual_minutes(town, route), total: total_minutes(town, delays, route) }
+}
+
+// This is the rule in the brief's terms, without the survey. If no legal round trip can tell some
+// other delays from the real ones, then they have the same minutes on every jammed street.
+pub proof fn jams_can_be_told_apart(puzzle: Puzzle, other: List<Int>) {
+  require are_delays(other, puzzle.town)
+  require every trip: Trip {
+    if is_true_trip(trip, puzzle.town, puzzle.delays) { is_true_trip(trip, puzzle.town, other) }
+  }
+
+  claim every street, delay in puzzle.delays { delay == 0 or other[street] == delay }
+}
