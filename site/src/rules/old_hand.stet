@@ -8,8 +8,8 @@ import ./route { is_round_trip }
 import ./town { Town, depot }
 import ./wayfinding { cheapest }
 
-// A trip teaches the most when it's about as likely as not to meet a new jam.
-const ideal_suspicion = 0.6
+// A trip should expect to meet about one jam. Aiming for half a jam took a sixth more trips.
+const ideal_suspicion = 1.0
 
 // A few hundred different round trips to choose from, with the shortest first.
 pub fn repertoire(town: Town) -> List<List<Int>> {
