@@ -1,3 +1,6 @@
+import ./old_hand { repertoire }
+import ./puzzle { Puzzle }
+import ./shift { Shift }
 import ./town { Town, one_way, two_way }
 
 // A town that's small enough to work out by hand. Only two streets meet at D, so every round trip
@@ -19,4 +22,11 @@ pub const hamlet = Town {
     two_way("AD", 6, "Five"),
     two_way("DB", 7, "Six"),
   ],
+}
+
+// The customer is at B. That's usually 3 minutes by way of A, but today it's 7, and 4 straight
+// there.
+pub fn hamlet_shift() -> Shift {
+  puzzle = Puzzle(hamlet, [0, 4, 0, 0, 0, 0, 0], repertoire(hamlet)) else panic("it can be solved")
+  Shift { puzzle, customer: 2 }
 }

@@ -1,6 +1,6 @@
 import ../atlas/district { District }
 import ./old_hand { repertoire }
-import ./sample { hamlet }
+import ./sample { hamlet_shift }
 
 test "each district deals its number of jams, which can be found in par" {
   district = each(District.all)
@@ -31,7 +31,7 @@ test "the customer is across town, and only if a jam slows the way there" {
 }
 
 test "an illegal route is left out of the notebook" {
-  puzzle = Puzzle(hamlet, [0, 4, 0, 0, 0, 0, 0], repertoire(hamlet)) else panic("it can be solved")
+  puzzle = hamlet_shift().puzzle
   notebook = write_up(puzzle, [[0, 0], [0, 1, 3], [99]], true)
   expect notebook.trips.map(trip => (trip.usual, trip.total)) == [(7, 11)]
 }

@@ -1,0 +1,61 @@
+// What a player has done in one shift. It's all that's saved, since the rest follows from it.
+import json { Json }
+import ./puzzle { Delay, max_trips }
+import ./route { is_round_trip, is_trip_to }
+import ./shift { Shift }
+import ./town { Town }
+import ./verdict { Promise, Verdict, judge }
+
+pub data Mark { street: Int, delay: Delay }
+pub Mark is Json
+
+pub data Outcome { promise: Promise, verdict: Verdict }
+pub Outcome is Json
+
+pub type Progress {
+  pub readonly routes: List<List<Int>> = [],
+  pub readonly marks: List<Mark> = [],
+  pub readonly had_hint: Bool = false,
+  pub readonly outcome: Outcome? = none,
+}
+
+pub Progress is Json
+
+pub fn Progress.new() -> Progress { Progress {} }
+
+pub fn Progress.is_over(self) -> Bool { @outcome is not none }
+
+pub fn Progress.can_send(self) -> Bool { not @is_over() and @routes.size < max_trips }
+
+pub fn Progress.penciled(self, street: Int) -> Delay? {
+  @marks.first_where(mark => mark.street == street)?.delay
+}
+
+pub fn Progress.send(edit self, town: Town, route: [Int]) {
+  claim if old @is_over() { identical(self, old self) }
+
+  if @can_send() and is_round_trip(town, route) { @routes.push(route) }
+}
+
+// A delay of none rubs the mark out.
+pub fn Progress.pencil(edit self, street: Int, delay: Delay?) {
+  claim if old @is_over() { identical(self, old self) }
+
+  if @is_over() { return }
+  @marks.retain(mark => mark.street != street)
+  if delay is some(minutes) { @marks.push(Mark { street, delay: minutes }) }
+}
+
+pub fn Progress.take_hint(edit self) {
+  claim if old @is_over() { identical(self, old self) }
+
+  if not @is_over() { @had_hint = true }
+}
+
+// The jams are shown after a promise, so there's no second try.
+pub fn Progress.promise(edit self, shift: Shift, promise: Promise) {
+  claim if old @is_over() { identical(self, old self) }
+
+  if @is_over() or not is_trip_to(shift.puzzle.town, promise.route, shift.customer) { return }
+  @outcome = Outcome { promise, verdict: judge(shift, promise, @routes.size, @had_hint) }
+}
