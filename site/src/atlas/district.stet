@@ -27,3 +27,26 @@ pub fn District.plan(self) -> read Plan {
     :port => port_snarl.plan
   }
 }
+
+pub fn Plan.ends(self, street: Int) -> (Point, Point) {
+  (@corners[@town.streets[street].from], @corners[@town.streets[street].to])
+}
+
+pub fn Plan.middle(self, street: Int) -> Point {
+  (from, to) = @ends(street)
+  from.toward(to, 0.5)
+}
+
+// The line that a street's name is written along, which is above the street and reads left to
+// right.
+pub fn Plan.name_line(self, street: Int) -> (Point, Point) {
+  (from, to) = @ends(street)
+  is_upright = (from.x - to.x).abs() < 40.0
+  reads_forward = if is_upright { from.y > to.y } else { from.x < to.x }
+  heading = if reads_forward { from.heading(to) } else { to.heading(from) }
+
+  // A sign is wider than it's high, so a name beside one has to stand further off.
+  center = @middle(street).plus(heading.turned_right(), -26.0 - 12.0 * heading.y.abs())
+  half_length = 3.6 * F64(@town.streets[street].name.size)
+  (center.plus(heading, -half_length), center.plus(heading, half_length))
+}
