@@ -1,14 +1,23 @@
+import widgets/tooltips { Tooltips }
 import ./atlas/district { District }
-import ./atlas/point { map_height, map_width }
-import ./map/landscape { Landscape }
-import ./map/streets { Streets }
+import ./map/town_map { TownMap }
+import ./panels/route_bar { RouteBar }
+import ./rules/town { depot }
+import ./state/pen { pen }
 
 view Page(district: District = :wicket) at "/" {
-  <main>
-    <h1>{district.title}</h1>
-    <svg viewBox="0 0 {map_width} {map_height}" role="img" aria-label="Map of {district.title}">
-      <Landscape district={district}/>
-      <Streets district={district}/>
-    </svg>
-  </main>
+  <Desk key={district.name} district={district}/>
+}
+
+view Desk(district: District) {
+  live drawing = pen(district.plan().town, depot)
+
+  <div class="desk">
+    <header><h1>"Only the Total Time"</h1></header>
+    <main>
+      <div class="map-room"><TownMap district={district} pen={@drawing}/></div>
+      <RouteBar town={district.plan().town} pen={@drawing}/>
+    </main>
+    <Tooltips/>
+  </div>
 }

@@ -1,0 +1,54 @@
+import test_tabs { css, open_tab }
+import ./playing { draw, report }
+
+with test_tabs
+
+test "a route is summed as it's drawn, and can be taken back or cleared" {
+  tab = open_tab("/")
+  expect tab.is_disabled("Undo") and tab.is_disabled("Head home")
+  draw(tab, "ADE")
+  expect report(tab) == ["Usually 9 min", "3 of at most 16 streets"]
+  draw(tab, "D")
+  expect report(tab) == ["Usually 7 min", "2 of at most 16 streets"]
+  tab.click("Undo")
+  expect report(tab) == ["Usually 3 min", "1 of at most 16 streets"]
+  tab.click("Clear route")
+  expect report(tab)[0] == "Draw a round trip."
+}
+
+test "a distant corner is reached by the fewest streets, and the way home doesn't turn back" {
+  tab = open_tab("/")
+  draw(tab, "E")
+  expect report(tab) == ["Usually 5 min", "2 of at most 16 streets"]
+  tab.click("Head home")
+  expect report(tab)[1] == "5 of at most 16 streets" and tab.is_disabled("Head home")
+}
+
+test "the trail runs along the right-hand side of its street" {
+  tab = open_tab("/")
+  draw(tab, "B")
+
+  // High Street runs from (100, 350) to (370, 345).
+  expect tab.attribute(css(".draft .line"), "d") == "M114.1 355.7L356.1 351.3"
+}
+
+test "a corner that leaves no way home is refused" {
+  tab = open_tab("/")
+  draw(tab, "AB*".repeat(5) + "A")
+  expect report(tab)[0] == "That's too far."
+  tab.click("Undo")
+  expect report(tab) == ["Usually 33 min", "14 of at most 16 streets"]
+}
+
+test "a drag draws through each corner, and stops when it's let go" {
+  tab = open_tab("/")
+  tab.point_at("Ride to the depot", 10, 10)
+  tab.pointer_down()
+  tab.point_at("Ride to corner A", 10, 10)
+  tab.point_at("Ride to corner B", 10, 10)
+  tab.pointer_up()
+  tab.point_at("Ride to corner E", 10, 10)
+  expect report(tab) == ["Usually 5 min", "2 of at most 16 streets"]
+  draw(tab, "C")
+  expect report(tab) == ["Usually 6 min", "3 of at most 16 streets"]
+}

@@ -1,0 +1,25 @@
+import ../atlas/district { District }
+import ../atlas/point { map_height, map_width }
+import ../state/pen { pen }
+import ./corners { Corners }
+import ./landscape { Landscape }
+import ./streets { Streets }
+import ./trail { Trail }
+
+pub view TownMap(district: District, pen: pen) {
+  var hovered: Int? = none
+
+  plan = district.plan()
+
+  <div class="map">
+    <svg viewBox="0 0 {map_width} {map_height}" role="img" aria-label="Map of {district.title}">
+      <Landscape district={district}/>
+      <Streets district={district}/>
+      if @hovered is some(corner) and pen.after_picking(corner) is some(route) {
+        <Trail plan={plan} route={route} purpose={:preview}/>
+      }
+      <Trail plan={plan} route={pen.route} purpose={:draft}/>
+    </svg>
+    <Corners plan={plan} pen={pen} hovered={edit @hovered}/>
+  </div>
+}

@@ -1,0 +1,12 @@
+.trail { fill: none; stroke-linecap: round; stroke-linejoin: round; }
+.line { stroke: var(--route); stroke-width: 8; }
+.dots { stroke: var(--paper); stroke-width: 3; stroke-dasharray: 0.1 15.9; }
+.preview { opacity: 0.3; }
+
+@media (prefers-reduced-motion: no-preference) {
+  .dots { animation: march 0.7s linear infinite; }
+}
+
+@keyframes march {
+  to { stroke-dashoffset: -16; }
+}
