@@ -3,20 +3,33 @@ import ./atlas/district { District }
 import ./map/town_map { TownMap }
 import ./panels/route_bar { RouteBar }
 import ./rules/town { depot }
+import ./state/game { game }
 import ./state/pen { pen }
+import ./state/rider
+import ./state/saved { Day, Posting }
 
-view Page(district: District = :wicket) at "/" {
-  <Desk key={district.name} district={district}/>
+view Page(district: District = :wicket, day: Day = 1) at "/" {
+  posting = Posting { district, day }
+
+  <Desk key={posting.key()} posting={posting}/>
 }
 
-view Desk(district: District) {
-  live drawing = pen(district.plan().town, depot)
+view Desk(posting: Posting) {
+  live courier = rider.rider()
+  live shift = game(posting, @courier)
+  live drawing = pen(@shift.town, depot)
+
+  fn send() {
+    if not (@drawing.is_complete and @shift.can_send) { return }
+    @shift.send(@drawing.route)
+    @drawing.set([])
+  }
 
   <div class="desk">
     <header><h1>"Only the Total Time"</h1></header>
     <main>
-      <div class="map-room"><TownMap district={district} pen={@drawing}/></div>
-      <RouteBar town={district.plan().town} pen={@drawing}/>
+      <div class="map-room"><TownMap game={@shift} pen={@drawing} rider={@courier}/></div>
+      <RouteBar game={@shift} pen={@drawing} rider={@courier} on.send={send()}/>
     </main>
     <Tooltips/>
   </div>

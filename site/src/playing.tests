@@ -1,5 +1,12 @@
-// Steps and questions that the page's tests share.
-import test_tabs { BrowserTab, css }
+// Steps and questions that the page's tests share. Most of them play day 1 in Little Wicket, where
+// The Green (B to E) has a jam of 6 minutes and Orchard Way (C to F) has one of 5.
+//
+//       .--3-- A --4-- D --5--.
+//      /       |2      |2      \
+//     * ---2-- B --3-- E        G
+//      \       |1      |2      /
+//       '--3-- C --4-- F --4--'
+import test_tabs { BrowserTab, css, wait }
 
 // Clicks corners by their letters, where * is the depot.
 pub fn draw(tab: BrowserTab, corners: Str) {
@@ -9,3 +16,9 @@ pub fn draw(tab: BrowserTab, corners: Str) {
 }
 
 pub fn report(tab: BrowserTab) -> List<Text> { tab.texts(css(".report > *")) }
+
+pub fn send(tab: BrowserTab, corners: Str) {
+  draw(tab, corners)
+  tab.click("Send rider")
+  wait(5s)
+}

@@ -23,3 +23,17 @@ pub fn lane_points(plan: Plan, route: [Int]) -> List<Point> {
 
   points
 }
+
+// The place that's some fraction of the way along a line.
+pub fn place_along(points: [Point], fraction: F64) -> Point {
+  var length = 0.0
+  for i in 1..points.size { length += points[i - 1].distance(points[i]) }
+  var left = fraction * length
+  for i in 1..points.size {
+    leg = points[i - 1].distance(points[i])
+    if left < leg { return points[i - 1].toward(points[i], left / leg) }
+    left -= leg
+  }
+
+  points[points.size - 1]
+}

@@ -1,15 +1,17 @@
-import ../atlas/district { District }
 import ../atlas/point { map_height, map_width }
+import ../state/game { game }
 import ../state/pen { pen }
+import ../state/rider { rider }
+import ./bicycle { Bicycle }
 import ./corners { Corners }
 import ./landscape { Landscape }
 import ./streets { Streets }
 import ./trail { Trail }
 
-pub view TownMap(district: District, pen: pen) {
+pub view TownMap(game: game, pen: pen, rider: rider) {
   var hovered: Int? = none
 
-  plan = district.plan()
+  (district, plan) = (game.district, game.plan)
 
   <div class="map">
     <svg viewBox="0 0 {map_width} {map_height}" role="img" aria-label="Map of {district.title}">
@@ -21,5 +23,6 @@ pub view TownMap(district: District, pen: pen) {
       <Trail plan={plan} route={pen.route} purpose={:draft}/>
     </svg>
     <Corners plan={plan} pen={pen} hovered={edit @hovered}/>
+    <Bicycle plan={plan} rider={rider}/>
   </div>
 }

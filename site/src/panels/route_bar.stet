@@ -1,23 +1,16 @@
-// The bar under the map, which sums up the route that's being drawn.
+// The bar under the map, which sums up the route that's being drawn or the trip that's just back.
 import icons { Icon }
 import ../rules/route { max_streets, usual_minutes }
-import ../rules/town { Town }
+import ../state/game { game }
 import ../state/pen { pen }
+import ../state/rider { rider }
+import ../wording
+import ./stopwatch { Stopwatch }
 
-pub view RouteBar(town: Town, pen: pen) {
+pub view RouteBar(game: game, pen: pen, rider: rider, on.send) {
   <div class="route-bar">
-    <p class="report" role="status">
-      if pen.was_refused {
-        <strong class="late">"That's too far."</strong>
-        <span>"A rider has to finish within {max_streets} streets."</span>
-      } else if not pen.route.is_empty() {
-        <strong>"Usually {usual_minutes(town, pen.route)} min"</strong>
-        <span>"{pen.route.size} of at most {max_streets} streets"</span>
-      } else {
-        <strong>"Draw a round trip."</strong>
-        <span>"Click corners, or drag from the yellow depot."</span>
-      }
-    </p>
+    <Stopwatch minutes={game.notebook.trips.last()?.total else 0} is_running={rider.is_out}/>
+    <p class="report" role="status"><Report game={game} pen={pen} rider={rider}/></p>
     <div class="tools">
       <button
         class="ghost icon"
@@ -38,6 +31,37 @@ pub view RouteBar(town: Town, pen: pen) {
         <Icon name={icons.x}/>
       </button>
       <button disabled={pen.end == pen.goal} on.click={pen.complete()}>"Head home"</button>
+      <button
+        class="primary"
+        disabled={not (pen.is_complete and game.can_send)}
+        on.click={on.send()}
+      >
+        <Icon name={icons.bike}/>"Send rider"
+      </button>
     </div>
   </div>
+}
+
+view Report(game: game, pen: pen, rider: rider) {
+  if rider.is_out {
+    <strong>"The rider is out…"</strong>
+    <span>"They won't say where they were held up."</span>
+  } else if pen.was_refused {
+    <strong class="late">"That's too far."</strong>
+    <span>"A rider has to finish within {max_streets} streets."</span>
+  } else if not pen.route.is_empty() {
+    <strong>"Usually {usual_minutes(game.town, pen.route)} min"</strong>
+    <span>"{pen.route.size} of at most {max_streets} streets"</span>
+  } else if game.notebook.trips.last() is some(trip) {
+    <strong>
+      "Trip {game.notebook.trips.size} took {trip.total} min, "
+      <b class={if trip.late() == 0 { "on-time" } else { "late" }}>
+        {wording.lateness(trip)}
+      </b>
+    </strong>
+    <span>{wording.news(game.town, game.notebook)}</span>
+  } else {
+    <strong>"Draw a round trip."</strong>
+    <span>"Click corners, or drag from the yellow depot."</span>
+  }
 }

@@ -1,0 +1,32 @@
+import ../rules/old_hand
+import ../rules/shift { deal, write_up }
+import ./rider { rider }
+import ./saved { Posting }
+
+// One shift as it's being played. A move is saved at once, but what it found out isn't shown until
+// the rider is back.
+pub helper game(posting: Posting, rider: rider) {
+  pub live district = posting.district
+  pub live plan = @district.plan()
+  pub live town = @plan.town
+
+  live repertoire = old_hand.repertoire(@town)
+  live shift = deal(@town, @district.jam_count, @repertoire, posting.seed())
+  live progress = saved.progress(posting)
+
+  live returned = if rider.is_out {
+    @progress.routes[..max(0, @progress.routes.size - 1)]
+  } else {
+    @progress.routes
+  }
+
+  pub live notebook = write_up(@shift.puzzle, @returned, true)
+  pub live can_send = @progress.can_send() and not rider.is_out
+
+  pub fn send(route: List<Int>) {
+    if not @can_send { return }
+    streets = @town
+    saved.change(posting, it => it.send(streets, route))
+    rider.ride(route)
+  }
+}
