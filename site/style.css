@@ -17,3 +17,7 @@
 body { background: light-dark(var(--navy), #0b101a); }
 .late { color: var(--jam); }
 .on-time { color: var(--clear); }
+
+@keyframes stamp {
+  from { scale: 2; opacity: 0; }
+}

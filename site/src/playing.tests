@@ -22,3 +22,10 @@ pub fn send(tab: BrowserTab, corners: Str) {
   tab.click("Send rider")
   wait(5s)
 }
+
+pub fn pencil(tab: BrowserTab, street: Str, choice: Str) {
+  tab.click(css("button[aria-label^='{street},']"))
+  tab.click(choice)
+}
+
+pub fn signs(tab: BrowserTab) -> Text { tab.texts(css(".map .sign")).join(" ") }

@@ -1,6 +1,7 @@
 // How the page words the rules' values.
+import ./rules/label { Label }
 import ./rules/notebook { Notebook, Trip }
-import ./rules/town { Town }
+import ./rules/town { Street, Town, corner_name }
 
 pub fn lateness(trip: Trip) -> Text {
   if trip.late() == 0 { "on time" } else { "{trip.late()} late" }
@@ -24,4 +25,19 @@ pub fn news(town: Town, notebook: Notebook) -> Text {
   }
 
   if findings.is_empty() { "Nothing new is inked." } else { "Inked: {findings.join(", ")}." }
+}
+
+pub fn label(known: Label) -> Text {
+  delay = if known.is_jam() { "+{known.delay()}" } else { "clear" }
+  match known {
+    :unknown => "unknown"
+    :penciled(_) => "{delay} in pencil"
+    :inked(_) => delay
+  }
+}
+
+pub fn sign(street: Street, known: Label) -> Text {
+  way = if street.is_one_way { "one way from " } else { "" }
+  ends = "{way}{corner_name(street.from)} to {corner_name(street.to)}"
+  "{street.name}, {ends}: {street.minutes} min, {label(known)}"
 }

@@ -9,3 +9,16 @@
   text-anchor: middle;
   dominant-baseline: central;
 }
+
+.clear { stroke: light-dark(#c5e8cb, #33634f); }
+.jam { stroke: light-dark(#f8b9a8, #85403c); }
+.cars { stroke: var(--jam); stroke-width: 11; stroke-dasharray: 17 6; }
+.windshields { stroke: var(--paper); stroke-width: 7; stroke-dasharray: 0 11 3 9; }
+
+@media (prefers-reduced-motion: no-preference) {
+  .cars, .windshields { animation: creep 3s ease-in-out infinite; }
+}
+
+@keyframes creep {
+  40%, to { stroke-dashoffset: -23; }
+}

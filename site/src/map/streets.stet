@@ -1,13 +1,19 @@
 import ../atlas/district { District, Plan }
+import ../rules/label { Label }
 
-pub view Streets(district: District) {
+pub view Streets(district: District, labels: [Label]) {
   plan = district.plan()
 
   for street in 0..plan.town.streets.size {
     <path class="curb" d={line(plan, street)}/>
   }
   for id, street in plan.town.streets key id {
-    <path class="road" d={line(plan, id)}/>
+    is_jam = labels[id] is :inked(_) and labels[id].is_jam()
+    <path class="road" class.clear={labels[id] == :inked(0)} class.jam={is_jam} d={line(plan, id)}/>
+    if is_jam {
+      <path class="cars" d={line(plan, id)}/>
+      <path class="windshields" d={line(plan, id)}/>
+    }
     if street.is_one_way { <OneWayArrows plan={plan} street={id}/> }
     (start, end) = plan.name_line(id)
     <text

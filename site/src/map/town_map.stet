@@ -5,6 +5,7 @@ import ../state/rider { rider }
 import ./bicycle { Bicycle }
 import ./corners { Corners }
 import ./landscape { Landscape }
+import ./signs { Signs }
 import ./streets { Streets }
 import ./trail { Trail }
 
@@ -16,13 +17,14 @@ pub view TownMap(game: game, pen: pen, rider: rider) {
   <div class="map">
     <svg viewBox="0 0 {map_width} {map_height}" role="img" aria-label="Map of {district.title}">
       <Landscape district={district}/>
-      <Streets district={district}/>
+      <Streets district={district} labels={game.labels}/>
       if @hovered is some(corner) and pen.after_picking(corner) is some(route) {
         <Trail plan={plan} route={route} purpose={:preview}/>
       }
       <Trail plan={plan} route={pen.route} purpose={:draft}/>
     </svg>
     <Corners plan={plan} pen={pen} hovered={edit @hovered}/>
+    <Signs game={game}/>
     <Bicycle plan={plan} rider={rider}/>
   </div>
 }

@@ -1,4 +1,6 @@
+import ../rules/label { Label }
 import ../rules/old_hand
+import ../rules/puzzle { Delay }
 import ../rules/shift { deal, write_up }
 import ./rider { rider }
 import ./saved { Posting }
@@ -21,6 +23,10 @@ pub helper game(posting: Posting, rider: rider) {
   }
 
   pub live notebook = write_up(@shift.puzzle, @returned, true)
+
+  pub live labels =
+    List.filled_by(@town.streets.size, id => Label(@notebook.delay(id), @progress.penciled(id)))
+
   pub live can_send = @progress.can_send() and not rider.is_out
 
   pub fn send(route: List<Int>) {
@@ -28,5 +34,9 @@ pub helper game(posting: Posting, rider: rider) {
     streets = @town
     saved.change(posting, it => it.send(streets, route))
     rider.ride(route)
+  }
+
+  pub fn pencil(street: Int, delay: Delay?) {
+    saved.change(posting, it => it.pencil(street, delay))
   }
 }
