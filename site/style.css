@@ -4,16 +4,34 @@
 
 :root {
   --font-heading: "Iowan Old Style", "Palatino Linotype", Palatino, "Liberation Serif", serif;
+  --font-size: 0.9375rem;
   --navy: #1b2c47;
   --gold: #ffc93c;
-  --land: light-dark(#f1e9d4, #1b2535);
-  --paper: light-dark(#fffdf7, #1a2130);
-  --route: light-dark(#1f5bb5, #86b8ff);
-  --jam: light-dark(#c42f1e, #ff8573);
-  --clear: light-dark(#22703f, #7fd6a0);
+  --land: #f1e9d4;
+  --paper: #fffdf7;
+  --route: #1f5bb5;
+  --jam: #c42f1e;
+  --clear: #22703f;
+  --added: #7442b8;
+  --subtracted: #b35f00;
+  --shade: #f6efdd;
   --lift: 0 2px 12px #0005;
 }
 
+@media (prefers-color-scheme: dark) {
+  :root {
+    --land: #1b2535;
+    --paper: #1a2130;
+    --route: #86b8ff;
+    --jam: #ff8573;
+    --clear: #7fd6a0;
+    --added: #a57de8;
+    --subtracted: #f59a23;
+    --shade: #232d40;
+  }
+}
+
+h2, h3 { font-family: var(--font-heading); }
 body { background: light-dark(var(--navy), #0b101a); }
 .late { color: var(--jam); }
 .on-time { color: var(--clear); }

@@ -2,6 +2,7 @@ import widgets/tooltips { Tooltips }
 import ./atlas/district { District }
 import ./map/town_map { TownMap }
 import ./panels/route_bar { RouteBar }
+import ./panels/sidebar { Sidebar }
 import ./rules/town { depot }
 import ./state/game { game }
 import ./state/pen { pen }
@@ -28,9 +29,12 @@ view Desk(posting: Posting) {
   <div class="desk">
     <header><h1>"Only the Total Time"</h1></header>
     <main>
-      <div class="map-room"><TownMap game={@shift} pen={@drawing} rider={@courier}/></div>
+      <div class="map-room">
+        <TownMap game={@shift} pen={@drawing} rider={@courier}/>
+      </div>
       <RouteBar game={@shift} pen={@drawing} rider={@courier} on.send={send()}/>
     </main>
+    <Sidebar game={@shift}/>
     <Tooltips/>
   </div>
 }

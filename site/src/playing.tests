@@ -18,6 +18,7 @@ pub fn draw(tab: BrowserTab, corners: Str) {
 pub fn report(tab: BrowserTab) -> List<Text> { tab.texts(css(".report > *")) }
 
 pub fn send(tab: BrowserTab, corners: Str) {
+  tab.set_frame_rate(4)
   draw(tab, corners)
   tab.click("Send rider")
   wait(5s)

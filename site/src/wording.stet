@@ -1,7 +1,9 @@
 // How the page words the rules' values.
+import ./rules/equation { Equation }
 import ./rules/label { Label }
 import ./rules/notebook { Notebook, Trip }
-import ./rules/town { Street, Town, corner_name }
+import ./rules/route { corners_of }
+import ./rules/town { Street, Town, corner_letter, corner_name, depot }
 
 pub fn lateness(trip: Trip) -> Text {
   if trip.late() == 0 { "on time" } else { "{trip.late()} late" }
@@ -40,4 +42,44 @@ pub fn sign(street: Street, known: Label) -> Text {
   way = if street.is_one_way { "one way from " } else { "" }
   ends = "{way}{corner_name(street.from)} to {corner_name(street.to)}"
   "{street.name}, {ends}: {street.minutes} min, {label(known)}"
+}
+
+pub fn way(town: Town, route: [Int]) -> Text {
+  corners = corners_of(town, route) else panic("only a legal route is ridden")
+  corners.map(corner => if corner == depot { "Depot" } else { corner_letter(corner) }).join(" › ")
+}
+
+pub fn equation(town: Town, known: Equation) -> Text {
+  terms = known.streets().map(street => (known.counts[street], town.streets[street].name))
+  if terms.is_empty() {
+    "No unknown street is left."
+  } else {
+    "{sum(terms)} = {signed(known.minutes)}"
+  }
+}
+
+// Writes "2 × this + that − the other", with whatever is added before whatever is subtracted.
+fn sum(terms: [(Int, Text)]) -> Text {
+  var text = ""
+  for (times, name) in terms.sorted_by(term => term.0 < 0) {
+    if times < 0 { text.add(" − ") } else if not text.is_empty() { text.add(" + ") }
+    if times.abs() != 1 { text.add("{times.abs()} × ") }
+    text.add(name)
+  }
+
+  text.trim()
+}
+
+fn signed(number: Int) -> Text {
+  if number < 0 { "−{-number}" } else { "{number}" }
+}
+
+// `missing` is how much of a trip's lateness the labels on its streets don't account for.
+pub fn fit(missing: Int) -> Text {
+  if missing > 0 { return "Your labels leave {missing} min unexplained." }
+  if missing < 0 {
+    "Your labels add {-missing} min too many."
+  } else {
+    "Your labels fit this trip."
+  }
 }

@@ -18,6 +18,14 @@ pub view TownMap(game: game, pen: pen, rider: rider) {
     <svg viewBox="0 0 {map_width} {map_height}" role="img" aria-label="Map of {district.title}">
       <Landscape district={district}/>
       <Streets district={district} labels={game.labels}/>
+      for i, trip in game.picked key i {
+        <Trail
+          plan={plan}
+          route={game.notebook.trips[trip].route}
+          purpose={if i == 0 { :added } else { :subtracted }}
+        />
+      }
+      <Trail plan={plan} route={rider.route} purpose={:preview}/>
       if @hovered is some(corner) and pen.after_picking(corner) is some(route) {
         <Trail plan={plan} route={route} purpose={:preview}/>
       }

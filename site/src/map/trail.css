@@ -3,6 +3,10 @@
 .dots { stroke: var(--paper); stroke-width: 3; stroke-dasharray: 0.1 15.9; }
 .preview { opacity: 0.3; }
 
+/* One is wider than the other, so that both show on a street that they share. */
+.added .line { stroke: var(--added); stroke-width: 13; }
+.subtracted .line { stroke: #f59a23; stroke-width: 6; }
+
 @media (prefers-reduced-motion: no-preference) {
   .dots { animation: march 0.7s linear infinite; }
 }
