@@ -2,7 +2,7 @@ import widgets/tooltips { Tooltips }
 import ./atlas/district { District }
 import ./map/town_map { TownMap }
 import ./panels/route_bar { RouteBar }
-import ./panels/sidebar { Sidebar }
+import ./panels/sidebar { Section, Sidebar }
 import ./rules/town { depot }
 import ./state/game { game }
 import ./state/pen { pen }
@@ -16,6 +16,8 @@ view Page(district: District = :wicket, day: Day = 1) at "/" {
 }
 
 view Desk(posting: Posting) {
+  var section = Section.trips
+
   live courier = rider.rider()
   live shift = game(posting, @courier)
   live drawing = pen(@shift.town, depot)
@@ -34,7 +36,7 @@ view Desk(posting: Posting) {
       </div>
       <RouteBar game={@shift} pen={@drawing} rider={@courier} on.send={send()}/>
     </main>
-    <Sidebar game={@shift}/>
+    <Sidebar game={@shift} section={edit @section}/>
     <Tooltips/>
   </div>
 }

@@ -58,6 +58,16 @@ pub fn equation(town: Town, known: Equation) -> Text {
   }
 }
 
+// The sum of trips that forced a street's entry. It's empty if the street isn't inked.
+pub fn working(notebook: Notebook, street: Int) -> Text {
+  entry = notebook.entries[street] else return ""
+  text = sum(entry.working.map(term => (term.times, "trip {term.trip + 1}")))
+  repeats = entry.working.sum(
+    term => term.times * notebook.trips[term.trip].route.count(id => id == street)
+  )
+  if repeats == 1 or entry.delay == 0 { text } else { "({text}) ÷ {repeats}" }
+}
+
 // Writes "2 × this + that − the other", with whatever is added before whatever is subtracted.
 fn sum(terms: [(Int, Text)]) -> Text {
   var text = ""

@@ -14,3 +14,4 @@ dt { color: var(--muted-foreground); font-size: 0.75rem; letter-spacing: 0.06em;
 dd { margin: 0; font: 700 1.8rem / 1.1 var(--font-heading); }
 dd small { font-size: 1rem; font-weight: 400; }
 .page { display: flex; flex: 1; flex-direction: column; gap: 1rem; margin: 0; padding: 1rem; overflow-y: auto; }
+.sections { flex: none; padding-inline: 1rem; background: var(--shade); }

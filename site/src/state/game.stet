@@ -24,7 +24,7 @@ pub helper game(posting: Posting, rider: rider) {
     @progress.routes
   }
 
-  pub live notebook = write_up(@shift.puzzle, @returned, true)
+  pub live notebook = write_up(@shift.puzzle, @returned, saved.subtracts)
 
   pub live labels =
     List.filled_by(@town.streets.size, id => Label(@notebook.delay(id), @progress.penciled(id)))

@@ -13,10 +13,15 @@ pub fn Posting.key(self) -> Text { "{@district.name}-{@day}" }
 
 pub fn Posting.seed(self) -> Int { 1000 * @day + Int(@district) }
 
-data Career { shifts: Map<Text, Progress> = Map() }
+data Career { shifts: Map<Text, Progress> = Map(), subtracts: Bool = true }
 Career is Json
 
 live career = storage.slot("career", Career {})
+
+// Whether the notebook subtracts trips, or leaves that to the player.
+pub live subtracts = @career.value.subtracts
+
+pub fn set_subtracts(is_on: Bool) { @career.change(it => it.subtracts = is_on) }
 
 pub fn progress(posting: Posting) -> Progress {
   @career.value.shifts.get(posting.key()) else Progress()
