@@ -39,3 +39,9 @@ body { background: light-dark(var(--navy), #0b101a); }
 @keyframes stamp {
   from { scale: 2; opacity: 0; }
 }
+
+/* A list whose lines have dots between their two ends, as on a bill. */
+.leaders { --sign-size: 0.9rem; display: grid; gap: 0.3rem; margin: 0; padding: 0; }
+.leaders li { display: flex; align-items: baseline; gap: 0.4rem; margin: 0; }
+.leaders li::after { content: ""; flex: 1; border-bottom: 2px dotted var(--border); }
+.leaders li > * { order: 1; }

@@ -16,14 +16,14 @@ view Page(district: District = :wicket, day: Day = 1) at "/" {
 }
 
 view Desk(posting: Posting) {
-  var section = Section.trips
+  var section = if saved.progress(posting).is_over() { Section.delivery } else { Section.trips }
 
   live courier = rider.rider()
   live shift = game(posting, @courier)
-  live drawing = pen(@shift.town, depot)
+  live drawing = pen(@shift.town, if @section == :delivery { @shift.customer } else { depot })
 
   fn send() {
-    if not (@drawing.is_complete and @shift.can_send) { return }
+    if not (@drawing.is_round_trip and @drawing.is_complete and @shift.can_send) { return }
     @shift.send(@drawing.route)
     @drawing.set([])
   }
@@ -36,7 +36,7 @@ view Desk(posting: Posting) {
       </div>
       <RouteBar game={@shift} pen={@drawing} rider={@courier} on.send={send()}/>
     </main>
-    <Sidebar game={@shift} section={edit @section}/>
+    <Sidebar game={@shift} pen={@drawing} section={edit @section}/>
     <Tooltips/>
   </div>
 }

@@ -30,3 +30,12 @@ pub fn pencil(tab: BrowserTab, street: Str, choice: Str) {
 }
 
 pub fn signs(tab: BrowserTab) -> Text { tab.texts(css(".map .sign")).join(" ") }
+
+pub fn deliver(tab: BrowserTab, corners: Str, minutes: Int) {
+  tab.set_frame_rate(4)
+  tab.click("Delivery")
+  draw(tab, corners)
+  tab.type("Minutes after 5:00 pm", "{minutes}")
+  tab.click("Promise 5:{minutes.zero_pad(2)} pm")
+  wait(5s)
+}

@@ -29,12 +29,15 @@ pub fn news(town: Town, notebook: Notebook) -> Text {
   if findings.is_empty() { "Nothing new is inked." } else { "Inked: {findings.join(", ")}." }
 }
 
-pub fn label(known: Label) -> Text {
-  delay = if known.is_jam() { "+{known.delay()}" } else { "clear" }
+pub fn delay(minutes: Int) -> Text {
+  if minutes == 0 { "clear" } else { "+{minutes}" }
+}
+
+fn label(known: Label) -> Text {
   match known {
     :unknown => "unknown"
-    :penciled(_) => "{delay} in pencil"
-    :inked(_) => delay
+    :penciled(minutes) => "{delay(minutes)} in pencil"
+    :inked(minutes) | :revealed(minutes) => delay(minutes)
   }
 }
 
@@ -92,4 +95,12 @@ pub fn fit(missing: Int) -> Text {
   } else {
     "Your labels fit this trip."
   }
+}
+
+// The delivery sets off at five.
+pub fn clock(minutes: Int) -> Text { "{5 + minutes / 60}:{(minutes % 60).zero_pad(2)} pm" }
+
+pub fn punctuality(late: Int) -> Text {
+  if late == 0 { return "To the minute!" }
+  "{late.abs().with_noun("minute", "minutes")} {if late > 0 { "late" } else { "early" }}."
 }

@@ -10,12 +10,12 @@ import ./twin_bridges
 // its points, and a park lies round each of its own.
 pub data Plan { town: Town, corners: List<Point>, river: List<Point> = [], parks: List<Point> = [] }
 
-pub table District | title: Str         | jam_count: Int | blurb: Str {
-  wicket           | "Little Wicket"    | 2              | "A village to learn the job in."
-  circus           | "Market Circus"    | 2              | "The inner ring only runs clockwise."
-  bridges          | "Twin Bridges"     | 3              | "Every trip east crosses the river twice."
-  heights          | "Gridlock Heights" | 3              | "A tidy grid, with untidy one-way streets."
-  port             | "Port Snarl"       | 4              | "The whole waterfront, at rush hour."
+pub table District | title: Str         | jam_count: Int | customer: Str       | blurb: Str {
+  wicket           | "Little Wicket"    | 2              | "Mrs. Pennywhistle" | "A village to learn the job in."
+  circus           | "Market Circus"    | 2              | "Chef Okonkwo"      | "The inner ring only runs clockwise."
+  bridges          | "Twin Bridges"     | 3              | "Dr. Lindqvist"     | "Every trip east crosses the river twice."
+  heights          | "Gridlock Heights" | 3              | "Judge Amari"       | "A tidy grid, with untidy one-way streets."
+  port             | "Port Snarl"       | 4              | "Captain Reyes"     | "The whole waterfront, at rush hour."
 }
 
 pub fn District.plan(self) -> read Plan {

@@ -34,3 +34,18 @@
 
 .corner[aria-current] { box-shadow: 0 0 0 0.7cqw color-mix(in srgb, var(--route) 30%, transparent); }
 .corner[aria-current]:not(.depot) { background: var(--route); color: var(--paper); }
+
+.customer {
+  position: absolute;
+  bottom: 62%;
+  left: 62%;
+  display: flex;
+  padding: 0.2em;
+  border: 0.08em solid var(--navy);
+  border-radius: 50% 50% 50% 0;
+  background: var(--gold);
+  color: var(--navy);
+  font-size: 1.25em;
+}
+
+.corner:disabled { opacity: 1; pointer-events: none; }

@@ -8,7 +8,7 @@ import ./pin { Pin }
 
 const drag_reach = 45.0
 
-pub view Corners(plan: Plan, pen: pen, edit hovered: Int?) {
+pub view Corners(plan: Plan, pen: pen, customer: Int, is_locked: Bool, edit hovered: Int?) {
   var dragged_over: Int? = none
   var has_dragged = false
 
@@ -40,6 +40,7 @@ pub view Corners(plan: Plan, pen: pen, edit hovered: Int?) {
           class="plain corner"
           class.depot={corner == depot}
           aria-label="Ride to {corner_name(corner)}"
+          disabled={is_locked}
           aria-current={if corner == pen.end { "location" }}
           on.pointerdown={
             (@dragged_over, @has_dragged) = (if event.button == 0 { corner } else { none }, false)
@@ -50,6 +51,7 @@ pub view Corners(plan: Plan, pen: pen, edit hovered: Int?) {
           on.click={click(corner, event)}
         >
           if corner == depot { <Icon name={icons.warehouse}/> } else { {corner_letter(corner)} }
+          if corner == customer { <span class="customer"><Icon name={icons.package}/></span> }
         </button>
       </Pin>
     }

@@ -16,7 +16,7 @@
 }
 
 .penciled { border: 0.12em dashed; color: var(--clear); font-style: italic; rotate: -4deg; }
-.penciled.jam { color: var(--jam); }
+.jam { border-color: currentColor; color: var(--jam); }
 .inked { border-color: var(--clear); background: var(--clear); color: var(--paper); }
 .inked.jam { border-color: var(--jam); background: var(--jam); }
 

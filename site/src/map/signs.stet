@@ -13,7 +13,7 @@ pub view Signs(game: game) {
   for id, street in game.town.streets key id {
     known = game.labels[id]
     <Pin at={game.plan.middle(id)}>
-      if known is :inked(_) {
+      if known.is_certain() {
         <span
           role="img"
           aria-label={wording.sign(street, known)}

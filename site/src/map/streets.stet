@@ -8,7 +8,7 @@ pub view Streets(district: District, labels: [Label]) {
     <path class="curb" d={line(plan, street)}/>
   }
   for id, street in plan.town.streets key id {
-    is_jam = labels[id] is :inked(_) and labels[id].is_jam()
+    is_jam = labels[id].is_certain() and labels[id].is_jam()
     <path class="road" class.clear={labels[id] == :inked(0)} class.jam={is_jam} d={line(plan, id)}/>
     if is_jam {
       <path class="cars" d={line(plan, id)}/>

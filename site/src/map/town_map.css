@@ -5,10 +5,13 @@
   user-select: none;
 }
 
-svg {
+.ground {
   display: block;
   width: 100%;
   border-radius: 10px;
   background: var(--land);
   box-shadow: var(--lift);
 }
+
+/* What moves has its own layer, so that the landscape isn't painted again for every frame. */
+.traffic { position: absolute; inset: 0; width: 100%; will-change: transform; }

@@ -12,27 +12,38 @@ import ./trail { Trail }
 pub view TownMap(game: game, pen: pen, rider: rider) {
   var hovered: Int? = none
 
-  (district, plan) = (game.district, game.plan)
-
-  <div class="map">
-    <svg viewBox="0 0 {map_width} {map_height}" role="img" aria-label="Map of {district.title}">
-      <Landscape district={district}/>
-      <Streets district={district} labels={game.labels}/>
-      for i, trip in game.picked key i {
-        <Trail
-          plan={plan}
-          route={game.notebook.trips[trip].route}
-          purpose={if i == 0 { :added } else { :subtracted }}
-        />
-      }
-      <Trail plan={plan} route={rider.route} purpose={:preview}/>
-      if @hovered is some(corner) and pen.after_picking(corner) is some(route) {
-        <Trail plan={plan} route={route} purpose={:preview}/>
-      }
-      <Trail plan={plan} route={pen.route} purpose={:draft}/>
+  <div class="map" role="group" aria-label="Map of {game.district.title}">
+    <svg class="ground" viewBox="0 0 {map_width} {map_height}" aria-hidden="true">
+      <Landscape district={game.district}/>
     </svg>
-    <Corners plan={plan} pen={pen} hovered={edit @hovered}/>
+    <svg class="traffic" viewBox="0 0 {map_width} {map_height}" aria-hidden="true">
+      <Streets district={game.district} labels={game.labels}/>
+      <Trail plan={game.plan} route={rider.route} purpose={:preview}/>
+      <Trails game={game} pen={pen} hovered={@hovered}/>
+    </svg>
     <Signs game={game}/>
-    <Bicycle plan={plan} rider={rider}/>
+    <Corners
+      plan={game.plan}
+      pen={pen}
+      customer={game.customer}
+      is_locked={game.is_over}
+      hovered={edit @hovered}
+    />
+    <Bicycle plan={game.plan} rider={rider}/>
   </div>
+}
+
+view Trails(game: game, pen: pen, hovered: Int?) {
+  for i, trip in game.picked key i {
+    route = game.notebook.trips[trip].route
+    <Trail plan={game.plan} route={route} purpose={if i == 0 { :added } else { :subtracted }}/>
+  }
+  if game.outcome is some(outcome) {
+    <Trail plan={game.plan} route={outcome.promise.route} purpose={:draft}/>
+  } else {
+    if hovered is some(corner) and pen.after_picking(corner) is some(route) {
+      <Trail plan={game.plan} route={route} purpose={:preview}/>
+    }
+    <Trail plan={game.plan} route={pen.route} purpose={:draft}/>
+  }
 }

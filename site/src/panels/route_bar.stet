@@ -1,6 +1,8 @@
 // The bar under the map, which sums up the route that's being drawn or the trip that's just back.
 import icons { Icon }
+import ../rules/puzzle { max_trips }
 import ../rules/route { max_streets, usual_minutes }
+import ../rules/town { corner_name }
 import ../state/game { game }
 import ../state/pen { pen }
 import ../state/rider { rider }
@@ -9,36 +11,48 @@ import ./stopwatch { Stopwatch }
 
 pub view RouteBar(game: game, pen: pen, rider: rider, on.send) {
   <div class="route-bar">
-    <Stopwatch minutes={game.notebook.trips.last()?.total else 0} is_running={rider.is_out}/>
+    <Stopwatch
+      minutes={game.outcome?.verdict.minutes else game.notebook.trips.last()?.total else 0}
+      is_running={rider.is_out}
+    />
     <p class="report" role="status"><Report game={game} pen={pen} rider={rider}/></p>
-    <div class="tools">
-      <button
-        class="ghost icon"
-        aria-label="Undo"
-        data-tip="Take back a street"
-        disabled={pen.route.is_empty()}
-        on.click={pen.undo()}
-      >
-        <Icon name={icons.undo_2}/>
-      </button>
-      <button
-        class="ghost icon"
-        aria-label="Clear route"
-        data-tip="Clear the route"
-        disabled={pen.route.is_empty()}
-        on.click={pen.set([])}
-      >
-        <Icon name={icons.x}/>
-      </button>
-      <button disabled={pen.end == pen.goal} on.click={pen.complete()}>"Head home"</button>
+    if game.outcome is none { <Tools game={game} pen={pen} on.send={on.send()}/> }
+  </div>
+}
+
+view Tools(game: game, pen: pen, on.send) {
+  <div class="tools">
+    <button
+      class="ghost icon"
+      aria-label="Undo"
+      data-tip="Take back a street"
+      disabled={pen.route.is_empty()}
+      on.click={pen.undo()}
+    >
+      <Icon name={icons.undo_2}/>
+    </button>
+    <button
+      class="ghost icon"
+      aria-label="Clear route"
+      data-tip="Clear the route"
+      disabled={pen.route.is_empty()}
+      on.click={pen.set([])}
+    >
+      <Icon name={icons.x}/>
+    </button>
+    <button disabled={pen.end == pen.goal} on.click={pen.complete()}>
+      if pen.is_round_trip { "Head home" } else { "Head to the customer" }
+    </button>
+    if pen.is_round_trip {
       <button
         class="primary"
         disabled={not (pen.is_complete and game.can_send)}
         on.click={on.send()}
       >
-        <Icon name={icons.bike}/>"Send rider"
+        <Icon name={icons.bike}/>
+        "Send rider"
       </button>
-    </div>
+    }
   </div>
 }
 
@@ -46,12 +60,21 @@ view Report(game: game, pen: pen, rider: rider) {
   if rider.is_out {
     <strong>"The rider is out…"</strong>
     <span>"They won't say where they were held up."</span>
+  } else if game.outcome is some(outcome) {
+    <strong>"The delivery took {outcome.verdict.minutes} min."</strong>
+    <span>"The shift is over, and the map shows where the jams really were."</span>
+  } else if pen.is_round_trip and not pen.route.is_empty() and not game.can_send {
+    <strong class="late">"All {max_trips} riders have been out."</strong>
+    <span>"Pencil in your best guess, and make the delivery."</span>
   } else if pen.was_refused {
     <strong class="late">"That's too far."</strong>
     <span>"A rider has to finish within {max_streets} streets."</span>
   } else if not pen.route.is_empty() {
     <strong>"Usually {usual_minutes(game.town, pen.route)} min"</strong>
     <span>"{pen.route.size} of at most {max_streets} streets"</span>
+  } else if not pen.is_round_trip {
+    <strong>"Draw the delivery."</strong>
+    <span>"It runs from the depot to {corner_name(game.customer)}."</span>
   } else if game.notebook.trips.last() is some(trip) {
     <strong>
       "Trip {game.notebook.trips.size} took {trip.total} min, "

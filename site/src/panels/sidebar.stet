@@ -1,15 +1,19 @@
 import widgets/tabs
 import ../state/game { game }
+import ../state/pen { pen }
 import ./briefing { Briefing }
+import ./delivery { Delivery }
+import ./docket { Docket }
 import ./ledger { Ledger }
 import ./trips { Trips }
 
 pub table Section | title: Str {
   trips           | "Trips"
   notebook        | "Notebook"
+  delivery        | "Delivery"
 }
 
-pub view Sidebar(game: game, edit section: Section) {
+pub view Sidebar(game: game, pen: pen, edit section: Section) {
   <aside>
     <Tally game={game}/>
     <tabs.Tabs
@@ -23,10 +27,17 @@ pub view Sidebar(game: game, edit section: Section) {
       view label(tab) { {tab.title} }
     </tabs.Tabs>
     <tabs.Panel id="sections" class="page" key={@section.name}>
+      if @section == :trips and not game.is_over and game.jams_labeled == game.district.jam_count {
+        <button class="nudge" on.click={@section = :delivery}>
+          "That's {game.jams_labeled} jams. Make the delivery"
+        </button>
+      }
       match @section {
         :trips if game.notebook.trips.is_empty() => <Briefing jam_count={game.district.jam_count}/>
         :trips => <Trips game={game}/>
         :notebook => <Ledger game={game}/>
+        :delivery if game.outcome is some(outcome) => <Docket game={game} outcome={outcome}/>
+        :delivery => <Delivery game={game} pen={pen}/>
       }
     </tabs.Panel>
   </aside>

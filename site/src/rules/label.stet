@@ -1,5 +1,6 @@
-// What the map says about a street. Ink is certain, and pencil is the player's own guess.
-pub type Label = unknown | penciled(Int) | inked(Int)
+// What the map says about a street. Ink is certain, and pencil is the player's own guess. Once the
+// shift is over, the truth is revealed wherever there's no ink.
+pub type Label = unknown | penciled(Int) | inked(Int) | revealed(Int)
 
 pub fn Label.new(inked: Int?, penciled: Int?) -> Label {
   if inked is some(delay) { return :inked(delay) }
@@ -10,8 +11,10 @@ pub fn Label.new(inked: Int?, penciled: Int?) -> Label {
 pub fn Label.delay(self) -> Int {
   match self {
     :unknown => 0
-    :penciled(delay) | :inked(delay) => delay
+    :penciled(delay) | :inked(delay) | :revealed(delay) => delay
   }
 }
 
 pub fn Label.is_jam(self) -> Bool { @delay() > 0 }
+
+pub fn Label.is_certain(self) -> Bool { self is :inked(_) | :revealed(_) }

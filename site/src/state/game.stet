@@ -2,6 +2,7 @@ import ../rules/label { Label }
 import ../rules/old_hand
 import ../rules/puzzle { Delay }
 import ../rules/shift { deal, write_up }
+import ../rules/verdict { Promise }
 import ./rider { rider }
 import ./saved { Posting }
 
@@ -18,20 +19,27 @@ pub helper game(posting: Posting, rider: rider) {
   live shift = deal(@town, @district.jam_count, @repertoire, posting.seed())
   live progress = saved.progress(posting)
 
-  live returned = if rider.is_out {
-    @progress.routes[..max(0, @progress.routes.size - 1)]
-  } else {
-    @progress.routes
-  }
+  live is_trip_out = rider.is_out and not @progress.is_over() and not @progress.routes.is_empty()
+  live returned = @progress.routes[..@progress.routes.size - if @is_trip_out { 1 } else { 0 }]
 
-  pub live notebook = write_up(@shift.puzzle, @returned, saved.subtracts)
-
-  pub live labels =
-    List.filled_by(@town.streets.size, id => Label(@notebook.delay(id), @progress.penciled(id)))
-
-  pub live jams_labeled = @labels.count(label => label.is_jam())
   pub live par = @shift.puzzle.par()
-  pub live can_send = @progress.can_send() and not rider.is_out
+  pub live customer = @shift.customer
+  pub live notebook = write_up(@shift.puzzle, @returned, saved.subtracts)
+  pub live outcome = if rider.is_out { none } else { @progress.outcome }
+  pub live is_over = @progress.is_over()
+  pub live is_open = not rider.is_out and not @is_over
+  pub live can_send = @is_open and @progress.can_send()
+
+  pub live labels = List.filled_by(@town.streets.size, street => {
+    if @outcome is none or @notebook.delay(street) is not none {
+      Label(@notebook.delay(street), @progress.penciled(street))
+    } else {
+      Label.revealed(@shift.puzzle.delays[street])
+    }
+  })
+
+  live answers = @outcome?.promise.labels else @labels.map(label => label.delay())
+  pub live jams_labeled = @answers.count(delay => delay > 0)
 
   // Up to two trips to show on the map, of which the second is subtracted from the first.
   pub live picked = @picks.filter(trip => trip < @notebook.trips.size)
@@ -54,5 +62,13 @@ pub helper game(posting: Posting, rider: rider) {
 
   pub fn pencil(street: Int, delay: Delay?) {
     saved.change(posting, it => it.pencil(street, delay))
+  }
+
+  pub fn promise(route: List<Int>, minutes: Int) {
+    if not @is_open { return }
+    (dealt, given) = (@shift, Promise { route, minutes, labels: @answers })
+    saved.change(posting, it => it.promise(dealt, given))
+    @picks = []
+    rider.ride(route)
   }
 }

@@ -1,5 +1,5 @@
 import ../rules/route { is_trip_to }
-import ../rules/town { Town }
+import ../rules/town { Town, depot }
 import ../rules/wayfinding { end_of, most_direct, steer }
 
 // The route that the player is drawing, from the depot to `finish`. Each finish has its own draft,
@@ -10,6 +10,7 @@ pub helper pen(town: Town, finish: Int) {
   pub var was_refused = false
 
   pub live goal = finish
+  pub live is_round_trip = finish == depot
   pub live route: List<Int> = @drafts.get(finish) else []
   pub live end = end_of(town, @route)
   pub live is_complete = is_trip_to(town, @route, finish)

@@ -1,0 +1,71 @@
+import test_tabs { css, open_tab }
+import ./playing { deliver, draw, pencil, report, send }
+
+with test_tabs
+
+test "a perfect shift earns all four stamps" {
+  tab = open_tab("/")
+  for corners in ["ADEB*", "ADGFEDAB*"] { send(tab, corners) }
+  expect tab.count(css(".nudge")) == 0
+  pencil(tab, "Orchard Way", "+5")
+  tab.click("That's 2 jams. Make the delivery")
+  expect tab.is_visible("Mrs. Pennywhistle, at corner G")
+  deliver(tab, "ADG", 12)
+  expect tab.texts(css(".headline > *"))
+    == ["To the minute!", "You promised 5:12 pm, and the bell rang at 5:12 pm."]
+  expect tab.count(css(".stamps .earned")) == 4
+  expect tab.texts(css(".answers li"))[0] == "The Green was +6 as you said"
+}
+
+test "a broken promise shows the truth on the map, and leaves the notebook alone" {
+  tab = open_tab("/")
+  pencil(tab, "Mill Lane", "+2")
+  deliver(tab, "BEFG", 11)
+  tab.reload()
+  expect tab.texts(css(".headline > *"))
+    == ["6 minutes late.", "You promised 5:11 pm, and the bell rang at 5:17 pm."]
+  expect tab.texts(css(".answers li")) == [
+    "Mill Lane was clear you said +2", "The Green was +6 you missed it",
+    "Orchard Way was +5 you missed it", "The quickest way took 12 min",
+  ]
+  expect tab.count(css(".stamps .earned")) == 0 and tab.texts(css(".tally dd"))[1] == "1 / 2"
+  expect tab.texts(css(".map .sign.jam")) == ["3+6", "4+5"]
+  expect report(tab)[0] == "The delivery took 17 min." and tab.is_disabled("Ride to corner A")
+  tab.click("Notebook")
+  expect tab.texts(css(".ledger tbody tr")).has("The Green ?")
+}
+
+test "arriving early breaks a promise too" {
+  tab = open_tab("/")
+  deliver(tab, "ADG", 13)
+  expect tab.is_visible("1 minute early.")
+  expect tab.texts(css(".earned small")) == ["Take a route that no other beats today."]
+}
+
+test "a promise needs a time, and a route that reaches the customer" {
+  tab = open_tab("/")
+  pencil(tab, "The Green", "+4")
+  tab.click("Delivery")
+  expect tab.texts(css(".caution b")) == ["You've labeled 1 jam, and there are 2."]
+  draw(tab, "BE")
+  expect tab.texts(css(".itinerary li")) == ["High Street 2", "The Green 3+4"]
+  tab.type("Minutes after 5:00 pm", "65")
+  tab.press("enter")
+  expect tab.is_disabled("Promise 6:05 pm") and tab.is_visible("The route has to end at corner G.")
+  tab.click("Head to the customer")
+  expect not tab.is_disabled("Promise 6:05 pm")
+  for mistake in ["soon", "0", "12.5", ""] {
+    tab.type("Minutes after 5:00 pm", mistake)
+    expect tab.is_disabled("Promise a time")
+  }
+}
+
+test "a half-drawn trip and a half-drawn delivery are kept apart" {
+  tab = open_tab("/")
+  draw(tab, "AD")
+  tab.click("Delivery")
+  expect report(tab) == ["Draw the delivery.", "It runs from the depot to corner G."]
+  draw(tab, "B")
+  tab.click("Trips")
+  expect report(tab)[0] == "Usually 7 min"
+}

@@ -1,0 +1,51 @@
+// How the shift went.
+import icons { Icon }
+import ../rules/progress { Outcome }
+import ../rules/verdict { Stamp }
+import ../state/game { game }
+import ../wording
+
+pub view Docket(game: game, outcome: Outcome) {
+  (promise, verdict) = (outcome.promise, outcome.verdict)
+
+  <hgroup class="headline" tabindex="-1" autofocus>
+    <h2>{wording.punctuality(verdict.minutes - promise.minutes)}</h2>
+    <p>
+      "You promised {wording.clock(promise.minutes)}, and the bell rang at {wording.clock(verdict.minutes)}."
+    </p>
+  </hgroup>
+  <ul class="stamps">
+    for stamp in Stamp.all {
+      <StampBox stamp={stamp} is_earned={verdict.stamps.has(stamp)}/>
+    }
+  </ul>
+  <ul class="leaders answers">
+    for id, said in promise.labels key id {
+      real = game.labels[id].delay()
+      if real == 0 and said == 0 { continue }
+      <li>
+        "{game.town.streets[id].name} was {wording.delay(real)} "
+        if said == real {
+          <b class="on-time">"as you said"</b>
+        } else if said == 0 {
+          <b class="late">"you missed it"</b>
+        } else {
+          <b class="late">"you said {wording.delay(said)}"</b>
+        }
+      </li>
+    }
+    <li>"The quickest way took " <b>"{verdict.best_minutes} min"</b></li>
+  </ul>
+}
+
+view StampBox(stamp: Stamp, is_earned: Bool) {
+  <li class.earned={is_earned} style.animation-delay="{250 * Int(stamp)}ms">
+    <strong>
+      <Icon name={if is_earned { icons.badge_check } else { icons.circle_dashed }}/>{stamp.title}
+    </strong>
+    <span class="sr-only">
+      if is_earned { "Earned." } else { "Not earned." }
+    </span>
+    <small>{stamp.goal}</small>
+  </li>
+}
