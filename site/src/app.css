@@ -1,7 +1,6 @@
 .desk { display: grid; grid-template-columns: minmax(0, 1fr); gap: 0.6rem; padding: 0.6rem 0.4rem; }
 main { display: grid; grid-template-columns: minmax(0, 1fr); gap: inherit; }
-header { display: flex; flex-wrap: wrap; align-items: center; gap: 0.5rem; color: #fdf6e3; }
-h1 { margin: 0 auto 0 0.3rem; font-size: 1.6rem; }
+.lost { max-width: 30rem; margin: 20vh auto; }
 
 /* With room to spare, everything fits the window, and the map is as large as that allows. */
 @media (min-width: 960px) and (min-height: 560px) {
@@ -15,7 +14,6 @@ h1 { margin: 0 auto 0 0.3rem; font-size: 1.6rem; }
     padding: 0.8rem 1rem 1rem;
   }
 
-  header { grid-column: 1 / -1; }
   main { grid-template-rows: minmax(0, 1fr) auto; }
 
   .map-room {

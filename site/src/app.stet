@@ -1,6 +1,8 @@
+import widgets/toasts { ToastList }
 import widgets/tooltips { Tooltips }
 import ./atlas/district { District }
 import ./map/town_map { TownMap }
+import ./panels/masthead { Masthead }
 import ./panels/route_bar { RouteBar }
 import ./panels/sidebar { Section, Sidebar }
 import ./rules/town { depot }
@@ -9,10 +11,20 @@ import ./state/pen { pen }
 import ./state/rider
 import ./state/saved { Day, Posting }
 
-view Page(district: District = :wicket, day: Day = 1) at "/" {
-  posting = Posting { district, day }
+view Page(district: District?, day: Day = 1) at "/" {
+  // This doesn't follow the saved value, or a move in another tab would change this one's shift.
+  var resumed = saved.latest
+
+  posting = if district is some(chosen) { Posting { district: chosen, day } } else { @resumed }
 
   <Desk key={posting.key()} posting={posting}/>
+}
+
+view NotFound() at else {
+  <div class="card stack lost">
+    <h1>"That address isn't on our map."</h1>
+    <a href="/">"Back to the depot"</a>
+  </div>
 }
 
 view Desk(posting: Posting) {
@@ -29,7 +41,7 @@ view Desk(posting: Posting) {
   }
 
   <div class="desk">
-    <header><h1>"Only the Total Time"</h1></header>
+    <Masthead posting={posting}/>
     <main>
       <div class="map-room">
         <TownMap game={@shift} pen={@drawing} rider={@courier}/>
@@ -38,5 +50,6 @@ view Desk(posting: Posting) {
     </main>
     <Sidebar game={@shift} pen={@drawing} section={edit @section}/>
     <Tooltips/>
+    <ToastList/>
   </div>
 }

@@ -4,6 +4,7 @@ import ../rules/progress { Outcome }
 import ../rules/verdict { Stamp }
 import ../state/game { game }
 import ../wording
+import ./onward { Onward }
 
 pub view Docket(game: game, outcome: Outcome) {
   (promise, verdict) = (outcome.promise, outcome.verdict)
@@ -19,8 +20,13 @@ pub view Docket(game: game, outcome: Outcome) {
       <StampBox stamp={stamp} is_earned={verdict.stamps.has(stamp)}/>
     }
   </ul>
+  <Answers game={game} outcome={outcome}/>
+  <Onward game={game} stamps={verdict.stamps}/>
+}
+
+view Answers(game: game, outcome: Outcome) {
   <ul class="leaders answers">
-    for id, said in promise.labels key id {
+    for id, said in outcome.promise.labels key id {
       real = game.labels[id].delay()
       if real == 0 and said == 0 { continue }
       <li>
@@ -34,7 +40,7 @@ pub view Docket(game: game, outcome: Outcome) {
         }
       </li>
     }
-    <li>"The quickest way took " <b>"{verdict.best_minutes} min"</b></li>
+    <li>"The quickest way took " <b>"{outcome.verdict.best_minutes} min"</b></li>
   </ul>
 }
 

@@ -12,6 +12,7 @@ pub helper game(posting: Posting, rider: rider) {
   var picks: List<Int> = []
 
   pub live district = posting.district
+  pub live day = posting.day
   pub live plan = @district.plan()
   pub live town = @plan.town
 

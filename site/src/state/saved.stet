@@ -8,15 +8,24 @@ pub type Day = Int where 1 <= it <= 99_999
 
 // Each district has different jams on each day.
 pub data Posting { district: District, day: Day }
+pub Posting is Json
 
 pub fn Posting.key(self) -> Text { "{@district.name}-{@day}" }
 
 pub fn Posting.seed(self) -> Int { 1000 * @day + Int(@district) }
 
-data Career { shifts: Map<Text, Progress> = Map(), subtracts: Bool = true }
+data Career {
+  shifts: Map<Text, Progress> = Map(),
+  latest: Posting = Posting { district: :wicket, day: 1 },
+  subtracts: Bool = true,
+}
+
 Career is Json
 
 live career = storage.slot("career", Career {})
+
+// The shift in which the player last made a move.
+pub live latest = @career.value.latest
 
 // Whether the notebook subtracts trips, or leaves that to the player.
 pub live subtracts = @career.value.subtracts
@@ -28,5 +37,27 @@ pub fn progress(posting: Posting) -> Progress {
 }
 
 pub fn change(posting: Posting, make_change: pure fn(edit Progress)) {
-  @career.change(it => make_change(edit it.shifts.get_or_insert(posting.key(), Progress())))
+  @career.change(it => {
+    make_change(edit it.shifts.get_or_insert(posting.key(), Progress()))
+    it.latest = posting
+  })
+}
+
+// The first day in this district whose shift isn't over.
+pub fn next_posting(district: District) -> Posting {
+  var posting = Posting { district, day: 1 }
+  while progress(posting).is_over() { posting.day += 1 }
+  posting
+}
+
+// It's none until a shift there is over.
+pub fn most_stamps(district: District) -> Int? {
+  var counts = List<Int>()
+  for key, shift in @career.value.shifts {
+    if key.starts_with("{district.name}-") and shift.outcome is some(outcome) {
+      counts.push(outcome.verdict.stamps.size)
+    }
+  }
+
+  counts.max()
 }

@@ -1,0 +1,50 @@
+// The dialog in which a shift is chosen.
+import widgets/dialog { Dialog }
+import ../atlas/district { District, Plan }
+import ../atlas/point { map_height, map_width }
+import ../rules/verdict { Stamp }
+import ../state/saved { Posting }
+
+pub view DistrictDialog(on.close) {
+  <Dialog class="districts" aria-label="Choose a district" on.close={on.close()}>
+    <h2>"Where to next?"</h2>
+    <p class="muted">"Each district has new jams on every day that you work there."</p>
+    <nav>
+      for district in District.all {
+        posting = saved.next_posting(district)
+        <PostingLink class="district" posting={posting} on.click={on.close()}>
+          <Thumbnail plan={district.plan()}/>
+          <Summary posting={posting}/>
+        </PostingLink>
+      }
+    </nav>
+    <button on.click={on.close()}>"Close"</button>
+  </Dialog>
+}
+
+pub view PostingLink(posting: Posting, children: view(), ...a) {
+  <a href="?district={posting.district.name}&day={posting.day}" ...>children()</a>
+}
+
+view Summary(posting: Posting) {
+  district = posting.district
+
+  <span class="summary">
+    <strong>"{district.title}, day {posting.day}"</strong>
+    <span>{district.blurb}</span>
+    <small class="muted">
+      "{district.plan().town.streets.size} streets · {district.jam_count} jams"
+      if saved.most_stamps(district) is some(count) { " · best {count} of {Stamp.all.size} stamps" }
+    </small>
+  </span>
+}
+
+view Thumbnail(plan: Plan) {
+  <svg viewBox="0 0 {map_width} {map_height}" aria-hidden="true">
+    <polyline points={plan.river.map(point => point.svg()).join(" ")}/>
+    for street in 0..plan.town.streets.size {
+      (from, to) = plan.ends(street)
+      <line x1={from.x} y1={from.y} x2={to.x} y2={to.y}/>
+    }
+  </svg>
+}
