@@ -1,3 +1,4 @@
+import widgets/dialog { ConfirmDialog }
 import widgets/toasts { ToastList }
 import widgets/tooltips { Tooltips }
 import ./atlas/district { District }
@@ -51,5 +52,6 @@ view Desk(posting: Posting) {
     <Sidebar game={@shift} pen={@drawing} section={edit @section}/>
     <Tooltips/>
     <ToastList/>
+    <ConfirmDialog/>
   </div>
 }

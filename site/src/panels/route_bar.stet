@@ -7,6 +7,7 @@ import ../state/game { game }
 import ../state/pen { pen }
 import ../state/rider { rider }
 import ../wording
+import ./hint { HintButton }
 import ./stopwatch { Stopwatch }
 
 pub view RouteBar(game: game, pen: pen, rider: rider, on.send) {
@@ -22,6 +23,7 @@ pub view RouteBar(game: game, pen: pen, rider: rider, on.send) {
 
 view Tools(game: game, pen: pen, on.send) {
   <div class="tools">
+    if pen.is_round_trip { <HintButton game={game} pen={pen}/> }
     <button
       class="ghost icon"
       aria-label="Undo"

@@ -27,6 +27,7 @@ pub helper game(posting: Posting, rider: rider) {
   pub live customer = @shift.customer
   pub live notebook = write_up(@shift.puzzle, @returned, saved.subtracts)
   pub live outcome = if rider.is_out { none } else { @progress.outcome }
+  pub live had_hint = @progress.had_hint
   pub live is_over = @progress.is_over()
   pub live is_open = not rider.is_out and not @is_over
   pub live can_send = @is_open and @progress.can_send()
@@ -64,6 +65,13 @@ pub helper game(posting: Posting, rider: rider) {
   pub fn pencil(street: Int, delay: Delay?) {
     saved.change(posting, it => it.pencil(street, delay))
   }
+
+  // The old hand always subtracts, even if the player's notebook doesn't.
+  pub fn suggestion() -> List<Int>? {
+    old_hand.suggest(write_up(@shift.puzzle, @returned, true), @district.jam_count, @repertoire)
+  }
+
+  pub fn take_hint() { saved.change(posting, it => it.take_hint()) }
 
   pub fn promise(route: List<Int>, minutes: Int) {
     if not @is_open { return }
