@@ -1,7 +1,9 @@
 import widgets/dialog { ConfirmDialog }
+import widgets/shortcuts
 import widgets/toasts { ToastList }
 import widgets/tooltips { Tooltips }
 import ./atlas/district { District }
+import ./keys
 import ./map/town_map { TownMap }
 import ./panels/masthead { Masthead }
 import ./panels/route_bar { RouteBar }
@@ -30,6 +32,7 @@ view NotFound() at else {
 
 view Desk(posting: Posting) {
   var section = if saved.progress(posting).is_over() { Section.delivery } else { Section.trips }
+  var listener = shortcuts.Listener()
 
   live courier = rider.rider()
   live shift = game(posting, @courier)
@@ -41,7 +44,19 @@ view Desk(posting: Posting) {
     @drawing.set([])
   }
 
-  <div class="desk">
+  fn press(event: KeyEvent) {
+    if @shift.is_over { return }
+    move = @listener.press(event, keys.commands(@shift.town)) else return
+    match move {
+      :pick(corner) => @drawing.pick(corner)
+      :complete => @drawing.complete()
+      :undo => @drawing.undo()
+      :clear => @drawing.set([])
+      :send => send()
+    }
+  }
+
+  <div class="desk" on.keydown={press(event)}>
     <Masthead posting={posting}/>
     <main>
       <div class="map-room">

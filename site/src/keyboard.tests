@@ -1,0 +1,33 @@
+import test_tabs { css, open_tab, wait }
+import ./playing { report }
+
+with test_tabs
+
+test "a trip can be drawn, mended and sent from the keyboard, but only once" {
+  tab = open_tab("/")
+  for key in ["c", "shift+backspace", "a", "d", "backspace", "z", "b", "shift+enter"] {
+    tab.press(key)
+  }
+
+  expect report(tab) == ["Usually 5 min", "2 of at most 16 streets"]
+  for key in [".", "shift+enter", "shift+enter"] { tab.press(key) }
+  wait(5s)
+  expect report(tab)[0] == "Trip 1 took 7 min, on time"
+}
+
+test "keys in the time field don't draw, and a delivery can't be sent as a trip" {
+  tab = open_tab("/")
+  tab.click("Delivery")
+  for key in ["a", "g", "shift+enter"] { tab.press(key) }
+  for key in ["backspace", "b"] { tab.press_in("Minutes after 5:00 pm", key) }
+  expect report(tab) == ["Usually 12 min", "3 of at most 16 streets"]
+}
+
+test "the help lists the keys, which do nothing behind it" {
+  tab = open_tab("/")
+  tab.click("How to play")
+  expect tab.has_text(css("dialog"), "Take back a street")
+  tab.press("a")
+  tab.click("Back to work")
+  expect report(tab)[0] == "Draw a round trip."
+}

@@ -1,0 +1,24 @@
+import widgets/shortcuts { Command }
+import ./rules/town { Town, corner_letter, corner_name }
+
+pub type Move = pick(Int) | complete | undo | clear | send
+
+pub fn common() -> List<Command<Move>> {
+  [
+    Command { id: Move.complete, label: "Head home, or to the customer", keys: "." },
+    Command { id: Move.undo, label: "Take back a street", keys: "backspace" },
+    Command { id: Move.clear, label: "Clear the route", keys: "shift+backspace" },
+    Command { id: Move.send, label: "Send the rider", keys: "shift+enter" },
+  ]
+}
+
+// Each corner's letter rides to it.
+pub fn commands(town: Town) -> List<Command<Move>> {
+  var all = common()
+  for corner in 1..town.corner_count {
+    keys = corner_letter(corner).lower_ascii()
+    all.push(Command { id: Move.pick(corner), label: "Ride to {corner_name(corner)}", keys })
+  }
+
+  all
+}

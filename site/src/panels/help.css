@@ -1,0 +1,3 @@
+.help { width: 38rem; background: var(--paper); }
+h2 { outline: none; }
+p { color: var(--foreground); }

@@ -1,0 +1,36 @@
+import widgets/dialog { Dialog }
+import widgets/shortcuts
+import ../keys
+import ../rules/puzzle { max_delay, max_trips }
+import ../rules/route { max_streets }
+
+pub view HelpDialog(on.close) {
+  <Dialog class="help" aria-label="How to play" on.close={on.close()}>
+    <h2 tabindex="-1" autofocus>"How to play"</h2>
+    <p>
+      <b>"Riders"</b>
+      " start and end at the depot. They never turn straight back, they obey the one-way arrows, and "
+      "they ride at most {max_streets} streets. A street that's ridden twice counts twice. "
+      "A shift has {max_trips} riders."
+    </p>
+    <p>
+      <b>"Jams"</b>
+      " add 1 to {max_delay} minutes in either direction, all day. They're only ever where round trips "
+      "can single them out, so two streets that meet at a lone bend are always clear."
+    </p>
+    <p>
+      <b>"The notebook"</b>
+      " inks a street once the totals force its delay. You also know how many jams there are, so you "
+      "can often get there first. Click a street's sign to pencil it in. A street with no label "
+      "counts as clear."
+    </p>
+    <p>
+      <b>"Par"</b>
+      " is how many trips the depot's old hand needed to ink the same jams. Once yours are labeled, "
+      "open Delivery, draw the quickest way to the parcel pin, and promise the exact minute."
+    </p>
+    <p><b>"Keys."</b> " Type a corner's letter to ride to it."</p>
+    <shortcuts.Sheet commands={keys.common()}/>
+    <button class="primary" on.click={on.close()}>"Back to work"</button>
+  </Dialog>
+}
