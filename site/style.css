@@ -28,6 +28,7 @@
     --added: #a57de8;
     --subtracted: #f59a23;
     --shade: #232d40;
+    --border: #364158;
   }
 }
 

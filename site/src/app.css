@@ -1,5 +1,6 @@
 .desk { display: grid; grid-template-columns: minmax(0, 1fr); gap: 0.6rem; padding: 0.6rem 0.4rem; }
 main { display: grid; grid-template-columns: minmax(0, 1fr); gap: inherit; }
+.map-room { border-radius: 10px; background: var(--land); box-shadow: var(--lift); overflow: clip; }
 .lost { max-width: 30rem; margin: 20vh auto; }
 
 /* With room to spare, everything fits the window, and the map is as large as that allows. */

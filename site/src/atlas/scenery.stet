@@ -24,7 +24,7 @@ pub fn Scenery.new(plan: Plan) -> Scenery {
     }
   }
 
-  for _ in 0..900 { scenery.plant_tree(plan, edit rng) }
+  for _ in 0..1200 { scenery.plant_tree(plan, edit rng) }
   scenery
 }
 
@@ -52,7 +52,8 @@ fn Scenery.build_row(
 }
 
 fn Scenery.plant_tree(edit self, plan: Plan, edit rng: random.Rng) {
-  center = Point(map_width * rng.float(), map_height * rng.float())
+  // Some stand just off the map, for a frame that's a little larger than it.
+  center = Point(map_width * (1.2 * rng.float() - 0.1), map_height * (1.2 * rng.float() - 0.1))
   radius = 6.0 + 6.0 * rng.float()
   is_wanted = is_in_park(plan, center) or rng.chance(0.3)
   if is_wanted and @has_room(plan, center, radius) { @trees.push(Tree { center, radius }) }

@@ -37,8 +37,8 @@
 
 .customer {
   position: absolute;
-  bottom: 62%;
-  left: 62%;
+  bottom: 78%;
+  left: 78%;
   display: flex;
   padding: 0.2em;
   border: 0.08em solid var(--navy);

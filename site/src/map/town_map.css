@@ -5,13 +5,7 @@
   user-select: none;
 }
 
-.ground {
-  display: block;
-  width: 100%;
-  border-radius: 10px;
-  background: var(--land);
-  box-shadow: var(--lift);
-}
+.ground { display: block; width: 100%; overflow: visible; }
 
 /* What moves has its own layer, so that the landscape isn't painted again for every frame. */
 .traffic { position: absolute; inset: 0; width: 100%; will-change: transform; }

@@ -8,7 +8,10 @@ pub view Briefing(jam_count: Int) {
       "Each sign gives a street's usual minutes. A jam adds 1 to {max_delay} more, every time it's ridden."
     </p>
     <ol>
-      <li><b>"Send riders on round trips."</b> " All that you get back is the total time."</li>
+      <li>
+        <b>"Send riders on round trips."</b>
+        " They can't turn straight back, and all that they bring you is the total time."
+      </li>
       <li>
         <b>"Subtract."</b>
         " If one trip is 7 late, and another with one more street is 9 late, that street costs 2."

@@ -1,4 +1,4 @@
-.districts { background: var(--paper); }
+.districts { width: 32rem; background: var(--paper); }
 nav { display: grid; }
 
 .district {

@@ -16,12 +16,13 @@ pub view HelpDialog(on.close) {
     <p>
       <b>"Jams"</b>
       " add 1 to {max_delay} minutes in either direction, all day. They're only ever where round trips "
-      "can single them out, so two streets that meet at a lone bend are always clear."
+      "can single them out, "
+      "so if just two streets meet at a lettered corner, both are clear."
     </p>
     <p>
       <b>"The notebook"</b>
-      " inks a street once the totals force its delay. You also know how many jams there are, so you "
-      "can often get there first. Click a street's sign to pencil it in. A street with no label "
+      " inks a street only when the totals force its delay. You also know how many jams there are, "
+      "so you can often get there first. Click a street's sign to pencil it in. A street with no label "
       "counts as clear."
     </p>
     <p>
