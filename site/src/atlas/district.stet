@@ -8,12 +8,18 @@ import ./twin_bridges
 
 // `corners` has the depot's place on the map, and then A's, B's and so on. The river runs through
 // its points, and a park lies round each of its own.
-pub data Plan { town: Town, corners: List<Point>, river: List<Point> = [], parks: List<Point> = [] }
+pub data Plan {
+  town: Town,
+  corners: List<Point>,
+  river: List<Point> = [],
+  parks: List<Point> = [],
+  size: Point = Point(1000, 680),
+}
 
 pub table District | title: Str         | jam_count: Int | customer: Str       | blurb: Str {
   wicket           | "Little Wicket"    | 2              | "Mrs. Pennywhistle" | "A village to learn the job in."
   circus           | "Market Circus"    | 2              | "Chef Okonkwo"      | "The inner ring only runs clockwise."
-  bridges          | "Twin Bridges"     | 3              | "Dr. Lindqvist"     | "Every trip east crosses the river twice."
+  bridges          | "Twin Bridges"     | 3              | "Dr. Lindqvist"     | "Whoever crosses has to cross back."
   heights          | "Gridlock Heights" | 3              | "Judge Amari"       | "A tidy grid, with untidy one-way streets."
   port             | "Port Snarl"       | 4              | "Captain Reyes"     | "The whole waterfront, at rush hour."
 }
@@ -26,6 +32,21 @@ pub fn District.plan(self) -> read Plan {
     :heights => gridlock_heights.plan
     :port => port_snarl.plan
   }
+}
+
+// The same plan after a quarter turn, which suits a phone. The depot ends up near the thumb.
+pub fn Plan.upright(self) -> Plan {
+  Plan {
+    town: @town,
+    corners: @turned(@corners),
+    river: @turned(@river),
+    parks: @turned(@parks),
+    size: Point(@size.y, @size.x),
+  }
+}
+
+fn Plan.turned(self, points: [Point]) -> List<Point> {
+  points.map(point => Point(point.y, @size.x - point.x))
 }
 
 pub fn Plan.ends(self, street: Int) -> (Point, Point) {

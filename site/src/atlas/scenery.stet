@@ -1,7 +1,7 @@
 // Houses and trees are only decoration. They're scattered wherever a plan has room for them.
 import random
 import ./district { Plan }
-import ./point { Point, map_height, map_width }
+import ./point { Point }
 
 pub const roof_colors = 3
 
@@ -53,7 +53,7 @@ fn Scenery.build_row(
 
 fn Scenery.plant_tree(edit self, plan: Plan, edit rng: random.Rng) {
   // Some stand just off the map, for a frame that's a little larger than it.
-  center = Point(map_width * (1.2 * rng.float() - 0.1), map_height * (1.2 * rng.float() - 0.1))
+  center = Point(plan.size.x * (1.2 * rng.float() - 0.1), plan.size.y * (1.2 * rng.float() - 0.1))
   radius = 6.0 + 6.0 * rng.float()
   is_wanted = is_in_park(plan, center) or rng.chance(0.3)
   if is_wanted and @has_room(plan, center, radius) { @trees.push(Tree { center, radius }) }

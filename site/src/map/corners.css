@@ -11,7 +11,7 @@
   border-radius: 50%;
   background: var(--paper);
   color: var(--route);
-  font: 700 max(10px, 1.6cqw) / 1 var(--font-sans);
+  font: 700 max(11.5px, 1.6cqw) / 1 var(--font-sans);
   cursor: pointer;
   pointer-events: auto;
   touch-action: none;
@@ -29,7 +29,7 @@
   border-radius: 0.45em;
   background: var(--gold);
   color: var(--navy);
-  font-size: max(15px, 2.7cqw);
+  font-size: max(17px, 2.7cqw);
 }
 
 .corner[aria-current] { box-shadow: 0 0 0 0.7cqw color-mix(in srgb, var(--route) 30%, transparent); }

@@ -1,7 +1,7 @@
 // The corners are buttons, which draw a route as they're clicked or dragged across.
 import icons { Icon }
 import ../atlas/district { Plan }
-import ../atlas/point { Point, map_width }
+import ../atlas/point { Point }
 import ../rules/town { corner_letter, corner_name, depot }
 import ../state/pen { pen }
 import ./pin { Pin }
@@ -14,7 +14,7 @@ pub view Corners(plan: Plan, pen: pen, customer: Int, is_locked: Bool, edit hove
 
   fn drag(event: PointerEvent) {
     last = @dragged_over else return
-    scale = map_width / event.width
+    scale = plan.size.x / event.width
     pointer = Point(event.x * scale, event.y * scale)
     corner = plan.corners.find_where(place => place.distance(pointer) < drag_reach) else return
     if corner == last { return }
@@ -35,7 +35,7 @@ pub view Corners(plan: Plan, pen: pen, customer: Int, is_locked: Bool, edit hove
     on.pointercancel={@dragged_over = none}
   >
     for corner, place in plan.corners key corner {
-      <Pin at={place}>
+      <Pin plan={plan} at={place}>
         <button
           class="plain corner"
           class.depot={corner == depot}

@@ -1,15 +1,15 @@
 // The river, the houses and the trees. Each kind is one path, since there are hundreds of them.
-import ../atlas/district { District }
+import ../atlas/district { Plan }
 import ../atlas/point { Point }
 import ../atlas/scenery { House, Scenery, Tree, roof_colors }
 
-pub view Landscape(district: District) {
-  live scenery = Scenery(district.plan())
-  live river = curve(district.plan().river)
+pub view Landscape(plan: Plan) {
+  live scenery = Scenery(plan)
+  live river = curve(plan.river)
   live crowns = @scenery.trees.map(crown).join("")
 
   <g>
-    for i, park in district.plan().parks key i {
+    for i, park in plan.parks key i {
       <circle class="park" cx={park.x} cy={park.y} r="85"/>
     }
     <path class="bank" d={@river}/>

@@ -10,7 +10,7 @@
   border-radius: 0.35em;
   background: var(--paper);
   color: var(--foreground);
-  font: 700 var(--sign-size, max(10.5px, 1.65cqw)) / 1.1 var(--font-sans);
+  font: 700 var(--sign-size, max(11.5px, 1.65cqw)) / 1.1 var(--font-sans);
   text-align: center;
   white-space: nowrap;
 }

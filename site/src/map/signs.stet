@@ -12,7 +12,7 @@ import ./pin { Pin }
 pub view Signs(game: game) {
   for id, street in game.town.streets key id {
     known = game.labels[id]
-    <Pin at={game.plan.middle(id)}>
+    <Pin plan={game.plan} at={game.plan.middle(id)}>
       if known.is_certain() {
         <span
           role="img"

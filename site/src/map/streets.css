@@ -22,3 +22,7 @@
 @keyframes creep {
   40%, to { stroke-dashoffset: -23; }
 }
+
+@media (max-width: 600px) {
+  .name { font-size: 19px; }
+}

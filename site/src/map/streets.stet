@@ -1,9 +1,7 @@
-import ../atlas/district { District, Plan }
+import ../atlas/district { Plan }
 import ../rules/label { Label }
 
-pub view Streets(district: District, labels: [Label]) {
-  plan = district.plan()
-
+pub view Streets(plan: Plan, labels: [Label]) {
   for street in 0..plan.town.streets.size {
     <path class="curb" d={line(plan, street)}/>
   }

@@ -1,4 +1,3 @@
-import ../atlas/point { map_height, map_width }
 import ../state/game { game }
 import ../state/pen { pen }
 import ../state/rider { rider }
@@ -13,11 +12,11 @@ pub view TownMap(game: game, pen: pen, rider: rider) {
   var hovered: Int? = none
 
   <div class="map" role="group" aria-label="Map of {game.district.title}">
-    <svg class="ground" viewBox="0 0 {map_width} {map_height}" aria-hidden="true">
-      <Landscape district={game.district}/>
+    <svg class="ground" viewBox="0 0 {game.plan.size.svg()}" aria-hidden="true">
+      <Landscape plan={game.plan}/>
     </svg>
-    <svg class="traffic" viewBox="0 0 {map_width} {map_height}" aria-hidden="true">
-      <Streets district={game.district} labels={game.labels}/>
+    <svg class="traffic" viewBox="0 0 {game.plan.size.svg()}" aria-hidden="true">
+      <Streets plan={game.plan} labels={game.labels}/>
       <Trail plan={game.plan} route={rider.route} purpose={:preview}/>
       <Trails game={game} pen={pen} hovered={@hovered}/>
     </svg>

@@ -1,7 +1,6 @@
 // The dialog in which a shift is chosen.
 import widgets/dialog { Dialog }
 import ../atlas/district { District, Plan }
-import ../atlas/point { map_height, map_width }
 import ../rules/verdict { Stamp }
 import ../state/saved { Posting }
 
@@ -40,7 +39,7 @@ view Summary(posting: Posting) {
 }
 
 view Thumbnail(plan: Plan) {
-  <svg viewBox="0 0 {map_width} {map_height}" aria-hidden="true">
+  <svg viewBox="0 0 {plan.size.svg()}" aria-hidden="true">
     <polyline points={plan.river.map(point => point.svg()).join(" ")}/>
     for street in 0..plan.town.streets.size {
       (from, to) = plan.ends(street)

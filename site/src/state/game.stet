@@ -5,6 +5,7 @@ import ../rules/shift { deal, write_up }
 import ../rules/verdict { Promise }
 import ./rider { rider }
 import ./saved { Posting }
+import ./screen
 
 // One shift as it's being played. A move is saved at once, but what it found out isn't shown until
 // the rider is back.
@@ -13,8 +14,8 @@ pub helper game(posting: Posting, rider: rider) {
 
   pub live district = posting.district
   pub live day = posting.day
-  pub live plan = @district.plan()
-  pub live town = @plan.town
+  pub live plan = if screen.is_upright { @district.plan().upright() } else { @district.plan() }
+  pub live town = @district.plan().town
 
   live repertoire = old_hand.repertoire(@town)
   live shift = deal(@town, @district.jam_count, @repertoire, posting.seed())
