@@ -33,7 +33,7 @@
 }
 
 h2, h3 { font-family: var(--font-heading); }
-body { background: light-dark(var(--navy), #0b101a); }
+html, body { background: light-dark(var(--navy), #0b101a); }
 .late { color: var(--jam); }
 .on-time { color: var(--clear); }
 

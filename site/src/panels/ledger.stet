@@ -12,7 +12,7 @@ pub Line is fields.Fields
 pub view Ledger(game: game) {
   live columns = [
     data_table.column("street", "Street", width: 118),
-    data_table.column("delay", "Delay", width: 76),
+    data_table.column("delay", "Delay", width: 84),
     data_table.column("working", "Forced by", sortable: false),
   ]
   live lines = List.filled_by(game.town.streets.size, id => Line {

@@ -58,8 +58,6 @@ pub fn Puzzle.new(town: Town, delays: [Int], routes: [List<Int>]) -> Puzzle? {
   Puzzle { town, delays, survey: notebook.trips }
 }
 
-pub fn Puzzle.jam_count(self) -> Int { @delays.count(delay => delay > 0) }
-
 pub fn Puzzle.par(self) -> Int { @survey.size }
 
 // Times a rider. It's none unless the route is a legal round trip.

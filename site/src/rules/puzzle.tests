@@ -5,7 +5,7 @@ fn puzzle_of(delays: [Int]) -> Puzzle? { Puzzle(hamlet, delays, old_hand.reperto
 test "a jam may go on a street that round trips can single out" {
   jammed = each(0, 1, 3)
   puzzle = puzzle_of(List.filled_by(7, street => if street == jammed { 4 } else { 0 }))
-  expect puzzle?.jam_count() == 1
+  expect puzzle?.delays[jammed] == 4
 }
 
 // Five and Six meet at a bend. A rider who reaches C by Four can only leave by Two.

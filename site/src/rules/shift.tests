@@ -8,7 +8,8 @@ test "each district deals its number of jams, which can be found in par" {
   routes = repertoire(town)
   for seed in 1..=25 {
     puzzle = deal(town, district.jam_count, routes, seed).puzzle
-    expect puzzle.jam_count() == district.jam_count and puzzle.delays.all(delay => delay <= 9)
+    expect puzzle.delays.count(delay => delay > 0) == district.jam_count
+    expect puzzle.delays.all(delay => delay <= 9)
     notebook = write_up(puzzle, puzzle.survey.map(trip => trip.route), true)
     expect notebook.jams_found() == district.jam_count
 
