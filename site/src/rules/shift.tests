@@ -36,3 +36,32 @@ test "an illegal route is left out of the notebook" {
   notebook = write_up(puzzle, [[0, 0], [0, 1, 3], [99]], true)
   expect notebook.trips.map(trip => (trip.usual, trip.total)) == [(7, 11)]
 }
+
+// This is Bellman and Ford's method, and shares nothing with the search that it checks.
+fn fewest_minutes(town: Town, delays: [Int], goal: Int) -> Int {
+  var best = List.filled_by(town.corner_count, corner => if corner == 0 { 0 } else { 9999 })
+  for _ in 0..town.corner_count {
+    for id, street in town.streets {
+      minutes = street.minutes + delays[id]
+      best[street.to] = min(best[street.to], best[street.from] + minutes)
+      if not street.is_one_way {
+        best[street.from] = min(best[street.from], best[street.to] + minutes)
+      }
+    }
+  }
+
+  best[goal]
+}
+
+test "the quickest delivery can be ridden, and nothing beats it" {
+  district = each(District.all)
+  town = district.plan().town
+  routes = repertoire(town)
+  for seed in 1..=10 {
+    shift = deal(town, district.jam_count, routes, seed)
+    delays = shift.puzzle.delays
+    way = quickest(town, delays, shift.customer)
+    expect route.is_trip_to(town, way, shift.customer)
+    expect total_minutes(town, delays, way) == fewest_minutes(town, delays, shift.customer)
+  }
+}

@@ -1,0 +1,45 @@
+import test_tabs { css, open_tab }
+import ./playing { deliver, draw, report, send }
+
+with test_tabs
+
+fn career_with(routes: Str) -> Text { `{"shifts":{"wicket-1":{"routes":[` + routes + `]}}}` }
+
+test "when the riders run out, the page says so, and the delivery can still be made" {
+  tab = open_tab("/")
+  tab.store(:local, "career", career_with(List.filled(23, "[0,3,1]").join(",")))
+  send(tab, "BC*")
+  draw(tab, "BC*")
+  expect report(tab)[0] == "All 24 riders have been out." and tab.is_disabled("Send rider")
+  deliver(tab, "ADG", 12)
+  expect tab.is_visible("To the minute!")
+}
+
+test "a save that's damaged doesn't stop the game" {
+  tab = open_tab("/")
+  tab.store(:local, "career", each("not json", career_with("[99,-1]")))
+  tab.reload()
+  send(tab, "AB*")
+  expect report(tab)[0] == "Trip 1 took 7 min, on time"
+}
+
+test "the game goes on when nothing can be saved" {
+  tab = open_tab("/")
+  tab.set_storage_full(true)
+  for corners in ["AB*", "BC*"] { send(tab, corners) }
+  expect report(tab)[0] == "Trip 2 took 6 min, on time"
+}
+
+test "a picked trip may be erased from another tab" {
+  tab = open_tab("/")
+  send(tab, "AB*")
+  tab.click(css(".trip"))
+  expect tab.count(css(".trail.added")) == 1
+  tab.store(:local, "career", career_with(""))
+  expect tab.count(css(".trail.added")) == 0 and tab.count(css(".road")) == 12
+}
+
+test "clicking at random breaks nothing" {
+  set_time_limit(120s)
+  open_tab(each("/", "/?district=circus")).run_random_steps(60)
+}
