@@ -1,4 +1,4 @@
-import test_tabs { css, open_tab }
+import test_tabs { css, open_tab, wait }
 import ./playing { deliver, draw, pencil, report, send }
 
 with test_tabs
@@ -68,4 +68,23 @@ test "a half-drawn trip and a half-drawn delivery are kept apart" {
   draw(tab, "B")
   tab.click("Trips")
   expect report(tab)[0] == "Usually 7 min"
+}
+
+test "the truth waits for the rider, and a second promise meanwhile is ignored" {
+  tab = open_tab("/")
+  tab.set_frame_rate(4)
+  tab.click("Delivery")
+  draw(tab, "CFG")
+  drawn = tab.attribute(css(".draft .line"), "d")
+  for minutes in ["11", "16"] {
+    tab.type("Minutes after 5:00 pm", minutes)
+    tab.press("enter")
+  }
+
+  expect tab.count(css(".headline, .cars")) == 0
+  wait(5s)
+  expect tab.is_visible("5 minutes late.") and tab.count(css(".headline, .cars")) == 3
+  expect tab.attribute(css(".draft .line"), "d") == drawn
+  tab.click("On to Market Circus")
+  expect tab.is_visible("Market Circus · day 1") and report(tab)[0] == "Draw a round trip."
 }
