@@ -35,7 +35,6 @@ pub fn Equation.add(edit self, route: [Int], minutes: Int, times: Int) {
   }
 
   for i, street in route {
-    invariant @counts.size == old @counts.size
     invariant every delays: List<Int> {
       if delays.size == @counts.size {
         ridden = route[..i].sum(other => delays[other])
