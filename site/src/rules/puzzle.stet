@@ -3,8 +3,8 @@
 import ./deduction { deduce }
 import ./notebook { Notebook, Trip, explains }
 import ./old_hand
-import ./route { is_round_trip, total_minutes, usual_minutes }
-import ./town { Town }
+import ./route { is_legal, is_round_trip, total_minutes, usual_minutes }
+import ./town { Town, depot }
 
 pub const max_delay = 9
 pub const max_trips = 24
@@ -19,7 +19,7 @@ pub spec fn are_delays(delays: [Int], town: Town) -> Bool {
 pub spec fn is_true_trip(trip: Trip, town: Town, delays: [Int]) -> Bool {
   delays.size == town.streets.size
     and trip.route.all(street => 0 <= street < delays.size)
-    and is_round_trip(town, trip.route)
+    and is_legal(town, trip.route, depot)
     and trip.usual == trip.route.sum(street => town.streets[street].minutes)
     and trip.total == trip.usual + trip.route.sum(street => delays[street])
 }
