@@ -1,5 +1,5 @@
 import test_tabs { css, open_tab, wait }
-import ./playing { deliver, draw, pencil, report, send }
+import ./playing { career_with, deliver, draw, pencil, report, send }
 
 with test_tabs
 
@@ -15,6 +15,18 @@ test "a perfect shift earns all four stamps" {
     == ["To the minute!", "You promised 5:12 pm, and the bell rang at 5:12 pm."]
   expect tab.count(css(".stamps .earned")) == 4
   expect tab.texts(css(".answers li"))[0] == "The Green was +6 as you said"
+}
+
+test "par's stamp is earned after 7 trips, and not after 8" {
+  (trip_count, stamp_count) = each((7, 4), (8, 3))
+  tab = open_tab("/")
+  tab.store(:local, "career", career_with(List.filled(trip_count - 1, "[0,3,1]").join(",")))
+  send(tab, "BC*")
+  pencil(tab, "The Green", "+6")
+  pencil(tab, "Orchard Way", "+5")
+  deliver(tab, "ADG", 12)
+  expect tab.texts(css(".tally dd"))[0] == "{trip_count} / par 7"
+  expect tab.count(css(".stamps .earned")) == stamp_count
 }
 
 test "a broken promise shows the truth on the map, and leaves the notebook alone" {

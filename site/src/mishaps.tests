@@ -1,9 +1,7 @@
 import test_tabs { css, open_tab }
-import ./playing { deliver, draw, report, send }
+import ./playing { career_with, deliver, draw, report, send }
 
 with test_tabs
-
-fn career_with(routes: Str) -> Text { `{"shifts":{"wicket-1":{"routes":[` + routes + `]}}}` }
 
 test "when the riders run out, the page says so, and the delivery can still be made" {
   tab = open_tab("/")

@@ -39,3 +39,6 @@ pub fn deliver(tab: BrowserTab, corners: Str, minutes: Int) {
   tab.click("Promise 5:{minutes.zero_pad(2)} pm")
   wait(5s)
 }
+
+// What's saved once these routes have been sent.
+pub fn career_with(routes: Str) -> Text { `{"shifts":{"wicket-1":{"routes":[` + routes + `]}}}` }

@@ -1,10 +1,10 @@
 // What a player has done in one shift. It's all that's saved, since the rest follows from it.
 import json { Json }
 import ./puzzle { Delay, max_trips }
-import ./route { is_round_trip, is_trip_to }
+import ./route { is_legal, is_round_trip, is_trip_to }
 import ./shift { Shift }
-import ./town { Town }
-import ./verdict { Promise, Verdict, judge }
+import ./town { Town, depot }
+import ./verdict { Promise, Verdict, is_fair, judge }
 
 pub data Mark { street: Int, delay: Delay }
 pub Mark is Json
@@ -32,14 +32,18 @@ pub fn Progress.penciled(self, street: Int) -> Delay? {
 }
 
 pub fn Progress.send(edit self, town: Town, route: [Int]) {
-  claim if old @is_over() { identical(self, old self) }
+  spec is_sent = old @outcome is none and old @routes.size < 24 and is_legal(town, route, depot)
+  claim if is_sent { @routes == old @routes + [route] } else { identical(self, old self) }
+  claim identical(self, Progress { ..old self, routes: @routes })
 
   if @can_send() and is_round_trip(town, route) { @routes.push(route) }
 }
 
 // A delay of none rubs the mark out.
 pub fn Progress.pencil(edit self, street: Int, delay: Delay?) {
-  claim if old @is_over() { identical(self, old self) }
+  claim if old @outcome is none { @penciled(street) == delay } else { identical(self, old self) }
+  claim every other: Int { other == street or @penciled(other) == old @penciled(other) }
+  claim identical(self, Progress { ..old self, marks: @marks })
 
   if @is_over() { return }
   @marks.retain(mark => mark.street != street)
@@ -47,14 +51,24 @@ pub fn Progress.pencil(edit self, street: Int, delay: Delay?) {
 }
 
 pub fn Progress.take_hint(edit self) {
-  claim if old @is_over() { identical(self, old self) }
+  claim if old @outcome is none { @had_hint } else { identical(self, old self) }
+  claim identical(self, Progress { ..old self, had_hint: @had_hint })
 
   if not @is_over() { @had_hint = true }
 }
 
 // The jams are shown after a promise, so there's no second try.
 pub fn Progress.promise(edit self, shift: Shift, promise: Promise) {
-  claim if old @is_over() { identical(self, old self) }
+  spec is_taken =
+    old @outcome is none and is_legal(shift.puzzle.town, promise.route, shift.customer)
+  claim if not is_taken { identical(self, old self) }
+  claim if is_taken {
+    @outcome is some(outcome)
+      and outcome.promise == promise
+      and is_fair(outcome.verdict, shift, promise, @routes.size, @had_hint)
+  }
+
+  claim identical(self, Progress { ..old self, outcome: @outcome })
 
   if @is_over() or not is_trip_to(shift.puzzle.town, promise.route, shift.customer) { return }
   @outcome = Outcome { promise, verdict: judge(shift, promise, @routes.size, @had_hint) }

@@ -1,6 +1,6 @@
 // How a shift is judged, once the customer has been given a time.
 import json { Json }
-import ./route { total_minutes }
+import ./route { is_trip_to, total_minutes }
 import ./shift { Shift, quickest }
 
 // `labels` has the delay that the player's map showed for each street when they promised.
@@ -19,12 +19,27 @@ pub Stamp is Json
 pub data Verdict { minutes: Int, best_minutes: Int, stamps: List<Stamp> }
 pub Verdict is Json
 
+// Whether the verdict has the delivery's real minutes, and just the stamps that were earned.
+pub spec fn is_fair(
+  verdict: Verdict,
+  shift: Shift,
+  promise: Promise,
+  trip_count: Int,
+  had_hint: Bool,
+) -> Bool {
+  (town, delays) = (shift.puzzle.town, shift.puzzle.delays)
+  is_within_par = trip_count <= shift.puzzle.survey.size
+  promise.route.all(id => 0 <= id < delays.size)
+    and verdict.minutes == promise.route.sum(id => town.streets[id].minutes + delays[id])
+    and verdict.stamps.has(:kept) == (promise.minutes == verdict.minutes)
+    and verdict.stamps.has(:jams) == (promise.labels == delays)
+    and verdict.stamps.has(:quickest) == (verdict.minutes == verdict.best_minutes)
+    and verdict.stamps.has(:par) == (promise.labels == delays and is_within_par and not had_hint)
+}
+
 pub fn judge(shift: Shift, promise: Promise, trip_count: Int, had_hint: Bool) -> Verdict {
-  spec puzzle_streets = shift.puzzle.town.streets
-  spec real_minutes = promise.route.sum(id => puzzle_streets[id].minutes + shift.puzzle.delays[id])
-  claim result.minutes == real_minutes
-  claim result.stamps.has(:kept) == (promise.minutes == real_minutes)
-  claim result.stamps.has(:jams) == (promise.labels == shift.puzzle.delays)
+  require is_trip_to(shift.puzzle.town, promise.route, shift.customer)
+  claim is_fair(result, shift, promise, trip_count, had_hint)
 
   (town, delays) = (shift.puzzle.town, shift.puzzle.delays)
   minutes = total_minutes(town, delays, promise.route)
