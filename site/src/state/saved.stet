@@ -14,6 +14,13 @@ pub fn Posting.key(self) -> Text { "{@district.name}-{@day}" }
 
 pub fn Posting.seed(self) -> Int { 1000 * @day + Int(@district) }
 
+// No two shifts are dealt from one seed, or saved in one place.
+pub proof fn postings_are_kept_apart(a: Posting, b: Posting) {
+  require a != b
+  claim a.seed() != b.seed()
+  claim a.key() != b.key()
+}
+
 data Career {
   shifts: Map<Text, Progress> = Map(),
   latest: Posting = Posting { district: :wicket, day: 1 },

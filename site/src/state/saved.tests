@@ -1,17 +1,46 @@
 import ../rules/old_hand { repertoire }
-import ../rules/shift { deal }
+import ../rules/shift { Shift, deal }
 
-// Saved shifts and shared links name only a district and a day. If this test fails, they've all
-// been given different jams.
-test "a district's first day has the jams, the customer and the par that it always had" {
-  dealt = District.all.map(district => {
-    town = district.plan().town
-    shift = deal(town, district.jam_count, repertoire(town), Posting { district, day: 1 }.seed())
+fn shift_on(district: District, day: Day) -> Shift {
+  town = district.plan().town
+  deal(town, district.jam_count, repertoire(town), Posting { district, day }.seed())
+}
+
+// Each district's jams, customer and par.
+fn dealt_on(day: Day) -> List<(Text, Int, Int)> {
+  District.all.map(district => {
+    shift = shift_on(district, day)
     (shift.puzzle.delays.map(delay => "{delay}").join(""), shift.customer, shift.puzzle.par())
   })
+}
 
-  expect dealt == [
+// Saved shifts and shared links name only a district and a day. If either of these two tests fails,
+// they've been given different jams.
+test "a district's first day has the jams, the customer and the par that it always had" {
+  expect dealt_on(1) == [
     ("000000650000", 7, 7), ("000000040000000900", 3, 7), ("000001000000800002", 7, 7),
     ("000000100000000000830000", 4, 8), ("04500080000000900000000000000", 4, 12),
   ]
+}
+
+test "its second day and its last have theirs too" {
+  expect dealt_on(2) == [
+    ("020000020000", 7, 6), ("000000000800700000", 3, 7), ("080000000000003004", 8, 7),
+    ("050000000000600000000100", 3, 12), ("00000070000000002900000500000", 9, 11),
+  ]
+  expect dealt_on(99_999) == [
+    ("000000410000", 7, 7),
+    ("000000000010000800", 4, 8),
+    ("000060001000000002", 7, 7),
+    ("000000070000100000000003", 4, 10),
+    ("00000200000000843000000000000", 13, 12),
+  ]
+}
+
+// Little Wicket's day 17 happens to have the jams of its day 3. README.md asks about that.
+test "no two of a district's first 16 days have the same jams" {
+  district = each(District.all)
+  var seen = Set<List<Int>>()
+  for day in 1..=16 { seen.add(shift_on(district, day).puzzle.delays) }
+  expect seen.size == 16
 }
