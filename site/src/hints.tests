@@ -1,21 +1,61 @@
-import test_tabs { css, open_tab }
+import test_tabs { BrowserTab, css, open_tab }
 import ./playing { deliver, pencil, report, send }
 
 with test_tabs
 
-test "following the old hand finds both jams in par, but not par's stamp" {
-  set_time_limit(120s)
-  tab = open_tab("/")
+// The trips by which the old hand set day 1's par.
+const par_trips: List<Text> = [
+  "Depot › A › D › G › F › C › Depot",
+  "Depot › C › F › E › B › A › Depot",
+  "Depot › A › D › E › F › C › Depot",
+  "Depot › C › B › E › D › A › Depot",
+  "Depot › B › E › F › G › D › E › B › Depot",
+  "Depot › A › D › G › F › E › D › A › Depot",
+  "Depot › C › B › A › Depot",
+]
+
+fn follow_hints(tab: BrowserTab) {
   for trip in 1..=7 {
     tab.click("Hint")
     if trip == 1 { tab.click("Draw me a trip") }
     send(tab, "")
   }
+}
 
+test "following the old hand finds both jams in par, but not par's stamp" {
+  set_time_limit(120s)
+  tab = open_tab("/")
+  follow_hints(tab)
+  expect tab.texts(css(".way")).reversed() == par_trips
   expect tab.texts(css(".tally dd")) == ["7 / par 7", "2 / 2"]
   expect tab.texts(css(".map .inked.jam")) == ["3+6", "4+5"]
   tab.click("Hint")
   expect tab.has_text(css(".toast"), "no more trips") and tab.is_disabled("Send rider")
+  deliver(tab, "ADG", 12)
+  expect tab.texts(css(".stamps li:not(.earned) small"))
+    == ["Label every jam within par, with no hints."]
+}
+
+test "the old hand subtracts even when the player's notebook doesn't" {
+  set_time_limit(120s)
+  tab = open_tab("/")
+  for target in ["Notebook", "Do the subtraction for me", "Trips"] { tab.click(target) }
+  follow_hints(tab)
+  expect tab.texts(css(".way")).reversed() == par_trips
+
+  // The player's notebook has inked no jam, but the old hand has both.
+  expect tab.texts(css(".tally dd")) == ["7 / par 7", "0 / 2"]
+  tab.click("Hint")
+  expect tab.has_text(css(".toast"), "no more trips") and tab.is_disabled("Send rider")
+}
+
+test "a hint costs par's stamp even if it's never sent, and the page is reloaded" {
+  tab = open_tab("/")
+  tab.click("Hint")
+  tab.click("Draw me a trip")
+  tab.reload()
+  pencil(tab, "The Green", "+6")
+  pencil(tab, "Orchard Way", "+5")
   deliver(tab, "ADG", 12)
   expect tab.texts(css(".stamps li:not(.earned) small"))
     == ["Label every jam within par, with no hints."]

@@ -4,7 +4,7 @@ import random
 import ./deduction { open_trips }
 import ./equation { Equation }
 import ./notebook { Notebook }
-import ./route { is_round_trip }
+import ./route { is_legal, is_round_trip }
 import ./town { Town, depot }
 import ./wayfinding { cheapest }
 
@@ -13,6 +13,8 @@ const ideal_suspicion = 1.0
 
 // A few hundred different round trips to choose from, with the shortest first.
 pub fn repertoire(town: Town) -> List<List<Int>> {
+  claim every route in result { is_legal(town, route, depot) }
+
   var rng = random.new(1), routes = Map<List<Int>, List<Int>>()
   for _ in 0..10 * town.streets.size {
     route = wander(town, edit rng) else continue
@@ -34,6 +36,10 @@ fn wander(town: Town, edit rng: random.Rng) -> List<Int>? {
 
 // The trip to send next. It's none once every jam is inked, or if every route has been tried.
 pub fn suggest(notebook: Notebook, jam_count: Int, routes: [List<Int>]) -> List<Int>? {
+  claim if result is some(route) {
+    routes.has(route) and any street in route { notebook.entries[street] is none }
+  }
+
   jams_left = jam_count - notebook.jams_found()
   if jams_left <= 0 { return none }
   clues = open_trips(notebook).map(trip => notebook.remainder(trip))
