@@ -14,6 +14,13 @@ pub spec fn holds(equation: Equation, delays: [Int]) -> Bool {
   equation.counts.size == delays.size and weighted(equation.counts, delays) == equation.minutes
 }
 
+// How many of the equation's minutes these delays leave unexplained.
+pub spec fn shortfall(equation: Equation, delays: [Int]) -> Int {
+  require equation.counts.size == delays.size
+
+  equation.minutes - weighted(equation.counts, delays)
+}
+
 // This says only that 0 = 0.
 pub fn Equation.empty(street_count: Size) -> Equation {
   claim result.counts.size == street_count
@@ -32,6 +39,17 @@ pub fn Equation.add(edit self, route: [Int], minutes: Int, times: Int) {
     if holds(old self, delays) and route.sum(street => delays[street]) == minutes {
       holds(self, delays)
     }
+  }
+
+  claim every delays: List<Int> {
+    if delays.size == @counts.size {
+      added = minutes - route.sum(street => delays[street])
+      shortfall(self, delays) == shortfall(old self, delays) + times * added
+    }
+  }
+
+  claim every street, count in @counts {
+    count == old @counts[street] + times * route.count(other => other == street)
   }
 
   for i, street in route {

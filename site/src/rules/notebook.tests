@@ -18,6 +18,7 @@ test "two late trips that differ by one street give that street's delay" {
   expect not notebook.ink([first])
   expect notebook.ink(second_less_first)
   expect inked(notebook) == [none, none, 5, none]
-  expect notebook.entries[2] == Entry { delay: 5, working: second_less_first, trip_count: 2 }
+  expect notebook.entries[2]
+    == Entry { delay: 5, working: second_less_first, trip_count: 2, turn: 0 }
   expect notebook.remainder(1) == Equation { counts: [1, 1, 0, 0], minutes: 3 }
 }
