@@ -3,6 +3,9 @@
 pub type Label = unknown | penciled(Int) | inked(Int) | revealed(Int)
 
 pub fn Label.new(inked: Int?, penciled: Int?) -> Label {
+  // A guess never passes for ink, or hides it.
+  claim if inked is some(delay) { result == :inked(delay) } else { not result.is_certain() }
+
   if inked is some(delay) { return :inked(delay) }
   if penciled is some(delay) { :penciled(delay) } else { :unknown }
 }

@@ -32,6 +32,8 @@ pub type Puzzle {
 }
   claim are_delays(@delays, @town)
   claim every trip in @survey { is_true_trip(trip, @town, @delays) }
+  // Par never needs more riders than a shift has.
+  claim @survey.size <= 24
   // Any delays that give the same totals on those round trips agree about every jam.
   claim every other: List<Int> {
     if other.size == @delays.size and explains(other, @survey) {
@@ -42,6 +44,7 @@ pub type Puzzle {
 // It's none if the old hand, choosing among `routes`, can't pin down every jam.
 pub fn Puzzle.new(town: Town, delays: [Int], routes: [List<Int>]) -> Puzzle? {
   require delays.size == town.streets.size and delays.all(delay => delay >= 0)
+  claim if result is some(puzzle) { puzzle.town == town and puzzle.delays == delays }
 
   jam_count = delays.count(delay => delay > 0)
   var notebook = Notebook(delays.size)

@@ -12,10 +12,19 @@ pub data Shift { puzzle: Puzzle, customer: Int }
 // The same seed always deals the same shift. Jams are scattered again if the old hand can't tell
 // them apart, stumbles on them at once, or finds that they don't affect the delivery.
 pub fn deal(town: Town, jam_count: Size, routes: [List<Int>], seed: Int) -> Shift {
+  require jam_count <= town.streets.size
+  claim result.puzzle.town == town
+  claim result.puzzle.delays.count(delay => delay > 0) == jam_count
+  claim result.puzzle.delays.all(delay => 0 <= delay <= 9)
+
   var rng = random.new(seed)
   loop {
     var delays = List.filled(town.streets.size, 0)
-    for street in rng.sample(List.filled_by(delays.size, street => street), jam_count) {
+    jammed = rng.sample(List.filled_by(delays.size, street => street), jam_count)
+    for i, street in jammed {
+      invariant delays.count(delay => delay > 0) == i
+      invariant every later in i..jammed.size { delays[jammed[later]] == 0 }
+
       delays[street] = rng.between(1, max_delay)
     }
 
