@@ -6,7 +6,7 @@ import ./town { Street, Town, depot }
 // the digits of a single total.
 pub const max_streets = 16
 
-spec fn leads(street: Street, from: Int, to: Int) -> Bool {
+pub spec fn leads(street: Street, from: Int, to: Int) -> Bool {
   is_forward = street.from == from and street.to == to
   is_backward = street.from == to and street.to == from
   is_forward or (is_backward and not street.is_one_way)
@@ -23,18 +23,29 @@ pub spec fn never_turns_back(route: [Int]) -> Bool {
   every i in 1..route.size { route[i - 1] != route[i] }
 }
 
+// Unlike a list in running code, this has no limit on its size.
+pub spec data Track { corners: List<Int> }
+
+// Whether a rider can follow the route to `finish`, however many streets it has.
+pub spec fn reaches(town: Town, route: [Int], finish: Int) -> Bool {
+  never_turns_back(route) and any track: Track {
+    passes(town, route, track.corners) and track.corners[route.size] == finish
+  }
+}
+
 // What "legal" means in every claim. It shares no code and no limit with `is_trip_to`, so that one
 // slip can't change both. A round trip's `finish` is the depot.
 pub spec fn is_legal(town: Town, route: [Int], finish: Int) -> Bool {
-  1 <= route.size <= 16 and never_turns_back(route) and any corners: List<Int> {
-    passes(town, route, corners) and corners[route.size] == finish
-  }
+  1 <= route.size <= 16 and reaches(town, route, finish)
 }
 
 // The corners that a rider passes, from the depot on. It's none if the route has a gap, goes the
 // wrong way up a one-way street, or turns straight back.
 pub fn corners_of(town: Town, route: [Int]) -> List<Int>? {
-  claim if result is some(corners) { passes(town, route, corners) and never_turns_back(route) }
+  claim if result is some(corners) {
+    passes(town, route, corners) and reaches(town, route, corners[route.size])
+  }
+
   claim every passed: List<Int> {
     if passes(town, route, passed) and never_turns_back(route) { result == passed }
   }
@@ -50,6 +61,7 @@ pub fn corners_of(town: Town, route: [Int]) -> List<Int>? {
     corners.push(try street.exit(corners[i]))
   }
 
+  prove passes(town, route, Track { corners }.corners)
   corners
 }
 

@@ -3,7 +3,7 @@ import random
 import ./deduction { clear_on_time, deduce }
 import ./notebook { Notebook }
 import ./puzzle { Puzzle, is_true_trip, max_delay, ride }
-import ./route { is_round_trip, total_minutes, usual_minutes }
+import ./route { is_round_trip, reaches, total_minutes, usual_minutes }
 import ./town { Town }
 import ./wayfinding { cheapest, most_direct }
 
@@ -51,7 +51,26 @@ fn minutes_lost(town: Town, delays: [Int], corner: Int) -> Int {
   today - usual_minutes(town, quickest(town, delays.map(_ => 0), corner))
 }
 
+// Whether some way to the corner takes these minutes, and none takes fewer.
+pub spec fn is_least_time(town: Town, delays: [Int], corner: Int, minutes: Int) -> Bool {
+  require delays.size == town.streets.size
+
+  is_possible = any way: List<Int> {
+    reaches(town, way, corner) and way.sum(id => town.streets[id].minutes + delays[id]) == minutes
+  }
+
+  is_possible and every way: List<Int> {
+    if reaches(town, way, corner) {
+      way.sum(id => town.streets[id].minutes + delays[id]) >= minutes
+    }
+  }
+}
+
 pub fn quickest(town: Town, delays: [Int], corner: Int) -> List<Int> {
+  require delays.size == town.streets.size and delays.all(delay => delay >= 0)
+  claim reaches(town, result, corner)
+  claim is_least_time(town, delays, corner, result.sum(id => town.streets[id].minutes + delays[id]))
+
   costs = List.filled_by(delays.size, street => town.streets[street].minutes + delays[street])
   cheapest(town, [], corner, costs) else panic("every corner can be reached")
 }

@@ -1,7 +1,7 @@
 // How a shift is judged, once the customer has been given a time.
 import json { Json }
 import ./route { is_trip_to, total_minutes }
-import ./shift { Shift, quickest }
+import ./shift { Shift, is_least_time, quickest }
 
 // `labels` has the delay that the player's map showed for each street when they promised.
 pub data Promise { route: List<Int>, minutes: Int, labels: List<Int> }
@@ -31,6 +31,7 @@ pub spec fn is_fair(
   is_within_par = trip_count <= shift.puzzle.survey.size
   promise.route.all(id => 0 <= id < delays.size)
     and verdict.minutes == promise.route.sum(id => town.streets[id].minutes + delays[id])
+    and is_least_time(town, delays, shift.customer, verdict.best_minutes)
     and verdict.stamps.has(:kept) == (promise.minutes == verdict.minutes)
     and verdict.stamps.has(:jams) == (promise.labels == delays)
     and verdict.stamps.has(:quickest) == (verdict.minutes == verdict.best_minutes)
