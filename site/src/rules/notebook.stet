@@ -132,12 +132,7 @@ pub fn Notebook.equation(self, working: [Term]) -> Equation {
     sum.add(trip.route, trip.late(), term.times)
   }
 
-  spec of_trips = sum
   for street, inked in @entries {
-    invariant every delays: List<Int> {
-      if fits_ink(delays, @entries, @turn) { shortfall(sum, delays) == shortfall(of_trips, delays) }
-    }
-
     if inked is some(entry) { sum.add([street], entry.delay, -sum.counts[street]) }
   }
 

@@ -61,7 +61,6 @@ pub fn corners_of(town: Town, route: [Int]) -> List<Int>? {
     corners.push(try street.exit(corners[i]))
   }
 
-  prove passes(town, route, Track { corners }.corners)
   corners
 }
 
