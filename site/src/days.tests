@@ -1,6 +1,6 @@
 import test_tabs { BrowserTab, css, open_tab, wait }
 import ./atlas/district { District }
-import ./playing { report, send }
+import ./playing { deliver, report, send }
 
 with test_tabs
 
@@ -44,4 +44,17 @@ test "the next day starts afresh with other jams, and its link gives a friend th
   (_, query) = (tab.copied() else "").cut('?')
   friend = open_tab("/?{query else ""}", browser: "friend")
   expect reveal_jams(friend) == ["High Street was +2", "Orchard Way was +2"]
+}
+
+test "a district's best is the most stamps of any day there" {
+  tab = open_tab("/")
+  deliver(tab, "ADG", 13)
+  for minutes in [12, 1] {
+    tab.click("Another day here")
+    deliver(tab, "ADG", minutes)
+  }
+
+  tab.click("Little Wicket · day 3")
+  expect tab.texts(css(".district strong"))[..2] == ["Little Wicket, day 4", "Market Circus, day 1"]
+  expect tab.texts(css(".district small"))[0] == "12 streets · 2 jams · best 2 of 4 stamps"
 }

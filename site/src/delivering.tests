@@ -100,3 +100,29 @@ test "the truth waits for the rider, and a second promise meanwhile is ignored" 
   tab.click("On to Market Circus")
   expect tab.is_visible("Market Circus · day 1") and report(tab)[0] == "Draw a round trip."
 }
+
+test "no promise is taken while a rider is out on a trip" {
+  tab = open_tab("/")
+  tab.set_frame_rate(4)
+  draw(tab, "AB*")
+  tab.click("Send rider")
+  tab.click("Delivery")
+  draw(tab, "ADG")
+  tab.type("Minutes after 5:00 pm", "12")
+  tab.press("enter")
+  wait(5s)
+  expect tab.count(css(".headline")) == 0 and not tab.is_disabled("Promise 5:12 pm")
+}
+
+test "a promise counts the trip that another tab has out, and ends that tab's shift too" {
+  (first, second) = (open_tab("/"), open_tab("/"))
+  first.store(:local, "career", career_with(List.filled(7, "[0,3,1]").join(",")))
+  pencil(first, "The Green", "+6")
+  pencil(second, "Orchard Way", "+5")
+  draw(second, "BC*")
+  second.click("Send rider")
+  deliver(first, "ADG", 12)
+  expect first.texts(css(".stamps li:not(.earned) small"))
+    == ["Label every jam within par, with no hints."]
+  expect report(second)[0] == "The delivery took 12 min." and second.is_disabled("Ride to corner A")
+}

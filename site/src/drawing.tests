@@ -52,3 +52,19 @@ test "a drag draws through each corner, and stops when it's let go" {
   draw(tab, "C")
   expect report(tab) == ["Usually 6 min", "3 of at most 16 streets"]
 }
+
+test "a one-way street's arrows and sign point the way that it can be ridden" {
+  tab = open_tab("/?district=circus")
+
+  // Fig Arc runs from G at (290, 345) to H at (430, 205), and is the first of five.
+  expect tab.count(css(".one-way")) == 10
+  expect tab.count(css(".one-way[transform='translate(326.4 308.6) rotate(-45)']")) == 1
+  expect tab.is_visible("Fig Arc, one way from corner G to corner H: 1 min, unknown")
+  draw(tab, "GH")
+  expect report(tab) == ["Usually 3 min", "2 of at most 16 streets"]
+
+  // From H, G is the whole way round the ring.
+  tab.click("Clear route")
+  draw(tab, "AHG")
+  expect report(tab) == ["Usually 12 min", "6 of at most 16 streets"]
+}

@@ -49,6 +49,13 @@ test "the old hand subtracts even when the player's notebook doesn't" {
   expect tab.has_text(css(".toast"), "no more trips") and tab.is_disabled("Send rider")
 }
 
+test "in a district with three jams, the hints go on until the third is inked" {
+  set_time_limit(120s)
+  tab = open_tab("/?district=bridges")
+  follow_hints(tab)
+  expect tab.texts(css(".tally dd")) == ["7 / par 7", "3 / 3"]
+}
+
 test "a hint costs par's stamp even if it's never sent, and the page is reloaded" {
   tab = open_tab("/")
   tab.click("Hint")
