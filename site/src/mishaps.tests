@@ -21,6 +21,20 @@ test "a save that's damaged doesn't stop the game" {
   expect report(tab)[0] == "Trip 1 took 7 min, on time"
 }
 
+test "a saved delivery that doesn't fit the map still shows its result" {
+  promise = `{"route":[99],"minutes":12,"labels":[0,0,0,0,0,0,6,0,0,0,0,0,4]}`
+  outcome = `{"promise":` + promise + `,"verdict":{"minutes":12,"best_minutes":12,"stamps":[]}}`
+  tab = open_tab("/")
+  tab.store(:local, "career", `{"shifts":{"wicket-1":{"outcome":` + outcome + `}}}`)
+  tab.reload()
+  expect tab.is_visible("To the minute!") and tab.count(css(".draft")) == 0
+  expect tab.texts(css(".answers li")) == [
+    "The Green was +6 as you said",
+    "Orchard Way was +5 you missed it",
+    "The quickest way took 12 min",
+  ]
+}
+
 test "the game goes on when nothing can be saved" {
   tab = open_tab("/")
   tab.set_storage_full(true)

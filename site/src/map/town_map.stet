@@ -1,3 +1,4 @@
+import ../rules/route { is_trip_to }
 import ../state/game { game }
 import ../state/pen { pen }
 import ../state/rider { rider }
@@ -38,7 +39,10 @@ view Trails(game: game, pen: pen, hovered: Int?) {
     <Trail plan={game.plan} route={route} purpose={if i == 0 { :added } else { :subtracted }}/>
   }
   if game.outcome is some(outcome) {
-    <Trail plan={game.plan} route={outcome.promise.route} purpose={:draft}/>
+    // A save that's damaged, or from another map, may have a route that can't be drawn.
+    if is_trip_to(game.town, outcome.promise.route, game.customer) {
+      <Trail plan={game.plan} route={outcome.promise.route} purpose={:draft}/>
+    }
   } else {
     if hovered is some(corner) and pen.after_picking(corner) is some(route) {
       <Trail plan={game.plan} route={route} purpose={:preview}/>

@@ -27,7 +27,9 @@ pub view Docket(game: game, outcome: Outcome) {
 view Answers(game: game, outcome: Outcome) {
   <ul class="leaders answers">
     for id, said in outcome.promise.labels key id {
-      real = game.labels[id].delay()
+      // A damaged save may have labels for more streets than there are.
+      label = game.labels.get(id) else continue
+      real = label.delay()
       if real == 0 and said == 0 { continue }
       <li>
         "{game.town.streets[id].name} was {wording.delay(real)} "
