@@ -18,7 +18,11 @@ It's a web page written in Stet, whose pages are experimental. It has only been 
 
 There are four stamps to earn: for a kept promise, every jam, the quickest way, and par. Par is how many trips the *old hand* needed. That's a built-in player who sees only the totals and the number of jams, and who also gives the hints.
 
-Each of the five districts has new jams on each numbered day, and a link to a day gives a friend the same ones. Progress is kept in the browser.
+Each of the five districts has its jams dealt afresh on each numbered day, and a link to a day gives a friend the same ones. Progress is kept in the browser.
+
+## An open question
+
+**May a day repeat an earlier day's jams?** Today it can, by chance. Little Wicket has only a few hundred ways to be jammed, so its day 17 has the jams of day 3, and day 247 those of day 246. No other district repeats before day 115. Making repeats rarer would give other jams to days that are already saved or shared, so it hasn't been done.
 
 ## The rules that it keeps
 
@@ -26,32 +30,40 @@ The brief leaves "legal" open. Here a round trip starts and ends at the depot, n
 
 ### Proved
 
-The proofs are about site/src/rules, and cover calls that return.
+The proofs cover calls that return. All but the last are about site/src/rules. They stop there: what the page passes to the rules, and how it shows their answers, is only tested.
 
 - **A trip's time is exactly the sum of its streets' whole minutes,** jams and repeats included. So is the delivery's. (`total_minutes`, `write_up`, `judge`)
 - **Jams lie only where legal round trips can tell their delays apart.** Any other delays that gave the same total on every legal round trip would have the same minutes on each jammed street. This is checked on every deal: the old hand solves it, and it's dealt again if they can't. What's proved is that the check is enough, and that no puzzle can skip it. (`Puzzle`, `jams_can_be_told_apart`)
-- **The notebook fills in a street only when the recorded totals force its value.** Every set of whole, non-negative delays that explains the totals agrees with each entry. So an entry is never wrong about the real jams. (`Notebook`, `write_up`)
-- **A route that's accepted** starts at the depot, has no gaps, never turns straight back and obeys the one-way streets. (`corners_of`)
-- **The first two stamps are fair.** One is given exactly when the promised minutes are the real ones, and the other exactly when every label is right. (`judge`)
-- **No move changes a shift that's over.** (`Progress`)
+- **A deal has just the number of jams that was asked for,** each of 1 to 9 minutes, and its par is at most 24. (`deal`, `Puzzle`)
+- **The notebook fills in a street only when the recorded totals force its value.** Every set of whole, non-negative delays that explains the totals agrees with each entry. So an entry is never wrong about the real jams. A pencil mark never passes for ink, or hides it. (`Notebook`, `write_up`, `Label`)
+- **The working that's kept with an entry forces it.** That one sum of trips, with the streets that were inked before it, leaves no other delay, given that none is negative. Inking more never changes an entry. The words under "Forced by" are only tested. (`Notebook`, `is_shown_by_working`)
+- **Every legal round trip is accepted, and no other,** until the shift is over or 24 riders have been sent. (`is_legal`, `is_round_trip`, `Progress.send`)
+- **A promise is taken exactly when its way to the customer is legal,** and the shift isn't over. A delivery has a round trip's rules, apart from where it ends. (`Progress.promise`)
+- **Each stamp is given exactly when it's earned.** The first needs the real minutes, and the second every label right. The third needs a way that no other beats, and the quickest time in the result is the real one. Par's needs every label right, no hint, and no more trips sent than par. (`is_fair`, `Progress.promise`, `cheapest`)
+- **A move changes only its own part of a shift,** so none takes back a trip or a hint. No move changes a shift that's over. (`Progress`)
+- **The old hand's routes are all legal round trips,** and the one that they suggest has a street that they haven't inked. (`repertoire`, `suggest`)
+- **Each day of each district has its own seed, and its own place in the save.** Two seeds can still deal the same jams. (`postings_are_kept_apart`, in state/)
 
 ### Only tested
 
-- That good routes are accepted, and that a trip has to end in the right place within 16 streets.
-- That dealing finishes, with the right number of jams, and that they can be inked in par.
+- That dealing finishes, that the customer is across town, and that the jams can be inked in par.
+- That a day keeps its jams, and that a link opens them. Days 1, 2 and 99,999 of each district are pinned, and its first 16 days all differ.
 - That the notebook inks anything at all. It tries single trips, differences of two, and elimination over all of them. It can miss a value that's forced, and doesn't use the number of jams or their limit of 9 minutes, which is how a player gets ahead of it.
-- The quickest way, against a separate plain search, and the other two stamps.
-- All that the page shows and does: the drawing, the figures, the labels that are handed in, hints, saving, two tabs, keys and touch.
+- That the words under "Forced by" give the delay. A test reads them back and does the sum, in generated games.
+- That the hints are the trips that set par, whether or not the player's notebook subtracts, and that asking for one is recorded.
+- That a quickest way is found, and has at most 16 streets. Its time is also compared with a separate plain search.
+- That no two streets on a map join the same corners. The proofs take "turning straight back" to mean riding one street twice running.
+- All that the page shows and does: the drawing, the figures, the labels that are handed in, saving, two tabs, keys and touch. A save is taken on trust, so one that's edited by hand can have any stamps.
 
 ## The code
 
 | In site/src | What it has |
 |-|-|
-| rules/ | Routes, equations, the notebook, the old hand, dealing and judging, with no vars or views |
+| rules/ | Routes, equations, the notebook, the old hand, dealing and judging, with no vars or views. The lemmas about the quickest way are in its proofs/ |
 | atlas/ | The five districts, and their geometry and scenery |
 | state/ | The shift that's being played, the route that's being drawn, and what's saved |
 | map/, panels/ | The views, each with its own style sheet |
 
-A save or a link names only a district and a day. So a change to the maps, the dealing, the deduction or the old hand can give it different jams. state/saved.tests pins each district's first day, to catch that. The jams are dealt in the browser, so they're no secret from someone who digs.
+A save or a link names only a district and a day. So a change to the maps, the dealing, the deduction or the old hand can give it different jams. state/saved.tests pins three days of each district, to catch that. The jams are dealt in the browser, so they're no secret from someone who digs.
 
 The page uses Stet's look, data table, tabs, dialogs, popovers, tooltips, toasts, shortcuts and icons. It leaves out extra/zoomable, since a drag on the map draws a route, and on a phone the map turns upright to fit. It leaves out extra/undo, since Undo only drops a route's last street. The trips aren't a data table, since each is one button with several lines of text.

@@ -6,7 +6,7 @@ import ../rules/progress { Progress }
 
 pub type Day = Int where 1 <= it <= 99_999
 
-// Each district has different jams on each day.
+// A district's jams are dealt afresh for each day.
 pub data Posting { district: District, day: Day }
 pub Posting is Json
 
