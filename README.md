@@ -22,7 +22,7 @@ Each of the five districts has its jams dealt afresh on each numbered day, and a
 
 ## An open question
 
-**May a day repeat an earlier day's jams?** Today it can, by chance. Little Wicket has only a few hundred ways to be jammed, so its day 17 has the jams of day 3, and day 247 those of day 246. No other district repeats before day 115. Making repeats rarer would give other jams to days that are already saved or shared, so it hasn't been done.
+**May a day repeat an earlier day's jams?** Today it can, by chance. Little Wicket's 99,999 days have only 324 sets of jams among them. Its day 17 has the jams of day 3, and day 247 those of day 246. No other district repeats before day 115. Making repeats rarer would give other jams to days that are already saved or shared, so it hasn't been done.
 
 ## The rules that it keeps
 
