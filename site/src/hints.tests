@@ -78,3 +78,17 @@ test "a hint that's declined draws nothing and costs nothing" {
   deliver(tab, "ADG", 12)
   expect tab.count(css(".earned")) == 4
 }
+
+// Trip 1 leaves Tanner Row + Wool Gate = 8, trip 2 Tanner Row + Hop Gate = 7, and trip 5 Fish Gate
+// + Hop Gate = 7. So Fish Gate + Wool Gate is 8, and no rider need go and see.
+test "a hint isn't a trip whose total follows from three earlier ones" {
+  routes = "[6,5,4,3,9,15,16,17,7],[0,1,2,3,4,5,12,17,7],[7,13,14,15,10,3,2,1,0],"
+    + "[6,5,11,16,17,7],[6,12,17,13,8,0]"
+  tab = open_tab("/?district=circus&day=2")
+  tab.store(:local, "career", `{"shifts":{"circus-2":{"routes":[` + routes + `]}}}`)
+  tab.click("Hint")
+  tab.click("Draw me a trip")
+  send(tab, "")
+  expect tab.count(css(".trip")) == 6
+  expect not tab.texts(css(".trip .equation")).has("Fish Gate + Wool Gate = 8")
+}
