@@ -50,7 +50,7 @@ The proofs cover calls that return. All but the last are about site/src/rules. T
 - That a day keeps its jams, and that a link opens them. Days 1, 2 and 99,999 of each district are pinned, and its first 16 days all differ.
 - That the notebook inks anything at all. It tries single trips, differences of two, and elimination over all of them. It can miss a value that's forced, and doesn't use the number of jams or their limit of 9 minutes, which is how a player gets ahead of it.
 - That the words under "Forced by" give the delay. A test reads them back and does the sum, in generated games.
-- That the hints are the trips that set par, whether or not the player's notebook subtracts, and that asking for one is recorded.
+- That a hint's total can't be had by adding and subtracting earlier trips and the ink, and that the hints go on until every jam is inked. They're the same whether or not the player's notebook subtracts, and asking for one is recorded.
 - That a quickest way is found, and has at most 16 streets. Its time is also compared with a separate plain search.
 - That no two streets on a map join the same corners. The proofs take "turning straight back" to mean riding one street twice running.
 - All that the page shows and does: the drawing, the figures, the labels that are handed in, saving, two tabs, keys and touch. A save is taken on trust, so one that's edited by hand can have any stamps.

@@ -9,6 +9,31 @@ type Row { times: List<Int>, counts: List<Int> }
 
 // Combines the trips so as to cancel as many streets as possible. The shortest workings come first.
 pub fn workings(notebook: Notebook, trips: [Int]) -> List<List<Term>> {
+  reduced(notebook, trips).filter_map(row => row.working()).sorted_by(working => working.size)
+}
+
+// The routes whose totals can't be had by adding and subtracting these trips and the ink.
+pub fn independent(notebook: Notebook, trips: [Int], routes: [List<Int>]) -> List<List<Int>> {
+  pivots = reduced(notebook, trips)
+  routes.filter(route => not cancels_out(notebook, route, pivots))
+}
+
+fn cancels_out(notebook: Notebook, route: [Int], pivots: [Row]) -> Bool {
+  var row = Row { times: [], counts: List.filled(notebook.entries.size, 0) }
+  for street in route {
+    if notebook.delay(street) is none { row.counts[street] += 1 }
+  }
+
+  for pivot in pivots {
+    street = pivot.counts.find_where(count => count != 0) else continue
+    if row.counts[street] != 0 { row = row.cancel(street, pivot) }
+  }
+
+  row.counts.all(count => count == 0)
+}
+
+// A row for each trip, combined so that each row's first street is in no other row.
+fn reduced(notebook: Notebook, trips: [Int]) -> List<Row> {
   var rows = trips.map(trip => Row {
     times: List.filled_by(notebook.trips.size, other => if other == trip { 1 } else { 0 }),
     counts: notebook.remainder(trip).counts,
@@ -24,7 +49,7 @@ pub fn workings(notebook: Notebook, trips: [Int]) -> List<List<Term>> {
     }
   }
 
-  rows.filter_map(row => row.working()).sorted_by(working => working.size)
+  rows
 }
 
 fn Row.cancel(self, street: Int, pivot: Row) -> Row {

@@ -2,6 +2,7 @@
 // set each shift's par, and give the hints.
 import random
 import ./deduction { open_trips }
+import ./elimination
 import ./equation { Equation }
 import ./notebook { Notebook }
 import ./route { is_legal, is_round_trip }
@@ -34,12 +35,18 @@ fn wander(town: Town, edit rng: random.Rng) -> List<Int>? {
   route
 }
 
-// The trip to send next. It's none once every jam is inked, or if every route has been tried.
+// A hint. It's none once every jam is inked, or if no route would tell anything new.
 pub fn suggest(notebook: Notebook, jam_count: Int, routes: [List<Int>]) -> List<Int>? {
   claim if result is some(route) {
     routes.has(route) and any street in route { notebook.entries[street] is none }
   }
 
+  choose(notebook, jam_count, elimination.independent(notebook, open_trips(notebook), routes))
+}
+
+// The trip to send next when setting par, whose total may follow from earlier ones. Dealing rests
+// on it, so a better choice here would give other jams to days that are saved or shared.
+pub fn choose(notebook: Notebook, jam_count: Int, routes: [List<Int>]) -> List<Int>? {
   jams_left = jam_count - notebook.jams_found()
   if jams_left <= 0 { return none }
   clues = open_trips(notebook).map(trip => notebook.remainder(trip))

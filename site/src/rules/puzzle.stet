@@ -49,7 +49,7 @@ pub fn Puzzle.new(town: Town, delays: [Int], routes: [List<Int>]) -> Puzzle? {
   jam_count = delays.count(delay => delay > 0)
   var notebook = Notebook(delays.size)
   for _ in 0..max_trips {
-    route = old_hand.suggest(notebook, jam_count, routes) else break
+    route = old_hand.choose(notebook, jam_count, routes) else break
     notebook.record(try ride(town, delays, route))
     deduce(edit notebook)
   }
