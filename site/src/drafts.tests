@@ -1,5 +1,5 @@
-import test_tabs { open_tab }
-import ./playing { draw, report }
+import test_tabs { BrowserTab, css, open_tab }
+import ./playing { draw, pencil, report, send }
 
 with test_tabs
 
@@ -18,4 +18,58 @@ test "a half-drawn trip lasts through a reload" {
   draw(tab, "ADGFE")
   tab.reload()
   expect report(tab) == ["Usually 18 min", "5 of at most 16 streets"]
+}
+
+type Absence = other_section | other_district | other_day | reload | closed_tab
+
+fn come_back_from(absence: Absence, tab: BrowserTab) -> BrowserTab {
+  match absence {
+    :other_section => tab.click("Notebook")
+    :other_district => {
+      tab.click("Little Wicket · day 1")
+      tab.click(css(".district strong", text: "Twin Bridges, day 1"))
+      scribble_and_go_back(tab)
+    }
+    :other_day => {
+      tab.visit("/?district=wicket&day=2")
+      scribble_and_go_back(tab)
+    }
+    :reload => tab.reload()
+    :closed_tab => {
+      tab.close()
+      return open_tab("/")
+    }
+  }
+
+  tab
+}
+
+// Another shift starts blank, and what's done there stays there.
+fn scribble_and_go_back(tab: BrowserTab) {
+  expect report(tab)[0] == "Draw a round trip."
+  draw(tab, "C")
+  tab.click("Delivery")
+  expect report(tab)[0] == "Draw the delivery." and tab.value(time_field) == ""
+  draw(tab, "C")
+  tab.type(time_field, "99")
+  tab.back()
+}
+
+test "all that a player has made is there when they come back, however they left" {
+  set_time_limit(120s)
+  before = open_tab("/")
+  send(before, "AB*")
+  pencil(before, "The Green", "+4")
+  draw(before, "AD")
+  before.click("Delivery")
+  draw(before, "BE")
+  before.type(time_field, "17")
+
+  tab = come_back_from(each(Absence.all), before)
+  tab.click("Trips")
+  expect tab.texts(css(".way")) == ["Depot › A › B › Depot"]
+  expect report(tab) == ["Usually 7 min", "2 of at most 16 streets"]
+  tab.click("Delivery")
+  expect tab.texts(css(".itinerary li")) == ["High Street 2✓", "The Green 3+4"]
+  expect tab.value(time_field) == "17"
 }
