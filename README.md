@@ -18,7 +18,7 @@ It's a web page written in Stet, whose pages are experimental. It has only been 
 
 There are four stamps to earn: for a kept promise, every jam, the quickest way, and par. Par is how many trips the *old hand* needed. That's a built-in player who sees only the totals and the number of jams, and who also gives the hints.
 
-Each of the five districts has its jams dealt afresh on each numbered day, and a link to a day gives a friend the same ones. Progress is kept in the browser.
+Each of the five districts has its jams dealt afresh on each numbered day, and a link to a day gives a friend the same ones. Progress is kept in the browser, along with any route that's half drawn and the minutes that are typed. Tabs that are on one shift share its trips and the route that's being drawn.
 
 ## An open question
 

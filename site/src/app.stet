@@ -36,7 +36,8 @@ view Desk(posting: Posting) {
 
   live courier = rider.rider()
   live shift = game(posting, @courier)
-  live drawing = pen(@shift.town, if @section == :delivery { @shift.customer } else { depot })
+  live drawing =
+    pen(posting, @shift.town, if @section == :delivery { @shift.customer } else { depot })
 
   fn send() {
     if not (@drawing.is_round_trip and @drawing.is_complete and @shift.can_send) { return }

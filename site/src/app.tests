@@ -18,6 +18,8 @@ test "each shift keeps its own trips, and the home page resumes the latest" {
   expect report(tab)[0] == "Draw a round trip." and tab.count(css("dialog")) == 0
   for _ in 0..2 { send(tab, "AC*") }
   tab.back()
+  expect report(tab)[1] == "3 of at most 16 streets"
+  tab.click("Clear route")
   expect report(tab)[0] == "Trip 1 took 7 min, on time"
   later = open_tab("/")
   expect later.is_visible("Twin Bridges · day 1") and later.count(css(".trip")) == 2

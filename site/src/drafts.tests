@@ -73,3 +73,31 @@ test "all that a player has made is there when they come back, however they left
   expect tab.texts(css(".itinerary li")) == ["High Street 2✓", "The Green 3+4"]
   expect tab.value(time_field) == "17"
 }
+
+test "a trip that has been sent, or a time that's rubbed out, doesn't come back" {
+  tab = open_tab("/")
+  send(tab, "AB*")
+  tab.click("Delivery")
+  for minutes in ["12", each("", "12x")] { tab.type(time_field, minutes) }
+  tab.reload()
+  expect report(tab)[0] == "Trip 1 took 7 min, on time"
+  tab.click("Delivery")
+  expect tab.value(time_field) == ""
+}
+
+test "two tabs on one shift draw one route, which is sent once" {
+  (first, second) = (open_tab("/"), open_tab("/"))
+  draw(first, "A")
+  draw(second, "B")
+  send(first, "*")
+  expect report(second)[0] == "Trip 1 took 7 min, on time" and second.is_disabled("Send rider")
+}
+
+test "a saved draft that no rider could finish is left out" {
+  route = each("99", "0,0", "5", List.filled(6, "0,3,1").join(","))
+  tab = open_tab("/")
+  tab.store(:local, "drafts", `{"shifts":{"wicket-1":{"trip":[` + route + `]}}}`)
+  expect report(tab)[0] == "Draw a round trip."
+  draw(tab, "B")
+  expect report(tab) == ["Usually 2 min", "1 of at most 16 streets"]
+}

@@ -1,14 +1,13 @@
 // The form on which the player adds up the delivery, and promises its time.
 import ../map/signs { Sign }
 import ../rules/town { corner_name }
+import ../state/drafts { Minutes }
 import ../state/game { game }
 import ../state/pen { pen }
 import ../wording
 
-type Minutes = Int where 1 <= it <= 300, "Give whole minutes, from 1 to 300."
-
 pub view Delivery(game: game, pen: pen) {
-  var minutes: Minutes? = none
+  var minutes: Minutes? = pen.minutes
 
   fn promise() {
     if @minutes is some(minutes) and pen.is_complete { game.promise(pen.route, minutes) }
@@ -31,7 +30,12 @@ pub view Delivery(game: game, pen: pen) {
   <form on.submit={promise()}>
     <label>
       "Minutes after {wording.clock(0)}"
-      <input inputmode="numeric" autocomplete="off" value={edit @minutes}/>
+      <input
+        inputmode="numeric"
+        autocomplete="off"
+        value={edit @minutes}
+        on.input={pen.set_minutes(@minutes)}
+      />
     </label>
     <button class="primary" disabled={@minutes is none or not pen.is_complete or not game.is_open}>
       if @minutes is some(minutes) { "Promise {wording.clock(minutes)}" } else { "Promise a time" }

@@ -102,6 +102,12 @@ pub fn steer(town: Town, route: [Int], corner: Int, finish: Int) -> List<Int>? {
   }
 
   longer = try most_direct(town, route, corner)
-  finished = try most_direct(town, longer, finish)
-  if finished.size <= max_streets { longer } else { none }
+  if can_finish(town, longer, finish) { longer } else { none }
+}
+
+// Whether a rider could follow the route, and have enough streets left to reach `finish`.
+pub fn can_finish(town: Town, route: [Int], finish: Int) -> Bool {
+  if corners_of(town, route) is none { return false }
+  finished = most_direct(town, route, finish) else return false
+  finished.size <= max_streets
 }
