@@ -68,3 +68,10 @@ test "a one-way street's arrows and sign point the way that it can be ridden" {
   draw(tab, "AHG")
   expect report(tab) == ["Usually 12 min", "6 of at most 16 streets"]
 }
+
+test "a refusal on a round trip isn't held against the delivery" {
+  tab = open_tab("/")
+  draw(tab, "AB*".repeat(5) + "A")
+  tab.click("Delivery")
+  expect report(tab) == ["Draw the delivery.", "It runs from the depot to corner G."]
+}
