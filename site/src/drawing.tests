@@ -75,3 +75,19 @@ test "a refusal on a round trip isn't held against the delivery" {
   tab.click("Delivery")
   expect report(tab) == ["Draw the delivery.", "It runs from the depot to corner G."]
 }
+
+test "a refusal shows only for as long as the route that it was about" {
+  (tab, other) = (open_tab("/"), open_tab("/"))
+  laps = List.filled(5, "0,3,1").join(",")
+  tab.store(:local, "drafts", `{"shifts":{"wicket-1":{"trip":[` + laps + `],"delivery":[1]}}}`)
+  draw(tab, "A")
+  expect report(tab)[0] == "That's too far."
+  (actor, button, heading) = each(
+    (tab, "Delivery", "Usually 2 min"),
+    (tab, "Clear route", "Draw a round trip."),
+    (tab, "Ride to corner B", "Usually 33 min"),
+    (other, "Undo", "Usually 33 min"),
+  )
+  actor.click(button)
+  expect report(tab)[0] == heading
+}
