@@ -7,7 +7,8 @@ import ./saved { Posting }
 // The route that the player is drawing, from the depot to `finish`. Each finish has its own draft,
 // so a round trip that's half drawn survives a look at the delivery.
 pub helper pen(posting: Posting, town: Town, finish: Int) {
-  pub var was_refused = false
+  // The finish and the route from which a corner was last refused.
+  var refusal: (Int, List<Int>)? = none
 
   live draft = drafts.get(posting)
   live kept: List<Int> = if @is_round_trip { @draft.trip } else { @draft.delivery }
@@ -20,6 +21,7 @@ pub helper pen(posting: Posting, town: Town, finish: Int) {
   pub live is_round_trip = finish == depot
   pub live end = end_of(town, @route)
   pub live is_complete = is_trip_to(town, @route, finish)
+  pub live was_refused = @refusal == (finish, @route)
 
   pub fn set(streets: [Int]) {
     if @is_round_trip {
@@ -28,7 +30,7 @@ pub helper pen(posting: Posting, town: Town, finish: Int) {
       drafts.change(posting, it => it.delivery = streets)
     }
 
-    @was_refused = false
+    @refusal = none
   }
 
   pub fn set_minutes(typed: Minutes?) { drafts.change(posting, it => it.minutes = typed) }
@@ -36,7 +38,7 @@ pub helper pen(posting: Posting, town: Town, finish: Int) {
   pub fn after_picking(corner: Int) -> List<Int>? { steer(town, @route, corner, finish) }
 
   pub fn pick(corner: Int) {
-    if after_picking(corner) is some(streets) { set(streets) } else { @was_refused = true }
+    if after_picking(corner) is some(streets) { set(streets) } else { @refusal = (finish, @route) }
   }
 
   pub fn undo() {
