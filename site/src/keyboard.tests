@@ -31,3 +31,9 @@ test "the help lists the keys, which do nothing behind it" {
   tab.click("Back to work")
   expect report(tab)[0] == "Draw a round trip."
 }
+
+test "a corner's letter can be typed as the capital that the map shows" {
+  tab = open_tab("/")
+  tab.press("shift+a")
+  expect report(tab) == ["Usually 3 min", "1 of at most 16 streets"]
+}
