@@ -12,12 +12,14 @@ pub fn common() -> List<Command<Move>> {
   ]
 }
 
-// Each corner's letter rides to it.
+// Each corner's letter rides to it. The map shows capitals, so Shift may be held.
 pub fn commands(town: Town) -> List<Command<Move>> {
   var all = common()
   for corner in 1..town.corner_count {
-    keys = corner_letter(corner).lower_ascii()
-    all.push(Command { id: Move.pick(corner), label: "Ride to {corner_name(corner)}", keys })
+    letter = corner_letter(corner).lower_ascii()
+    for keys in [letter, "shift+{letter}"] {
+      all.push(Command { id: Move.pick(corner), label: "Ride to {corner_name(corner)}", keys })
+    }
   }
 
   all
