@@ -55,3 +55,14 @@ test "clicking at random breaks nothing" {
   set_time_limit(120s)
   open_tab(each("/", "/?district=circus")).run_random_steps(60)
 }
+
+test "one damaged shift doesn't erase the others" {
+  damaged = `{"shifts":{"wicket-1":{"routes":[[0,3,1]]},"port-1":{"marks":[{"street":1}]}}}`
+  tab = open_tab("/")
+  tab.store(:local, "career", damaged)
+  tab.reload()
+  send(tab, "BC*")
+  tab.reload()
+  expect tab.texts(css(".way")) == ["Depot › B › C › Depot", "Depot › A › B › Depot"]
+  expect tab.stored(:local, "career.replaced") == damaged
+}
