@@ -1,4 +1,5 @@
-import test_tabs { css, open_tab }
+import json
+import test_tabs { css, open_blank_tab, open_tab }
 import ./playing { career_with, deliver, draw, report, send }
 
 with test_tabs
@@ -65,4 +66,32 @@ test "one damaged shift doesn't erase the others" {
   tab.reload()
   expect tab.texts(css(".way")) == ["Depot › B › C › Depot", "Depot › A › B › Depot"]
   expect tab.stored(:local, "career.replaced") == damaged
+}
+
+test "whichever part of a save can't be read, all the others are kept" {
+  set_time_limit(120s)
+  shift = `{"routes":[],"marks":[{"street":1,"delay":4}],"had_hint":true}`
+  var save =
+    json.parse(`{"shifts":{},"latest":{"district":"port","day":9},"subtracts":false}`).tree()
+  for key in ["circus-1", "port-9"] {
+    expect save.put_at(["shifts", key], json.parse(shift).tree())
+  }
+
+  parts: List<List<Str>> = [["shifts", "circus-1"], ["shifts", "port-9"], ["latest"], ["subtracts"]]
+  damaged = each(0..parts.size)
+  expect save.put_at(parts[damaged], json.from_text("?"))
+
+  tab = open_blank_tab()
+  tab.store(:local, "career", save.json())
+  tab.visit("/")
+  is_resumed = tab.is_visible("Port Snarl · day 9")
+  var kept = List<Bool>()
+  for address in ["/?district=circus", "/?district=port&day=9"] {
+    tab.visit(address)
+    kept.push(tab.texts(css(".map .penciled")) == ["3+4"])
+  }
+
+  tab.click("Notebook")
+  kept += [is_resumed, not tab.is_checked("Do the subtraction for me")]
+  expect kept == List.filled_by(parts.size, part => part != damaged)
 }
