@@ -29,7 +29,25 @@ data Career {
 
 Career is Json
 
-live career = storage.slot("career", Career {})
+live career = storage.slot("career", Career {}, from_text: read_career)
+
+fn read_career(text: Str) -> Career? {
+  if json.try_decode<Career>(text) is some(whole) { return whole }
+  salvage(text) catch _ { return none }
+}
+
+// Keeps each shift and setting that can be read, so that one damaged part doesn't cost the rest.
+fn salvage(text: Str) -> Career {
+  save = json.parse(text)
+  var kept = Career {}
+  for member in save.at("shifts").entries() {
+    kept.shifts[member.name] = json.try_decode<Progress>(member.value.json()) else continue
+  }
+
+  if json.try_decode<Posting>(save.at("latest").json()) is some(posting) { kept.latest = posting }
+  if save.at("subtracts").as_bool() is some(is_on) { kept.subtracts = is_on }
+  kept
+}
 
 // The shift in which the player last made a move.
 pub live latest = @career.value.latest
