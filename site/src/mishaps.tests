@@ -95,3 +95,18 @@ test "whichever part of a save can't be read, all the others are kept" {
   kept += [is_resumed, not tab.is_checked("Do the subtraction for me")]
   expect kept == List.filled_by(parts.size, part => part != damaged)
 }
+
+// Day 1 in Little Wicket, delivered by way of A and D.
+fn career_with_times(promised: Int, taken: Int, best: Int) -> Text {
+  json.fill(
+    `{"shifts":{"wicket-1":{"outcome":{"promise":?,"verdict":?}}}}`,
+    json.fill_raw(`{"route":[0,5,10],"minutes":?,"labels":[]}`, promised),
+    json.fill_raw(`{"minutes":?,"best_minutes":?,"stamps":[]}`, taken, best),
+  )
+}
+
+test "a saved delivery of enormous length doesn't break the stopwatch" {
+  tab = open_tab("/")
+  tab.store(:local, "career", career_with_times(12, Int.max_value(), 12))
+  expect tab.count(css(".stopwatch")) == 1
+}
