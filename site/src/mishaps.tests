@@ -110,3 +110,17 @@ test "a saved delivery of enormous length doesn't break the stopwatch" {
   tab.store(:local, "career", career_with_times(12, Int.max_value(), 12))
   expect tab.count(css(".stopwatch")) == 1
 }
+
+test "a saved result is shown exactly when each of its times is from 1 to 300 minutes" {
+  set_time_limit(120s)
+  tab = open_tab("/")
+  tab.click("Delivery")
+  for place in 0..3 {
+    for minutes in [Int.min_value(), 0, 1, 300, 301, Int.max_value()] {
+      var times = [12, 12, 12]
+      times[place] = minutes
+      tab.store(:local, "career", career_with_times(times[0], times[1], times[2]))
+      expect tab.is_visible(css(".headline")) == (1 <= minutes <= 300)
+    }
+  }
+}
