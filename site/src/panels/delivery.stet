@@ -1,7 +1,7 @@
 // The form on which the player adds up the delivery, and promises its time.
 import ../map/signs { Sign }
 import ../rules/town { corner_name }
-import ../state/drafts { Minutes }
+import ../rules/verdict { Minutes }
 import ../state/game { game }
 import ../state/pen { pen }
 import ../wording

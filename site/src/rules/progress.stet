@@ -4,7 +4,7 @@ import ./puzzle { Delay, max_trips }
 import ./route { is_legal, is_round_trip, is_trip_to }
 import ./shift { Shift }
 import ./town { Town, depot }
-import ./verdict { Promise, Verdict, is_fair, judge }
+import ./verdict { Minutes, Promise, Verdict, is_fair, judge }
 
 pub data Mark { street: Int, delay: Delay }
 pub Mark is Json
@@ -26,6 +26,13 @@ pub fn Progress.new() -> Progress { Progress {} }
 pub fn Progress.is_over(self) -> Bool { @outcome is not none }
 
 pub fn Progress.can_send(self) -> Bool { not @is_over() and @routes.size < max_trips }
+
+// This is false only for a damaged save, whose times may be too large to work with.
+pub fn Progress.has_possible_times(self) -> Bool {
+  outcome = @outcome else return true
+  times = [outcome.promise.minutes, outcome.verdict.minutes, outcome.verdict.best_minutes]
+  times.all(minutes => Minutes.of(minutes) is not none)
+}
 
 pub fn Progress.penciled(self, street: Int) -> Delay? {
   @marks.first_where(mark => mark.street == street)?.delay

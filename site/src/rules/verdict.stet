@@ -3,6 +3,9 @@ import json { Json }
 import ./route { is_trip_to, total_minutes }
 import ./shift { Shift, is_least_time, quickest }
 
+// A delivery's time. The slowest would be 16 streets of 9 + 9 minutes, which is 288.
+pub type Minutes = Int where 1 <= it <= 300, "Give whole minutes, from 1 to 300."
+
 // `labels` has the delay that the player's map showed for each street when they promised.
 pub data Promise { route: List<Int>, minutes: Int, labels: List<Int> }
 pub Promise is Json

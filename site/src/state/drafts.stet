@@ -2,9 +2,8 @@
 // it's kept apart from their moves.
 import json { Json }
 import storage
+import ../rules/verdict { Minutes }
 import ./saved { Posting }
-
-pub type Minutes = Int where 1 <= it <= 300, "Give whole minutes, from 1 to 300."
 
 pub data Draft { trip: List<Int> = [], delivery: List<Int> = [], minutes: Minutes? = none }
 pub Draft is Json

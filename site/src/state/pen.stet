@@ -1,7 +1,8 @@
 import ../rules/route { is_trip_to }
 import ../rules/town { Town, depot }
+import ../rules/verdict { Minutes }
 import ../rules/wayfinding { can_finish, end_of, most_direct, steer }
-import ./drafts { Minutes }
+import ./drafts
 import ./saved { Posting }
 
 // The route that the player is drawing, from the depot to `finish`. Each finish has its own draft,

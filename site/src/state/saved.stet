@@ -32,8 +32,9 @@ Career is Json
 live career = storage.slot("career", Career {}, from_text: read_career)
 
 fn read_career(text: Str) -> Career? {
-  if json.try_decode<Career>(text) is some(whole) { return whole }
-  salvage(text) catch _ { return none }
+  var kept = json.try_decode<Career>(text) else (salvage(text) catch _ { return none })
+  kept.shifts.retain((_, shift) => shift.has_possible_times())
+  kept
 }
 
 // Keeps each shift and setting that can be read, so that one damaged part doesn't cost the rest.
