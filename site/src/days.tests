@@ -58,3 +58,13 @@ test "a district's best is the most stamps of any day there" {
   expect tab.texts(css(".district strong"))[..2] == ["Little Wicket, day 4", "Market Circus, day 1"]
   expect tab.texts(css(".district small"))[0] == "12 streets · 2 jams · best 2 of 4 stamps"
 }
+
+test "a day can repeat an earlier day's jams, and the list of districts says so" {
+  tab = open_tab("/?district=wicket&day=3")
+  jams = reveal_jams(tab)
+  tab.visit("/?district=wicket&day=17")
+  expect jams.size == 2 and reveal_jams(tab) == jams
+  tab.click("Little Wicket · day 17")
+  expect tab.texts(css("dialog > p"))
+    == ["Each day's jams are dealt afresh, so now and then an old set comes up again."]
+}
