@@ -1,3 +1,6 @@
+import random
+import ../atlas/district { District }
+import ./models { fact_count, ramble }
 import ./notebook { Trip }
 
 type SmallStreet = Int where 0 <= it < 5
@@ -54,4 +57,19 @@ test "no trip is left with one unknown street, whatever the routes" (
   )
   for trip in 0..routes.size { expect notebook.remainder(trip).streets().size != 1 }
   for street, delay in delays { expect (notebook.delay(street) else delay) == delay }
+}
+
+test "every street that adding and subtracting can single out is inked" (
+  district: District,
+  seed: u32,
+) {
+  town = district.plan().town
+  var rng = random.new(seed)
+  delays = town.streets.map(_ => if rng.chance(0.2) { rng.between(1, 9) } else { 0 })
+  routes = List.filled_by(rng.between(1, 24), _ => ramble(town, edit rng).map(step => step.0))
+  notebook = notebook_of(delays, routes)
+  known = fact_count(notebook, routes)
+  for street in 0..delays.size {
+    if notebook.delay(street) is none { expect fact_count(notebook, routes + [[street]]) > known }
+  }
 }

@@ -1,29 +1,8 @@
 import ../atlas/district { District }
+import ./models { fact_count }
 import ./shift { deal, write_up }
 
 type OwnTrips = Int where 0 <= it <= 8
-
-// Sums are done modulo this prime, which keeps them exact and small.
-const prime = 2_147_483_647
-
-// How many separate facts the ink and these routes' totals hold, which is their matrix's rank. It
-// shares nothing with the notebook's elimination.
-fn fact_count(notebook: Notebook, routes: [List<Int>]) -> Int {
-  streets = List.filled_by(notebook.entries.size, street => street)
-  var sums: List<List<Int>> = routes
-  for street in streets {
-    if notebook.delay(street) is not none { sums.push([street]) }
-  }
-
-  var rows = sums.map(sum => streets.map(street => sum.count(id => id == street))), count = 0
-  while rows.pop() is some(pivot) {
-    at = pivot.find_where(times => times != 0) else continue
-    count += 1
-    rows = rows.map(row => streets.map(i => (row[i] * pivot[at] - pivot[i] * row[at]) % prime))
-  }
-
-  count
-}
 
 fn follow_hints(district: District, seed: Int, own_trips: OwnTrips) {
   town = district.plan().town

@@ -1,3 +1,6 @@
+import random
+import ../atlas/district { District }
+import ./models { ramble }
 import ./route { is_round_trip }
 import ./sample { hamlet }
 
@@ -28,4 +31,13 @@ test "whatever corners are picked, the route can be finished" (corners: List<Ham
   var route = List<Int>()
   for corner in corners { route = steer(hamlet, route, corner, 0) else continue }
   expect route.is_empty() or is_round_trip(hamlet, most_direct(hamlet, route, 0) else [])
+}
+
+test "any legal round trip can be drawn by picking its corners" (district: District, seed: u32) {
+  town = district.plan().town
+  var rng = random.new(seed), route = List<Int>()
+  for (street, corner) in ramble(town, edit rng) {
+    expect steer(town, route, corner, 0) == route + [street]
+    route.push(street)
+  }
 }

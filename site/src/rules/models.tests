@@ -1,0 +1,47 @@
+// Slow, plain stand-ins for a player, which the rules' tests share.
+import random
+import ./notebook { Notebook }
+import ./town { Town }
+
+// Sums are done modulo this prime, which keeps them exact and small.
+const prime = 2_147_483_647
+
+// How many separate facts the ink and these routes' totals hold, which is their matrix's rank. It
+// shares nothing with the notebook's elimination.
+pub fn fact_count(notebook: Notebook, routes: [List<Int>]) -> Int {
+  streets = List.filled_by(notebook.entries.size, street => street)
+  var sums: List<List<Int>> = routes
+  for street in streets {
+    if notebook.delay(street) is not none { sums.push([street]) }
+  }
+
+  var rows = sums.map(sum => streets.map(street => sum.count(id => id == street))), count = 0
+  while rows.pop() is some(pivot) {
+    at = pivot.find_where(times => times != 0) else continue
+    count += 1
+    rows = rows.map(row => streets.map(i => (row[i] * pivot[at] - pivot[i] * row[at]) % prime))
+  }
+
+  count
+}
+
+// A legal round trip that takes any turn at each corner. Each step is a street and where it leads.
+pub fn ramble(town: Town, edit rng: random.Rng) -> List<(Int, Int)> {
+  loop {
+    var steps = List<(Int, Int)>(), corner = 0
+    for _ in 0..rng.between(1, 16) {
+      var turns = List<(Int, Int)>()
+      for id, street in town.streets {
+        if steps.last()?.0 == id { continue }
+        if street.from == corner { turns.push((id, street.to)) }
+        if street.to == corner and not street.is_one_way { turns.push((id, street.from)) }
+      }
+
+      turn = turns[rng.below(turns.size)]
+      steps.push(turn)
+      corner = turn.1
+    }
+
+    if corner == 0 { return steps }
+  }
+}
