@@ -7,7 +7,9 @@ import ../state/saved { Posting }
 pub view DistrictDialog(on.close) {
   <Dialog class="districts" aria-label="Choose a district" on.close={on.close()}>
     <h2>"Where to next?"</h2>
-    <p class="muted">"Each day's jams are dealt afresh, so now and then an old set comes up again."</p>
+    <p class="muted">
+      "Each day's jams are dealt afresh, so now and then an old set comes up again."
+    </p>
     <nav>
       for district in District.all {
         posting = saved.next_posting(district)

@@ -6,6 +6,9 @@ pub fn Label.new(inked: Int?, penciled: Int?) -> Label {
   // A guess never passes for ink, or hides it.
   claim if inked is some(delay) { result == :inked(delay) } else { not result.is_certain() }
 
+  // With no ink, the delay that's handed in is the one that was penciled, or else none at all.
+  claim if inked is none { result.delay() == (penciled else 0) }
+
   if inked is some(delay) { return :inked(delay) }
   if penciled is some(delay) { :penciled(delay) } else { :unknown }
 }

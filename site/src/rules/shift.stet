@@ -16,6 +16,7 @@ pub fn deal(town: Town, jam_count: Size, routes: [List<Int>], seed: Int) -> Shif
   claim result.puzzle.town == town
   claim result.puzzle.delays.count(delay => delay > 0) == jam_count
   claim result.puzzle.delays.all(delay => 0 <= delay <= 9)
+  claim any way: List<Int> { reaches(town, way, result.customer) }
 
   var rng = random.new(seed)
   loop {
