@@ -20,9 +20,17 @@ There are four stamps to earn: for a kept promise, every jam, the quickest way, 
 
 Each of the five districts has its jams dealt afresh on each numbered day, and a link to a day gives a friend the same ones. Progress is kept in the browser, along with any route that's half drawn and the minutes that are typed. Tabs that are on one shift share its trips and the route that's being drawn.
 
-## An open question
+## Open questions
 
-**May a day repeat an earlier day's jams?** Today it can, by chance. Little Wicket's 99,999 days have only 324 sets of jams among them. Its day 17 has the jams of day 3, and day 247 those of day 246. No other district repeats before day 115. Making repeats rarer would give other jams to days that are already saved or shared, so it hasn't been done.
+A change for any of the first three would give other jams to days that are already saved or shared, so none has been made.
+
+**May a day repeat an earlier day's jams?** Today it can, by chance. Little Wicket's 99,999 days have only 324 sets of jams among them, on just four pairs of streets. Its day 17 has the jams of day 3, and day 247 those of day 246. No other district repeats before day 115.
+
+**Should par count trips that tell nothing?** Today it does. In setting par, the old hand can send a trip whose total follows from earlier ones. In the three largest districts that's about one trip in ten, and on Port Snarl's day 6 it's 7 of par's 24. Hints leave such trips out, so following them can take fewer trips than par, and rarely more.
+
+**Should the notebook ink everything that's forced?** The brief only forbids it to ink what isn't. Today it can miss a delay that's forced only because delays are whole and never negative. From 2 × one street + 3 × another = 3, it inks neither.
+
+**Should there be a list of the days that have been played?** Today the home page opens the shift with the latest move, even on a reload, and the list of districts offers the first unfinished day of each. Any other day is kept, but only its link leads back to it.
 
 ## The rules that it keeps
 
@@ -34,8 +42,8 @@ The proofs cover calls that return. All but the last are about site/src/rules. T
 
 - **A trip's time is exactly the sum of its streets' whole minutes,** jams and repeats included. So is the delivery's. (`total_minutes`, `write_up`, `judge`)
 - **Jams lie only where legal round trips can tell their delays apart.** Any other delays that gave the same total on every legal round trip would have the same minutes on each jammed street. This is checked on every deal: the old hand solves it, and it's dealt again if they can't. What's proved is that the check is enough, and that no puzzle can skip it. (`Puzzle`, `jams_can_be_told_apart`)
-- **A deal has just the number of jams that was asked for,** each of 1 to 9 minutes, and its par is at most 24. (`deal`, `Puzzle`)
-- **The notebook fills in a street only when the recorded totals force its value.** Every set of whole, non-negative delays that explains the totals agrees with each entry. So an entry is never wrong about the real jams. A pencil mark never passes for ink, or hides it. (`Notebook`, `write_up`, `Label`)
+- **A deal has just the number of jams that was asked for,** each of 1 to 9 minutes. Its par is at most 24, and some way leads to its customer. (`deal`, `Puzzle`)
+- **The notebook fills in a street only when the recorded totals force its value.** Every set of whole, non-negative delays that explains the totals agrees with each entry. So an entry is never wrong about the real jams. A pencil mark never passes for ink, or hides it, and where there's no ink a label has the penciled delay. (`Notebook`, `write_up`, `Label`)
 - **The working that's kept with an entry forces it.** That one sum of trips, with the streets that were inked before it, leaves no other delay, given that none is negative. Inking more never changes an entry. The words under "Forced by" are only tested. (`Notebook`, `is_shown_by_working`)
 - **Every legal round trip is accepted, and no other,** until the shift is over or 24 riders have been sent. (`is_legal`, `is_round_trip`, `Progress.send`)
 - **A promise is taken exactly when its way to the customer is legal,** and the shift isn't over. A delivery has a round trip's rules, apart from where it ends. (`Progress.promise`)
@@ -48,12 +56,14 @@ The proofs cover calls that return. All but the last are about site/src/rules. T
 
 - That dealing finishes, that the customer is across town, and that the jams can be inked in par.
 - That a day keeps its jams, and that a link opens them. Days 1, 2 and 99,999 of each district are pinned, and its first 16 days all differ.
-- That the notebook inks anything at all. It tries single trips, differences of two, and elimination over all of them. It can miss a value that's forced, and doesn't use the number of jams or their limit of 9 minutes, which is how a player gets ahead of it.
+- That the notebook inks every street that adding and subtracting can single out. It tries single trips, differences of two, and elimination over all of them. It can miss a value that's forced, and doesn't use the number of jams or their limit of 9 minutes, which is how a player gets ahead of it.
 - That the words under "Forced by" give the delay. A test reads them back and does the sum, in generated games.
 - That a hint's total can't be had by adding and subtracting earlier trips and the ink, and that the hints go on until every jam is inked. They're the same whether or not the player's notebook subtracts, and asking for one is recorded.
 - That a quickest way is found, and has at most 16 streets. Its time is also compared with a separate plain search.
+- That any legal round trip can be drawn by picking its corners.
 - That no two streets on a map join the same corners. The proofs take "turning straight back" to mean riding one street twice running.
-- All that the page shows and does: the drawing, the figures, the labels that are handed in, saving, two tabs, keys and touch. A save is taken on trust, so one that's edited by hand can have any stamps.
+- All that the page shows and does: the drawing, the figures, the labels that are handed in, saving, two tabs, keys and touch.
+- That a damaged shift or setting in a save is left out, and the rest is kept. The player isn't told. What can be read is taken on trust, so a save that's edited by hand can have any stamps, and a saved route that doesn't fit the map isn't shown but has used up a rider.
 
 ## The code
 
