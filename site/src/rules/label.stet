@@ -6,8 +6,8 @@ pub fn Label.new(inked: Int?, penciled: Int?) -> Label {
   // A guess never passes for ink, or hides it.
   claim if inked is some(delay) { result == :inked(delay) } else { not result.is_certain() }
 
-  // With no ink, the delay that's handed in is the one that was penciled, or else none at all.
-  claim if inked is none { result.delay() == (penciled else 0) }
+  // The delay that's handed in is the ink's, or else the pencil's, or else 0.
+  claim result.delay() == (inked else (penciled else 0))
 
   if inked is some(delay) { return :inked(delay) }
   if penciled is some(delay) { :penciled(delay) } else { :unknown }
