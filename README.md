@@ -22,19 +22,15 @@ Each of the five districts has its jams dealt afresh on each numbered day, and a
 
 ## Open questions
 
-A change for any of the first three would give other jams to days that are already saved or shared, so none has been made.
-
-**May a day repeat an earlier day's jams?** Today it can, by chance. Little Wicket's 99,999 days have only 324 sets of jams among them, on just four pairs of streets. Its day 17 has the jams of day 3, and day 247 those of day 246. No other district repeats before day 115.
-
 **Should par count trips that tell nothing?** Today it does. In setting par, the old hand can send a trip whose total follows from earlier ones. In the three largest districts that's about one trip in ten, and on Port Snarl's day 6 it's 7 of par's 24. Hints leave such trips out, so following them can take fewer trips than par, and rarely more.
-
-**Should the notebook ink everything that's forced?** The brief only forbids it to ink what isn't. Today it can miss a delay that's forced only because delays are whole and never negative. From 2 × one street + 3 × another = 3, it inks neither.
-
-**Should there be a list of the days that have been played?** Today the home page opens the shift with the latest move, even on a reload, and the list of districts offers the first unfinished day of each. Any other day is kept, but only its link leads back to it.
 
 ## The rules that it keeps
 
 The brief leaves "legal" open. Here a round trip starts and ends at the depot, never turns straight back, obeys one-way streets and has at most 16 streets. A jam adds 1 to 9 minutes in either direction, and a shift has 24 riders.
+
+- **"Where to next?" offers every day that's begun and not finished,** under its district, lowest first, with its number of trips sent. A day is begun while it has a trip, a pencil mark or a hint taken, so a half-drawn route or a mark that's rubbed out doesn't count. Each district's first unfinished day is offered whether or not it's begun, and only once.
+- **A day may repeat an earlier day's jams by chance.** Little Wicket's day 17 has those of its day 3.
+- **The notebook needn't ink everything that's forced,** since that's what the pencil is for. From 2 × one street + 3 × another = 3, it inks neither.
 
 ### Proved
 

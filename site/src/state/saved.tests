@@ -37,7 +37,7 @@ test "its second day and its last have theirs too" {
   ]
 }
 
-// Little Wicket's day 17 happens to have the jams of its day 3. README.md asks about that.
+// Little Wicket's day 17 happens to have the jams of its day 3. The rules allow that.
 test "no two of a district's first 16 days have the same jams" {
   district = each(District.all)
   var seen = Set<List<Int>>()
