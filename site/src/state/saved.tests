@@ -1,3 +1,5 @@
+import codec
+import sha256 { sha256 }
 import ../rules/old_hand { repertoire }
 import ../rules/shift { Shift, deal }
 
@@ -14,7 +16,7 @@ fn dealt_on(day: Day) -> List<(Text, Int, Int)> {
   })
 }
 
-// Saved shifts and shared links name only a district and a day. If either of these two tests fails,
+// Saved shifts and shared links name only a district and a day. If any of these three tests fails,
 // they've been given different jams.
 test "a district's first day has the jams, the customer and the par that it always had" {
   expect dealt_on(1) == [
@@ -35,6 +37,24 @@ test "its second day and its last have theirs too" {
     ("000000070000100000000003", 4, 10),
     ("00000200000000843000000000000", 13, 12),
   ]
+}
+
+test "so do its first 120 days" {
+  set_time_limit(120s)
+  (district, digest) = each(
+    (District.wicket, "f7c005c253f953ca"),
+    (District.circus, "64f59f9de8833c41"),
+    (District.bridges, "c0e6c0c72cc75346"),
+    (District.heights, "24cc485c2cffbee1"),
+    (District.port, "84689e29ce1710bd"),
+  )
+  lines = List.filled_by(120, i => {
+    shift = shift_on(district, i + 1)
+    jams = shift.puzzle.delays.map(delay => "{delay}").join("")
+    "{jams} {shift.customer} {shift.puzzle.par()}"
+  })
+
+  expect codec.hex(sha256(lines.join("\n"))[..8]) == digest
 }
 
 // Little Wicket's day 17 happens to have the jams of its day 3. The rules allow that.
