@@ -1,5 +1,6 @@
 import ../atlas/district { District }
 import ./models { fact_count }
+import ./puzzle { Puzzle }
 import ./shift { deal, write_up }
 
 type OwnTrips = Int where 0 <= it <= 8
@@ -30,4 +31,26 @@ test "each hint tells something new, until every jam is inked" (
 
 test "so do the hints on Port Snarl's day 6, where 7 of par's 24 trips tell nothing" {
   follow_hints(:port, 6004, 0)
+}
+
+// How many trips ink every jam from a fresh shift, if `next` picks each one from the notebook.
+fn trips_needed(puzzle: Puzzle, next: fn(Notebook) -> List<Int>?) -> Int {
+  var sent = List<List<Int>>()
+  loop {
+    notebook = write_up(puzzle, sent, true)
+    if notebook.jams_found() == puzzle.delays.count(delay => delay > 0) { return sent.size }
+    sent.push(next(notebook) else panic("there's a trip to send while a jam isn't inked"))
+  }
+}
+
+test "par is the trips that the hints take, unless the old par was lower" (
+  district: District,
+  seed: u32,
+) {
+  (town, jam_count) = (district.plan().town, district.jam_count)
+  routes = repertoire(town)
+  puzzle = deal(town, jam_count, routes, seed).puzzle
+  by_hints = trips_needed(puzzle, notebook => suggest(notebook, jam_count, routes))
+  old_par = trips_needed(puzzle, notebook => choose(notebook, jam_count, routes))
+  expect puzzle.par() == min(by_hints, old_par)
 }
