@@ -44,7 +44,7 @@ pub fn suggest(notebook: Notebook, jam_count: Int, routes: [List<Int>]) -> List<
   choose(notebook, jam_count, elimination.independent(notebook, open_trips(notebook), routes))
 }
 
-// The trip to send next when setting par, whose total may follow from earlier ones. Dealing rests
+// The trip to send next when trying a deal, whose total may follow from earlier ones. Dealing rests
 // on it, so a better choice here would give other jams to days that are saved or shared.
 pub fn choose(notebook: Notebook, jam_count: Int, routes: [List<Int>]) -> List<Int>? {
   jams_left = jam_count - notebook.jams_found()

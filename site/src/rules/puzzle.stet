@@ -24,16 +24,19 @@ pub spec fn is_true_trip(trip: Trip, town: Town, delays: [Int]) -> Bool {
     and trip.total == trip.usual + trip.route.sum(street => delays[street])
 }
 
-// `survey` has the trips by which the old hand found every jam.
+// `old_par` is how many trips the old hand took to find every jam as it was dealt, and some of
+// those may tell nothing. `survey` has par's trips, which are those or the hints, whichever are
+// fewer.
 pub type Puzzle {
   pub readonly town: Town,
   pub readonly delays: List<Int>,
   pub readonly survey: List<Trip>,
+  pub readonly old_par: Int,
 }
   claim are_delays(@delays, @town)
   claim every trip in @survey { is_true_trip(trip, @town, @delays) }
-  // Par never needs more riders than a shift has.
-  claim @survey.size <= 24
+  // Par is never more than it used to be, and never needs more riders than a shift has.
+  claim @survey.size <= @old_par <= 24
   // Any delays that give the same totals on those round trips agree about every jam.
   claim every other: List<Int> {
     if other.size == @delays.size and explains(other, @survey) {
@@ -46,11 +49,28 @@ pub fn Puzzle.new(town: Town, delays: [Int], routes: [List<Int>]) -> Puzzle? {
   require delays.size == town.streets.size and delays.all(delay => delay >= 0)
   claim if result is some(puzzle) { puzzle.town == town and puzzle.delays == delays }
 
+  dealt = try solve(town, delays, routes, :dealing)
+  hinted = solve(town, delays, routes, :hints)
+  survey = if hinted is some(trips) and trips.size < dealt.size { trips } else { dealt }
+  Puzzle { town, delays, survey, old_par: dealt.size }
+}
+
+// The old hand's two ways of choosing a trip.
+type Method = dealing | hints
+
+// The trips that ink every jam from a fresh shift. It's none if a shift's riders aren't enough.
+fn solve(town: Town, delays: [Int], routes: [List<Int>], method: Method) -> List<Trip>? {
+  require delays.size == town.streets.size and delays.all(delay => delay >= 0)
+
   jam_count = delays.count(delay => delay > 0)
   var notebook = Notebook(delays.size)
   for _ in 0..max_trips {
-    route = old_hand.choose(notebook, jam_count, routes) else break
-    notebook.record(try ride(town, delays, route))
+    next = match method {
+      :dealing => old_hand.choose(notebook, jam_count, routes)
+      :hints => old_hand.suggest(notebook, jam_count, routes)
+    }
+
+    notebook.record(try ride(town, delays, next else break))
     deduce(edit notebook)
   }
 
@@ -58,7 +78,7 @@ pub fn Puzzle.new(town: Town, delays: [Int], routes: [List<Int>]) -> Puzzle? {
     if delay > 0 and notebook.entries[street] is none { return none }
   }
 
-  Puzzle { town, delays, survey: notebook.trips }
+  notebook.trips
 }
 
 pub fn Puzzle.par(self) -> Int { @survey.size }

@@ -31,7 +31,7 @@ pub fn deal(town: Town, jam_count: Size, routes: [List<Int>], seed: Int) -> Shif
 
     customer = choose_customer(town, delays) else continue
     puzzle = Puzzle(town, delays, routes) else continue
-    if puzzle.par() >= jam_count + 2 { return Shift { puzzle, customer } }
+    if puzzle.old_par >= jam_count + 2 { return Shift { puzzle, customer } }
   }
 }
 

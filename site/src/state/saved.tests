@@ -8,17 +8,17 @@ fn shift_on(district: District, day: Day) -> Shift {
   deal(town, district.jam_count, repertoire(town), Posting { district, day }.seed())
 }
 
-// Each district's jams, customer and par.
+// Each district's jams, customer and old par.
 fn dealt_on(day: Day) -> List<(Text, Int, Int)> {
   District.all.map(district => {
     shift = shift_on(district, day)
-    (shift.puzzle.delays.map(delay => "{delay}").join(""), shift.customer, shift.puzzle.par())
+    (shift.puzzle.delays.map(delay => "{delay}").join(""), shift.customer, shift.puzzle.old_par)
   })
 }
 
 // Saved shifts and shared links name only a district and a day. If any of these three tests fails,
 // they've been given different jams.
-test "a district's first day has the jams, the customer and the par that it always had" {
+test "a district's first day has the jams, the customer and the old par that it always had" {
   expect dealt_on(1) == [
     ("000000650000", 7, 7), ("000000040000000900", 3, 7), ("000001000000800002", 7, 7),
     ("000000100000000000830000", 4, 8), ("04500080000000900000000000000", 4, 12),
@@ -51,7 +51,7 @@ test "so do its first 120 days" {
   lines = List.filled_by(120, i => {
     shift = shift_on(district, i + 1)
     jams = shift.puzzle.delays.map(delay => "{delay}").join("")
-    "{jams} {shift.customer} {shift.puzzle.par()}"
+    "{jams} {shift.customer} {shift.puzzle.old_par}"
   })
 
   expect codec.hex(sha256(lines.join("\n"))[..8]) == digest
