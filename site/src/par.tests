@@ -1,4 +1,4 @@
-import test_tabs { BrowserTab, css, open_tab }
+import test_tabs { BrowserTab, css, open_blank_tab, open_tab }
 import ./playing { deliver, pencil, report, send }
 
 with test_tabs
@@ -41,4 +41,63 @@ test "on Market Circus's day 2, par's stamp is earned after 6 trips, and not aft
   tab.reload()
   expect tally(tab) == "{trip_count} / par 6" and tab.count(css(".earned")) == stamp_count
   expect copied_score(tab) == "{marks} in {trip_count} trips (par 6)"
+}
+
+// Market Circus's day 2, in the words that the page saved before the hints set par.
+const old_trip = `{"routes":[[7,13,8,0]],"marks":[],"had_hint":false}`
+const old_mark = `{"routes":[],"marks":[{"street":9,"delay":8}],"had_hint":false}`
+const old_hint = `{"routes":[],"marks":[],"had_hint":true}`
+
+fn old_result(trip_count: Size) -> Text {
+  `{"routes":[`
+    + List.filled(trip_count, "[7,13,8,0]").join(",")
+    + `],"marks":[{"street":9,"delay":8},{"street":12,"delay":7}],"had_hint":false,"outcome":`
+    + `{"promise":{"route":[0,1,2],"minutes":11,"labels":[0,0,0,0,0,0,0,0,0,8,0,0,7,0,0,0,0,0]},`
+    + `"verdict":{"minutes":11,"best_minutes":11,"stamps":["kept","jams","quickest","par"]}}}`
+}
+
+fn open_saved(shift: Str) -> BrowserTab {
+  tab = open_blank_tab()
+  tab.store(:local, "career", `{"shifts":{"circus-2":` + shift + `}}`)
+  tab.visit("/?district=circus&day=2")
+  tab
+}
+
+test "an old shift with a trip keeps its par through more trips and a reload, and is judged by it" {
+  set_time_limit(120s)
+  tab = open_saved(old_trip)
+  expect tally(tab) == "1 / par 7"
+  for _ in 0..6 { send(tab, "GHA*") }
+  tab.reload()
+  finish(tab)
+  expect tally(tab) == "7 / par 7" and tab.count(css(".earned")) == 4
+  expect copied_score(tab) == "🟩🟩🟩🟩 in 7 trips (par 7)"
+}
+
+test "an old shift that was finished keeps its par and its stamps, even with no trips" {
+  trip_count: Size = each(7, 0)
+  tab = open_saved(old_result(trip_count))
+  expect tally(tab) == "{trip_count} / par 7" and tab.count(css(".earned")) == 4
+  expect copied_score(tab) == "🟩🟩🟩🟩 in {trip_count} trips (par 7)"
+}
+
+test "an old shift with only a mark or a hint has the new par, before its first trip and after" {
+  (shift, mark_count) = each((old_mark, 1), (old_hint, 0))
+  tab = open_saved(shift)
+  other = open_tab("/?district=circus&day=2")
+  expect tally(tab) == "0 / par 6" and tab.count(css(".map .penciled")) == mark_count
+  send(tab, "GHA*")
+  tab.reload()
+  expect tally(tab) == "1 / par 6" and tab.count(css(".map .penciled")) == mark_count
+  expect tally(other) == "1 / par 6"
+}
+
+test "an old shift's par outlasts damage to the save, and a move in another shift" {
+  (shift, expected) = each((old_trip, "1 / par 7"), (old_mark, "0 / par 6"))
+  tab = open_saved(shift + `,"port-1":"?"`)
+  tab.visit("/?district=circus&day=5")
+  send(tab, "GHA*")
+  expect tally(tab) == "1 / par 10"
+  tab.visit("/?district=circus&day=2")
+  expect tally(tab) == expected
 }

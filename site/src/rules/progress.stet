@@ -1,6 +1,6 @@
 // What a player has done in one shift. It's all that's saved, since the rest follows from it.
 import json { Json }
-import ./puzzle { Delay, max_trips }
+import ./puzzle { Delay, Puzzle, max_trips }
 import ./route { is_legal, is_round_trip, is_trip_to }
 import ./shift { Shift }
 import ./town { Town, depot }
@@ -17,11 +17,36 @@ pub type Progress {
   pub readonly marks: List<Mark> = [],
   pub readonly had_hint: Bool = false,
   pub readonly outcome: Outcome? = none,
+  // Only a save from before the hints set par lacks this, and so gets its default.
+  keeps_old_par: Bool = true,
 }
 
 pub Progress is Json
 
-pub fn Progress.new() -> Progress { Progress {} }
+pub fn Progress.new() -> Progress {
+  claim not result.keeps_old_par
+
+  Progress { keeps_old_par: false }
+}
+
+// This is for a shift that has just been read from a save. An old one keeps its par only if it had
+// a trip sent, or was over.
+pub fn Progress.settle_par(edit self) {
+  claim @keeps_old_par == (old @keeps_old_par and (@routes.size > 0 or @outcome is not none))
+  claim identical(self, Progress { ..old self, keeps_old_par: @keeps_old_par })
+
+  if @routes.is_empty() and not @is_over() { @keeps_old_par = false }
+}
+
+// The par that this shift shows, and is judged against.
+pub fn Progress.par(self, puzzle: Puzzle) -> Int {
+  claim result == if @keeps_old_par { puzzle.old_par } else { puzzle.survey.size }
+
+  // It always leaves enough trips to find the jams, and is never more than it used to be.
+  claim puzzle.survey.size <= result <= puzzle.old_par
+
+  if @keeps_old_par { puzzle.old_par } else { puzzle.par() }
+}
 
 pub fn Progress.is_over(self) -> Bool { @outcome is not none }
 
@@ -72,11 +97,12 @@ pub fn Progress.promise(edit self, shift: Shift, promise: Promise) {
   claim if is_taken {
     @outcome is some(outcome)
       and outcome.promise == promise
-      and is_fair(outcome.verdict, shift, promise, @routes.size, @had_hint)
+      and is_fair(outcome.verdict, shift, promise, @routes.size, old @par(shift.puzzle), @had_hint)
   }
 
   claim identical(self, Progress { ..old self, outcome: @outcome })
 
   if @is_over() or not is_trip_to(shift.puzzle.town, promise.route, shift.customer) { return }
-  @outcome = Outcome { promise, verdict: judge(shift, promise, @routes.size, @had_hint) }
+  verdict = judge(shift, promise, @routes.size, @par(shift.puzzle), @had_hint)
+  @outcome = Outcome { promise, verdict }
 }

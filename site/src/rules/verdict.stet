@@ -28,10 +28,11 @@ pub spec fn is_fair(
   shift: Shift,
   promise: Promise,
   trip_count: Int,
+  par: Int,
   had_hint: Bool,
 ) -> Bool {
   (town, delays) = (shift.puzzle.town, shift.puzzle.delays)
-  is_within_par = trip_count <= shift.puzzle.survey.size
+  is_within_par = trip_count <= par
   promise.route.all(id => 0 <= id < delays.size)
     and verdict.minutes == promise.route.sum(id => town.streets[id].minutes + delays[id])
     and is_least_time(town, delays, shift.customer, verdict.best_minutes)
@@ -41,9 +42,9 @@ pub spec fn is_fair(
     and verdict.stamps.has(:par) == (promise.labels == delays and is_within_par and not had_hint)
 }
 
-pub fn judge(shift: Shift, promise: Promise, trip_count: Int, had_hint: Bool) -> Verdict {
+pub fn judge(shift: Shift, promise: Promise, trip_count: Int, par: Int, had_hint: Bool) -> Verdict {
   require is_trip_to(shift.puzzle.town, promise.route, shift.customer)
-  claim is_fair(result, shift, promise, trip_count, had_hint)
+  claim is_fair(result, shift, promise, trip_count, par, had_hint)
 
   (town, delays) = (shift.puzzle.town, shift.puzzle.delays)
   minutes = total_minutes(town, delays, promise.route)
@@ -53,6 +54,6 @@ pub fn judge(shift: Shift, promise: Promise, trip_count: Int, had_hint: Bool) ->
   if promise.minutes == minutes { stamps.push(:kept) }
   if has_every_jam { stamps.push(:jams) }
   if minutes == best_minutes { stamps.push(:quickest) }
-  if has_every_jam and trip_count <= shift.puzzle.par() and not had_hint { stamps.push(:par) }
+  if has_every_jam and trip_count <= par and not had_hint { stamps.push(:par) }
   Verdict { minutes, best_minutes, stamps }
 }

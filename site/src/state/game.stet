@@ -24,7 +24,7 @@ pub helper game(posting: Posting, rider: rider) {
   live is_trip_out = rider.is_out and not @progress.is_over() and not @progress.routes.is_empty()
   live returned = @progress.routes[..@progress.routes.size - if @is_trip_out { 1 } else { 0 }]
 
-  pub live par = @shift.puzzle.par()
+  pub live par = @progress.par(@shift.puzzle)
   pub live customer = @shift.customer
   pub live notebook = write_up(@shift.puzzle, @returned, saved.subtracts)
   pub live outcome = if rider.is_out { none } else { @progress.outcome }

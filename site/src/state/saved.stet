@@ -34,6 +34,7 @@ live career = storage.slot("career", Career {}, from_text: read_career)
 fn read_career(text: Str) -> Career? {
   var kept = json.try_decode<Career>(text) else (salvage(text) catch _ { return none })
   kept.shifts.retain((_, shift) => shift.has_possible_times())
+  for _, edit shift in kept.shifts { shift.settle_par() }
   kept
 }
 
