@@ -1,3 +1,4 @@
+import router
 import widgets/dialog { ConfirmDialog }
 import widgets/shortcuts
 import widgets/toasts { ToastList }
@@ -17,6 +18,13 @@ import ./state/saved { Day, Posting }
 view Page(district: District?, day: Day = 1) at "/" {
   // This doesn't follow the saved value, or a move in another tab would change this one's shift.
   var resumed = saved.latest
+
+  // With the shift in the address, a reload or Back comes to this one, and not to the latest.
+  task name_shift {
+    run while district is none
+
+    router.replace(@resumed.link())
+  }
 
   posting = if district is some(chosen) { Posting { district: chosen, day } } else { @resumed }
 

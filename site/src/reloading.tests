@@ -61,3 +61,11 @@ test "Back returns to the shift that the home page showed, after a move somewher
   tab.forward()
   expect tab.is_visible("Little Wicket · day 40")
 }
+
+test "the home page takes one place in the history, so Back can leave it" {
+  tab = open_tab("/nowhere")
+  tab.click("Back to the depot")
+  expect tab.address() == "/?district=wicket&day=1"
+  tab.back()
+  expect tab.is_visible("Back to the depot")
+}

@@ -24,7 +24,7 @@ pub view DistrictDialog(on.close) {
 }
 
 pub view PostingLink(posting: Posting, children: view(), ...a) {
-  <a href="?district={posting.district.name}&day={posting.day}" ...>children()</a>
+  <a href={posting.link()} ...>children()</a>
 }
 
 view Summary(posting: Posting) {

@@ -12,6 +12,8 @@ pub Posting is Json
 
 pub fn Posting.key(self) -> Text { "{@district.name}-{@day}" }
 
+pub fn Posting.link(self) -> Href { "?district={@district.name}&day={@day}" }
+
 pub fn Posting.seed(self) -> Int { 1000 * @day + Int(@district) }
 
 // No two shifts are dealt from one seed, or saved in one place.
