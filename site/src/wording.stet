@@ -29,6 +29,10 @@ pub fn news(town: Town, notebook: Notebook) -> Text {
   if findings.is_empty() { "Nothing new is inked." } else { "Inked: {findings.join(", ")}." }
 }
 
+pub fn trips(count: Int) -> Text {
+  if count == 0 { "no trips" } else { count.with_noun("trip", "trips") }
+}
+
 pub fn delay(minutes: Int) -> Text {
   if minutes == 0 { "clear" } else { "+{minutes}" }
 }

@@ -13,6 +13,7 @@ nav { display: grid; }
 
 .district:hover { background: var(--shade); }
 .summary { display: grid; line-height: 1.35; }
+.sent { color: var(--route); font-size: 0.875rem; }
 strong { font: 700 1.15rem var(--font-heading); }
 svg { flex: none; width: min(7rem, 24vw); border-radius: 7px; background: var(--land); }
 polyline { fill: none; stroke: light-dark(#a8d0d8, #1c4560); stroke-width: 80; }

@@ -3,6 +3,8 @@ import widgets/dialog { Dialog }
 import ../atlas/district { District, Plan }
 import ../rules/verdict { Stamp }
 import ../state/saved { Posting }
+import ../wording
+import ./begun_days { BegunDays }
 
 pub view DistrictDialog(on.close) {
   <Dialog class="districts" aria-label="Choose a district" on.close={on.close()}>
@@ -17,6 +19,10 @@ pub view DistrictDialog(on.close) {
           <Thumbnail plan={district.plan()}/>
           <Summary posting={posting}/>
         </PostingLink>
+        others = saved.days_under_way(district).filter(day => day != posting.day)
+        if not others.is_empty() {
+          <BegunDays district={district} days={others} on.choose={on.close()}/>
+        }
       }
     </nav>
     <button on.click={on.close()}>"Close"</button>
@@ -28,7 +34,7 @@ pub view PostingLink(posting: Posting, children: view(), ...a) {
 }
 
 view Summary(posting: Posting) {
-  district = posting.district
+  (district, progress) = (posting.district, saved.progress(posting))
 
   <span class="summary">
     <strong>"{district.title}, day {posting.day}"</strong>
@@ -37,6 +43,9 @@ view Summary(posting: Posting) {
       "{district.plan().town.streets.size} streets · {district.jam_count} jams"
       if saved.most_stamps(district) is some(count) { " · best {count} of {Stamp.all.size} stamps" }
     </small>
+    if progress.is_under_way() {
+      <b class="sent">"Begun, with {wording.trips(progress.routes.size)} sent"</b>
+    }
   </span>
 }
 

@@ -50,6 +50,10 @@ pub fn Progress.par(self, puzzle: Puzzle) -> Int {
 
 pub fn Progress.is_over(self) -> Bool { @outcome is not none }
 
+pub fn Progress.is_under_way(self) -> Bool {
+  not @is_over() and (not @routes.is_empty() or not @marks.is_empty() or @had_hint)
+}
+
 pub fn Progress.can_send(self) -> Bool { not @is_over() and @routes.size < max_trips }
 
 // This is false only for a damaged save, whose times may be too large to work with.

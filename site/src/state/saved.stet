@@ -31,6 +31,30 @@ data Career {
 
 Career is Json
 
+// Every day in this district that's begun and not finished, once each and lowest first.
+fn Career.days_under_way(self, district: District) -> List<Day> {
+  claim every day: Day {
+    result.has(day) == (@shifts.get(Posting { district, day }.key()) is some(shift)
+      and shift.outcome is none
+      and (shift.routes.size > 0 or shift.marks.size > 0 or shift.had_hint))
+  }
+
+  claim every i in 1..result.size { result[i - 1] < result[i] }
+
+  var days = List<Day>()
+  for key, shift in @shifts {
+    day = day_in(key) else continue
+    if key == Posting { district, day }.key() and shift.is_under_way() { days.push(day) }
+  }
+
+  days.sorted()
+}
+
+fn day_in(key: Str) -> Day? {
+  (_, number) = key.cut('-')
+  Day.of(try number?.to_int())
+}
+
 live career = storage.slot("career", Career {}, from_text: read_career)
 
 fn read_career(text: Str) -> Career? {
@@ -78,6 +102,8 @@ pub fn next_posting(district: District) -> Posting {
   while progress(posting).is_over() { posting.day += 1 }
   posting
 }
+
+pub fn days_under_way(district: District) -> List<Day> { @career.value.days_under_way(district) }
 
 // It's none until a shift there is over.
 pub fn most_stamps(district: District) -> Int? {
