@@ -1,5 +1,5 @@
 import random
-import test_tabs { BrowserTab, css, open_tab }
+import test_tabs { BrowserTab, css, open_blank_tab, open_tab }
 import ./atlas/district { District }
 import ./playing { deliver, draw, pencil, report, send }
 
@@ -93,4 +93,45 @@ test "whatever is saved, each day that's begun and not finished is offered once,
   tab.store(:local, "career", `{"shifts":{` + members.join(",") + `}}`)
   open_list(tab)
   expect offers(tab) == expected
+}
+
+// Little Wicket's days 2 to 50, and its last, each with one trip.
+fn open_with_50_days(tab: BrowserTab) {
+  begun = List.filled_by(49, i => i + 2) + [99_999]
+  members = begun.map(day => "\"wicket-{day}\":" + `{"routes":[[0,3,1]]}`)
+  tab.store(:local, "career", `{"shifts":{` + members.join(",") + `}}`)
+  tab.visit("/")
+  open_list(tab)
+}
+
+test "50 days are one stop for Tab, and the arrows reach any of them" {
+  tab = open_blank_tab()
+  open_with_50_days(tab)
+  expect tab.count(css(".begun a")) == 50
+  for (key, day) in [
+    ("tab", 2), ("up", 2), ("left", 2), ("right", 3), ("down", 7), ("end", 99_999), ("up", 47),
+    ("right", 48), ("down", 99_999), ("home", 2), ("end", 99_999), ("left", 50),
+  ] {
+    tab.press(key)
+    expect tab.is_focused("Day {day} 1 trip")
+  }
+
+  expect tab.has_text(css(".begun"), "use the arrow keys")
+  tab.press("tab")
+  expect tab.is_focused(css(".district", showing: "Market Circus"))
+  for key in ["shift+tab", "enter"] { tab.press(key) }
+  expect tab.is_visible("Little Wicket · day 50") and tab.count(css(".trip")) == 1
+}
+
+test "50 days fit a phone's width, each large enough for a finger" {
+  tab = open_blank_tab()
+  tab.add_touch_screen()
+  tab.resize(each(320, 390), 700)
+  open_with_50_days(tab)
+  expect not tab.overflows_horizontally(css("html, dialog, .begun a"))
+  boxes = tab.bounding_boxes(css(".begun a"))
+  expect boxes.size == 50 and boxes.all(box => box.width >= 44.0 and box.height >= 44.0)
+  expect tab.bounding_box(css(".begun")).height <= 700.0
+  tab.tap("Day 99999 1 trip")
+  expect tab.is_visible("Little Wicket · day 99999") and tab.count(css("dialog")) == 0
 }

@@ -1,6 +1,5 @@
 .begun {
   display: grid;
-  grid-template-columns: repeat(4, minmax(0, 1fr));
   gap: 0.3rem;
   padding: 0 0.4rem 0.9rem;
   font-size: 0.875rem;
@@ -8,6 +7,7 @@
 }
 
 p { grid-column: 1 / -1; margin: 0; }
+.begun:not(:has(:focus-visible)) .keys { display: none; }
 
 a {
   display: grid;
