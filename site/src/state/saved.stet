@@ -34,25 +34,37 @@ Career is Json
 // Every day in this district that's begun and not finished, once each and lowest first.
 fn Career.days_under_way(self, district: District) -> List<Day> {
   claim every day: Day {
-    result.has(day) == (@shifts.get(Posting { district, day }.key()) is some(shift)
-      and shift.outcome is none
-      and (shift.routes.size > 0 or shift.marks.size > 0 or shift.had_hint))
+    result.has(day)
+      == (@shifts.get(Posting { district, day }.key()) is some(shift)
+        and shift.outcome is none
+        and (shift.routes.size > 0 or shift.marks.size > 0 or shift.had_hint))
   }
 
   claim every i in 1..result.size { result[i - 1] < result[i] }
 
   var days = List<Day>()
   for key, shift in @shifts {
-    day = day_in(key) else continue
-    if key == Posting { district, day }.key() and shift.is_under_way() { days.push(day) }
+    invariant every listed: Day {
+      place = Posting { district, day: listed }.key()
+      days.has(listed) == (not _rest.has(place) and @shifts.get(place)?.is_under_way() == true)
+    }
+
+    invariant days.all_distinct(listed => listed)
+
+    day = day_of(key, district) else continue
+    if shift.is_under_way() { days.push(day) }
   }
 
   days.sorted()
 }
 
-fn day_in(key: Str) -> Day? {
+// The day in this district that's saved under `key`.
+fn day_of(key: Str, district: District) -> Day? {
+  claim every day: Day { (result == day) == (key == Posting { district, day }.key()) }
+
   (_, number) = key.cut('-')
-  Day.of(try number?.to_int())
+  day = try Day.of(try number?.to_int())
+  if key == Posting { district, day }.key() { day } else { none }
 }
 
 live career = storage.slot("career", Career {}, from_text: read_career)
