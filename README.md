@@ -33,31 +33,36 @@ The brief leaves "legal" open. Here a round trip starts and ends at the depot, n
 
 ### Proved
 
-The proofs cover calls that return. All but the last are about site/src/rules. They stop there: what the page passes to the rules, and how it shows their answers, is only tested.
+The proofs cover calls that return. All but the last two are about site/src/rules. They stop there: what the page passes to the rules, and how it shows their answers, is only tested.
 
 - **A trip's time is exactly the sum of its streets' whole minutes,** jams and repeats included. So is the delivery's. (`total_minutes`, `write_up`, `judge`)
 - **Jams lie only where legal round trips can tell their delays apart.** Any other delays that gave the same total on every legal round trip would have the same minutes on each jammed street. This is checked on every deal: the old hand solves it, and it's dealt again if they can't. What's proved is that the check is enough, and that no puzzle can skip it. (`Puzzle`, `jams_can_be_told_apart`)
-- **A deal has just the number of jams that was asked for,** each of 1 to 9 minutes. Its par is at most 24, and some way leads to its customer. (`deal`, `Puzzle`)
+- **A deal has just the number of jams that was asked for,** each of 1 to 9 minutes. Some way leads to its customer. (`deal`)
+- **A shift's par is never more than its day's old par, or than 24, and some legal round trips, no more than par, force every jam's delay.** That those trips ink the jams is checked on every deal. (`Puzzle`, `Progress.par`)
+- **A shift from an old save keeps the old par exactly when it had a trip or was over.** A fresh shift has the new par, and no move changes which it has. Telling an old save from a new one is only tested. (`Progress.settle_par`, `Progress`)
 - **The notebook fills in a street only when the recorded totals force its value.** Every set of whole, non-negative delays that explains the totals agrees with each entry. So an entry is never wrong about the real jams. A pencil mark never passes for ink, or hides it, and where there's no ink a label has the penciled delay. (`Notebook`, `write_up`, `Label`)
 - **The working that's kept with an entry forces it.** That one sum of trips, with the streets that were inked before it, leaves no other delay, given that none is negative. Inking more never changes an entry. The words under "Forced by" are only tested. (`Notebook`, `is_shown_by_working`)
 - **Every legal round trip is accepted, and no other,** until the shift is over or 24 riders have been sent. (`is_legal`, `is_round_trip`, `Progress.send`)
 - **A promise is taken exactly when its way to the customer is legal,** and the shift isn't over. A delivery has a round trip's rules, apart from where it ends. (`Progress.promise`)
-- **Each stamp is given exactly when it's earned.** The first needs the real minutes, and the second every label right. The third needs a way that no other beats, and the quickest time in the result is the real one. Par's needs every label right, no hint, and no more trips sent than par. (`is_fair`, `Progress.promise`, `cheapest`)
+- **Each stamp is given exactly when it's earned.** The first needs the real minutes, and the second every label right. The third needs a way that no other beats, and the quickest time in the result is the real one. Par's needs every label right, no hint, and no more trips sent than that shift's own par. (`is_fair`, `Progress.promise`, `cheapest`)
 - **A move changes only its own part of a shift,** so none takes back a trip or a hint. No move changes a shift that's over. (`Progress`)
 - **The old hand's routes are all legal round trips,** and the one that they suggest has a street that they haven't inked. (`repertoire`, `suggest`)
 - **Each day of each district has its own seed, and its own place in the save.** Two seeds can still deal the same jams. (`postings_are_kept_apart`, in state/)
+- **Every day in the save that's begun and not finished is found, and no other,** once each and lowest first. Showing them, with their trips and beside the first unfinished day, is only tested. (`Career.days_under_way`, in state/)
 
 ### Only tested
 
 - That dealing finishes, that the customer is across town, and that the jams can be inked in par.
-- That a day keeps its jams, and that a link opens them. Days 1, 2 and 99,999 of each district are pinned, and its first 16 days all differ.
+- That par is the trips that the hints take, unless the old par is lower. It's compared with a plain player on generated days.
+- That the par that's shown and copied is the one that decides the stamp, in old saves too.
+- That a day keeps its jams, its customer and its old par, and that a link opens them. Days 1 to 120 and 99,999 of each district are pinned, and its first 16 days all differ.
 - That the notebook inks every street that adding and subtracting can single out. It tries single trips, differences of two, and elimination over all of them. It can miss a value that's forced, and doesn't use the number of jams or their limit of 9 minutes, which is how a player gets ahead of it.
 - That the words under "Forced by" give the delay. A test reads them back and does the sum, in generated games.
 - That a hint's total can't be had by adding and subtracting earlier trips and the ink, and that the hints go on until every jam is inked. They're the same whether or not the player's notebook subtracts, and asking for one is recorded.
 - That a quickest way is found, and has at most 16 streets. Its time is also compared with a separate plain search.
 - That any legal round trip can be drawn by picking its corners.
 - That no two streets on a map join the same corners. The proofs take "turning straight back" to mean riding one street twice running.
-- All that the page shows and does: the drawing, the figures, the labels that are handed in, saving, two tabs, keys and touch.
+- All that the page shows and does: the drawing, the figures, the labels that are handed in, saving, reloading, two tabs, keys and touch.
 - That a damaged shift or setting in a save is left out, and the rest is kept. The player isn't told. What can be read is taken on trust, so a save that's edited by hand can have any stamps, and a saved route that doesn't fit the map isn't shown but has used up a rider.
 
 ## The code
@@ -69,6 +74,8 @@ The proofs cover calls that return. All but the last are about site/src/rules. T
 | state/ | The shift that's being played, the route that's being drawn, and what's saved |
 | map/, panels/ | The views, each with its own style sheet |
 
-A save or a link names only a district and a day. So a change to the maps, the dealing, the deduction or the old hand can give it different jams. state/saved.tests pins three days of each district, to catch that. The jams are dealt in the browser, so they're no secret from someone who digs.
+A save or a link names only a district and a day. So a change to the maps, the dealing, the deduction or the old hand can give it different jams. state/saved.tests pins 121 days of each district, to catch that. Par isn't saved either, so a change to the hints would change it for shifts that are under way. The jams are dealt in the browser, so they're no secret from someone who digs.
 
-The page uses Stet's look, data table, tabs, dialogs, popovers, tooltips, toasts, shortcuts and icons. It leaves out extra/zoomable, since a drag on the map draws a route, and on a phone the map turns upright to fit. It leaves out extra/undo, since Undo only drops a route's last street. The trips aren't a data table, since each is one button with several lines of text.
+A saved shift is known to be old by its lack of `keeps_old_par`. A tab that's still running the page from before the hints set par drops that field when it saves. No move or stamp is lost, but each shift that has a trip or is finished by then gets its old par.
+
+The page uses Stet's look, data table, tabs, dialogs, popovers, tooltips, toasts, shortcuts, list keys and icons. It leaves out extra/zoomable, since a drag on the map draws a route, and on a phone the map turns upright to fit. It leaves out extra/undo, since Undo only drops a route's last street. The trips aren't a data table, since each is one button with several lines of text. The begun days aren't a menu, a combobox or a tree view, since 50 of them fit about one phone screen as a grid of links, with nothing to open first. Each district's grid is one stop for Tab, and the arrows, Home and End move within it.
