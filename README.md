@@ -15,8 +15,9 @@ It's a web page written in Stet, whose pages are experimental. It has only been 
 2. **Read the total.** Each late trip becomes an equation. Pick two trips to subtract one from the other.
 3. **Label the jams.** The notebook inks what's certain, and shows its working. Click a street's sign to pencil in the rest. To do all the arithmetic yourself, turn off the notebook's subtraction.
 4. **Make the delivery.** Draw a way to the customer, and promise the minute. That ends the shift.
+5. **Or take the full round,** which is the harder ending. You hand in your labels, and only then learn of three streets that each have a parcel to drop. Two of them are jammed. Draw one way that rides all three and ends at the customer, and promise all four times.
 
-There are four stamps to earn: for a kept promise, every jam, the quickest way, and par. Par is how many trips the *old hand* needed. That's a built-in player who sees only the totals and the number of jams, and who also gives the hints.
+There are five stamps to earn: for a kept promise to the customer, every jam, the quickest way, par, and a full round with all four times right. A plain delivery can earn the first four. Par is how many trips the *old hand* needed. That's a built-in player who sees only the totals and the number of jams, and who also gives the hints.
 
 Each of the five districts has its jams dealt afresh on each numbered day, and a link to a day gives a friend the same ones. Progress is kept in the browser, along with any route that's half drawn and the minutes that are typed. Tabs that are on one shift share its trips and the route that's being drawn.
 
@@ -27,9 +28,20 @@ The brief leaves "legal" open. Here a round trip starts and ends at the depot, n
 - **Par is how many trips ink every jam from a fresh shift, by sending each hint in turn.** Where that's more than the day's *old par*, the old par stays. That's how many trips the old hand took in trying the deal, some of which may tell nothing.
 - **A shift that had a trip sent, or was finished, before the hints set par keeps its old par** and its stamps. A shift has just one par, which is shown, copied with the result, and decides the stamp.
 - **A reload keeps a tab on its shift,** finished or not. The home page opens the shift with the latest move, and then puts that shift's link in the address bar.
-- **"Where to next?" offers every day that's begun and not finished,** under its district, lowest first, with its number of trips sent. A day is begun while it has a trip, a pencil mark or a hint taken, so a half-drawn route or a mark that's rubbed out doesn't count. Each district's first unfinished day is offered whether or not it's begun, and only once.
+- **"Where to next?" offers every day that's begun and not finished,** under its district, lowest first, with its number of trips sent. A day is begun while it has a trip, a pencil mark, a hint taken or its round taken, so a half-drawn route or a mark that's rubbed out doesn't count. Each district's first unfinished day is offered whether or not it's begun, and only once.
 - **A day may repeat an earlier day's jams by chance.** Little Wicket's day 17 has those of its day 3.
 - **The notebook needn't ink everything that's forced,** since that's what the pencil is for. From 2 × one street + 3 × another = 3, it inks neither.
+- **After either ending, a player who missed the quickest way is shown one,** corner by corner and on the map. That goes for old results too.
+- **A round's result shows and copies five stamps, and a plain delivery's four.** The copy names no street. A district's best is out of five.
+
+### The full round
+
+- **Taking the round hands in the labels as they stand,** ink and pencil. The player confirms first, and can't while their rider is out. From then on, no tab can send a trip, take a hint, change a pencil mark or make the plain delivery, and the shift opens on the round.
+- **The trips and the notebook can still be read,** and the map goes on drawing the round meanwhile. Turning subtraction on or off still changes the ink that's shown, but not the labels that were handed in, or the count of "Jams labeled".
+- **The parcels aren't shown until the round is taken.** Two are on the day's worst jams, with ties going to the alphabetically first name. The third is on a clear street: alphabetically the first on day 1, the second on day 2, and so on, wrapping around. They're listed alphabetically, and marked alike.
+- **A round starts empty, and has a delivery's rules.** It rides all three streets, in any order and any allowed direction. A parcel arrives at the end of the first ride along its street, and the customer is served at the way's end.
+- **A corner is refused as too far exactly when no round could then be finished within 16 streets.** A corner that's further than the next is reached by the fewest streets. If several ways are that short, it's refused only if none of them would do. "Head to the customer" works once all three streets are on the way.
+- **The four times are promised together, and end the shift.** Each is 1 to 300 minutes. "On the dot" goes by the customer's, "Quickest way" by the legal rounds, and "Every jam" and "Made par" by the labels that were handed in.
 
 ### Proved
 
