@@ -1,6 +1,7 @@
 import codec
 import sha256 { sha256 }
 import ../rules/old_hand { repertoire }
+import ../rules/parcels { choose_parcels }
 import ../rules/shift { Shift, deal }
 
 fn shift_on(district: District, day: Day) -> Shift {
@@ -63,4 +64,18 @@ test "no two of a district's first 16 days have the same jams" {
   var seen = Set<List<Int>>()
   for day in 1..=16 { seen.add(shift_on(district, day).puzzle.delays) }
   expect seen.size == 16
+}
+
+fn parcels_on(district: District, day: Day) -> List<Text> {
+  puzzle = shift_on(district, day).puzzle
+  choose_parcels(puzzle.town, puzzle.delays, day).map(id => puzzle.town.streets[id].name)
+}
+
+test "a day's parcels are on its two worst jams, and on the clear street whose turn it is" {
+  expect parcels_on(:wicket, 1) == ["Bell Row", "Orchard Way", "The Green"]
+  expect parcels_on(:wicket, 3) == ["Duck Walk", "Orchard Way", "Plum Alley"]
+  expect parcels_on(:wicket, 17) == ["Manor Drive", "Orchard Way", "Plum Alley"]
+  expect parcels_on(:heights, 10) == ["Fir Ave", "Foundry Road", "Oak Ave"]
+  expect parcels_on(:port, 99_999) == ["Crab Way", "Eel Way", "The Slip"]
+  expect parcels_on(:circus, 2) == ["Cart Lane", "Hop Gate", "Wool Gate"]
 }
