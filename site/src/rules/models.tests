@@ -25,19 +25,25 @@ pub fn fact_count(notebook: Notebook, routes: [List<Int>]) -> Int {
   count
 }
 
+// Each street that a rider who came by `last` can take from the corner, and where it leads.
+pub fn turns(town: Town, last: Int?, corner: Int) -> List<(Int, Int)> {
+  var found = List<(Int, Int)>()
+  for id, street in town.streets {
+    if last == id { continue }
+    if street.from == corner { found.push((id, street.to)) }
+    if street.to == corner and not street.is_one_way { found.push((id, street.from)) }
+  }
+
+  found
+}
+
 // A legal round trip that takes any turn at each corner. Each step is a street and where it leads.
 pub fn ramble(town: Town, edit rng: random.Rng) -> List<(Int, Int)> {
   loop {
     var steps = List<(Int, Int)>(), corner = 0
     for _ in 0..rng.between(1, 16) {
-      var turns = List<(Int, Int)>()
-      for id, street in town.streets {
-        if steps.last()?.0 == id { continue }
-        if street.from == corner { turns.push((id, street.to)) }
-        if street.to == corner and not street.is_one_way { turns.push((id, street.from)) }
-      }
-
-      turn = turns[rng.below(turns.size)]
+      choices = turns(town, steps.last()?.0, corner)
+      turn = choices[rng.below(choices.size)]
       steps.push(turn)
       corner = turn.1
     }

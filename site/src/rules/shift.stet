@@ -35,15 +35,18 @@ pub fn deal(town: Town, jam_count: Size, routes: [List<Int>], seed: Int) -> Shif
   }
 }
 
-// Of the corners that are about as far from the depot as any, the one that the jams cost the most.
-fn choose_customer(town: Town, delays: [Int]) -> Int? {
+// The corners that are about as far from the depot as any.
+pub fn across_town(town: Town) -> List<Int> {
   distances =
     List.filled_by(town.corner_count, corner => most_direct(town, [], corner)?.size else 0)
-  far_enough = max(3, (try distances.max()) - 1)
+  far_enough = max(3, (distances.max() else return []) - 1)
   corners = List.filled_by(town.corner_count, corner => corner)
-  customer = try corners
-    .filter(corner => distances[corner] >= far_enough)
-    .max_by(corner => minutes_lost(town, delays, corner))
+  corners.filter(corner => distances[corner] >= far_enough)
+}
+
+// Of the corners across town, the one that the jams cost the most.
+fn choose_customer(town: Town, delays: [Int]) -> Int? {
+  customer = try across_town(town).max_by(corner => minutes_lost(town, delays, corner))
   if minutes_lost(town, delays, customer) > 0 { customer } else { none }
 }
 

@@ -2,6 +2,8 @@ import codec
 import sha256 { sha256 }
 import ../rules/old_hand { repertoire }
 import ../rules/parcels { choose_parcels }
+import ../rules/round { quickest_round }
+import ../rules/route { total_minutes }
 import ../rules/shift { Shift, deal }
 
 fn shift_on(district: District, day: Day) -> Shift {
@@ -78,4 +80,17 @@ test "a day's parcels are on its two worst jams, and on the clear street whose t
   expect parcels_on(:heights, 10) == ["Fir Ave", "Foundry Road", "Oak Ave"]
   expect parcels_on(:port, 99_999) == ["Crab Way", "Eel Way", "The Slip"]
   expect parcels_on(:circus, 2) == ["Cart Lane", "Hop Gate", "Wool Gate"]
+}
+
+test "a day's quickest round takes the minutes that were worked out for it" {
+  (district, day, minutes) = each(
+    (District.wicket, 1, 33),
+    (District.heights, 10, 24),
+    (District.port, 99_999, 29),
+    (District.circus, 2, 27),
+  )
+  shift = shift_on(district, day)
+  (town, delays) = (shift.puzzle.town, shift.puzzle.delays)
+  way = quickest_round(town, delays, choose_parcels(town, delays, day), shift.customer)
+  expect total_minutes(town, delays, way) == minutes
 }

@@ -1,0 +1,90 @@
+// A round is a delivery that also rides each street that has a parcel.
+import ./route { corners_of, is_legal, is_trip_to, max_streets }
+import ./town { Town }
+
+// What "a legal round" means in every claim.
+pub spec fn is_legal_round(town: Town, route: [Int], parcels: [Int], customer: Int) -> Bool {
+  is_legal(town, route, customer) and every street in parcels { route.has(street) }
+}
+
+pub fn is_round(town: Town, route: [Int], parcels: [Int], customer: Int) -> Bool {
+  claim result == is_legal_round(town, route, parcels, customer)
+
+  is_trip_to(town, route, customer) and parcels_left(route, parcels).is_empty()
+}
+
+// The parcels that the route doesn't drop.
+pub fn parcels_left(route: [Int], parcels: [Int]) -> List<Int> {
+  parcels.filter(street => not route.has(street))
+}
+
+pub fn quickest_round(town: Town, delays: [Int], parcels: [Int], customer: Int) -> List<Int> {
+  require delays.size == town.streets.size
+
+  costs = List.filled_by(delays.size, street => town.streets[street].minutes + delays[street])
+  cheapest_round(town, [], parcels, customer, costs) else panic("every day has a legal round")
+}
+
+// All that decides where a rider can go on to, and what they still have to do.
+data Place { last: Int?, corner: Int, parcels: List<Int> }
+
+data Walk { route: List<Int>, cost: Int }
+
+// Of the legal rounds that begin with `route`, one whose `costs` add up to the least. A cheaper way
+// may have too many streets, so this goes on by one street at a time, and not by cost.
+fn cheapest_round(
+  town: Town,
+  route: [Int],
+  parcels: [Int],
+  customer: Int,
+  costs: [Int],
+) -> List<Int>? {
+  require costs.size == town.streets.size
+
+  corners = try corners_of(town, route)
+  start = Place {
+    last: route.last(),
+    corner: corners[route.size],
+    parcels: parcels_left(route, parcels),
+  }
+
+  var walks = Map<Place, Walk>(), best: Walk? = none
+  walks[start] = Walk { route, cost: route.sum(id => costs[id]) }
+  for size in route.size..max_streets + 1 {
+    for place, walk in walks {
+      if size == 0 or place.corner != customer or not place.parcels.is_empty() { continue }
+      if best is some(known) and known.cost <= walk.cost { continue }
+      best = walk
+    }
+
+    walks = ride_on(town, walks, costs)
+  }
+
+  best?.route
+}
+
+// The cheapest walk to each place that's one street on from these.
+fn ride_on(town: Town, walks: Map<Place, Walk>, costs: [Int]) -> Map<Place, Walk> {
+  require costs.size == town.streets.size
+
+  var longer = Map<Place, Walk>()
+  for place, walk in walks {
+    for id in 0..costs.size {
+      next = place.after(town, id) else continue
+      cost = walk.cost + costs[id]
+      if longer.get(next) is some(known) and known.cost <= cost { continue }
+      longer[next] = Walk { route: walk.route + [id], cost }
+    }
+  }
+
+  longer
+}
+
+// It's none if the rider can't take that street next.
+fn Place.after(self, town: Town, id: Int) -> Place? {
+  require 0 <= id < town.streets.size
+
+  corner = try town.streets[id].exit(@corner)
+  if @last == id { return none }
+  Place { last: id, corner, parcels: @parcels.filter(street => street != id) }
+}
