@@ -1,6 +1,7 @@
 // A round is a delivery that also rides each street that has a parcel.
 import ./route { corners_of, is_legal, is_trip_to, max_streets }
 import ./town { Town }
+import ./wayfinding { end_of, has_just_left, most_direct }
 
 // What "a legal round" means in every claim.
 pub spec fn is_legal_round(town: Town, route: [Int], parcels: [Int], customer: Int) -> Bool {
@@ -23,6 +24,43 @@ pub fn quickest_round(town: Town, delays: [Int], parcels: [Int], customer: Int) 
 
   costs = List.filled_by(delays.size, street => town.streets[street].minutes + delays[street])
   cheapest_round(town, [], parcels, customer, costs) else panic("every day has a legal round")
+}
+
+// What picking a corner does to a round that's being drawn. As with any route, it takes a street
+// back, or else goes there by the fewest streets. It's none if no round could then be finished.
+pub fn steer_round(
+  town: Town,
+  route: [Int],
+  corner: Int,
+  parcels: [Int],
+  customer: Int,
+) -> List<Int>? {
+  if has_just_left(town, route, corner) { return route[..route.size - 1] }
+  usual = try most_direct(town, route, corner)
+  if can_finish_round(town, usual, parcels, customer) { return usual }
+
+  // Another way that's just as short may drop a parcel, or leave the rider facing the right way.
+  ways_on(town, route, usual.size).first_where(way => {
+    is_trip_to(town, way, corner) and can_finish_round(town, way, parcels, customer)
+  })
+}
+
+// Every way to go on from `route` until it has `size` streets.
+fn ways_on(town: Town, route: [Int], size: Int) -> List<List<Int>> {
+  if route.size >= size { return [route] }
+  corner = end_of(town, route)
+  var ways = List<List<Int>>()
+  for id, street in town.streets {
+    if street.exit(corner) is none or route.last() == id { continue }
+    ways += ways_on(town, route + [id], size)
+  }
+
+  ways
+}
+
+// Whether some legal round begins with the route.
+pub fn can_finish_round(town: Town, route: [Int], parcels: [Int], customer: Int) -> Bool {
+  cheapest_round(town, route, parcels, customer, town.streets.map(_ => 1)) is not none
 }
 
 // All that decides where a rider can go on to, and what they still have to do.

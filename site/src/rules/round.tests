@@ -5,6 +5,7 @@ import ./route { total_minutes }
 import ./sample { hamlet }
 import ./shift { across_town }
 import ./town { Street }
+import ./wayfinding { steer }
 
 test "a round rides each parcel's street in either direction, and ends at the customer" {
   expect is_round(hamlet, [0, 1], [1, 0], 2) and is_round(hamlet, [3, 1, 0, 3], [1, 0], 2)
@@ -90,4 +91,48 @@ test "some parcels would have no legal round, if the customer weren't across tow
   (town, parcels, corner_a) = (District.heights.plan().town, [4, 10, 15], 1)
   expect not ends_of_rounds(town, parcels).has(corner_a)
   expect cheapest_round(town, [], parcels, corner_a, town.streets.map(_ => 1)) is none
+}
+
+// Little Wicket's day 1, after three laps of A, B and the depot, and then A.
+const ten_streets: List<Int> = [0, 3, 1, 0, 3, 1, 0, 3, 1, 0]
+
+test "a corner is too far if the parcels can't be dropped after it, though the customer is near" {
+  town = District.wicket.plan().town
+  expect steer(town, ten_streets, 2, 7) == ten_streets + [3]
+  expect steer_round(town, ten_streets, 2, [3, 7, 6], 7) is none
+}
+
+test "of two ways to a corner that are as short, the one that leaves a round is taken" {
+  town = District.wicket.plan().town
+  expect steer(town, ten_streets, 5, 7) == ten_streets + [3, 6]
+  expect steer_round(town, ten_streets, 5, [3, 7, 6], 7) == ten_streets + [5, 8]
+}
+
+test "picking a round's last corner but one takes a street back, and the last changes nothing" {
+  expect steer_round(hamlet, [0, 1], 1, [5], 2) == [0]
+  expect steer_round(hamlet, [0, 1], 2, [5], 2) == [0, 1]
+}
+
+test "the next corner is refused exactly when no round could be finished, until the way is one" {
+  var rng = random.new(each(1..=6)), route = List<Int>(), corner = 0
+  errand = any_errand(each(District.all), edit rng)
+  loop {
+    var open = List<(Int, Int)>()
+    for (id, next) in turns(errand.town, route.last(), corner) {
+      drawn = steer_round(errand.town, route, next, errand.parcels, errand.customer)
+      if has_round_under(errand, route + [id], next, 999) {
+        expect drawn == route + [id]
+        open.push((id, next))
+      } else {
+        expect drawn is none
+      }
+    }
+
+    if open.is_empty() { break }
+    turn = open[rng.below(open.size)]
+    route.push(turn.0)
+    corner = turn.1
+  }
+
+  expect is_round(errand.town, route, errand.parcels, errand.customer)
 }

@@ -97,12 +97,13 @@ pub fn most_direct(town: Town, route: [Int], goal: Int) -> List<Int>? {
 // What picking a corner does to a route that's being drawn. The corner that the rider has just left
 // takes that street back. It's none if the rider would have too few streets left to reach `finish`.
 pub fn steer(town: Town, route: [Int], corner: Int, finish: Int) -> List<Int>? {
-  if not route.is_empty() and end_of(town, route[..route.size - 1]) == corner {
-    return route[..route.size - 1]
-  }
-
+  if has_just_left(town, route, corner) { return route[..route.size - 1] }
   longer = try most_direct(town, route, corner)
   if can_finish(town, longer, finish) { longer } else { none }
+}
+
+pub fn has_just_left(town: Town, route: [Int], corner: Int) -> Bool {
+  not route.is_empty() and end_of(town, route[..route.size - 1]) == corner
 }
 
 // Whether a rider could follow the route, and have enough streets left to reach `finish`.
