@@ -1,8 +1,10 @@
 // What a player has done in one shift. It's all that's saved, since the rest follows from it.
 import json { Json }
+import ./label { Label }
+import ./parcels { choose_parcels }
 import ./puzzle { Delay, Puzzle, max_trips }
 import ./route { is_legal, is_round_trip, is_trip_to }
-import ./shift { Shift }
+import ./shift { Shift, write_up }
 import ./town { Town, depot }
 import ./verdict { Minutes, Promise, Verdict, is_fair, judge }
 
@@ -16,6 +18,8 @@ pub type Progress {
   pub readonly routes: List<List<Int>> = [],
   pub readonly marks: List<Mark> = [],
   pub readonly had_hint: Bool = false,
+  // Each street's label when the full round was taken. It's none unless that has been.
+  pub readonly handed_in: List<Int>? = none,
   pub readonly outcome: Outcome? = none,
   // Only a save from before the hints set par lacks this, and so gets its default.
   keeps_old_par: Bool = true,
@@ -50,11 +54,20 @@ pub fn Progress.par(self, puzzle: Puzzle) -> Int {
 
 pub fn Progress.is_over(self) -> Bool { @outcome is not none }
 
-pub fn Progress.is_under_way(self) -> Bool {
-  not @is_over() and (not @routes.is_empty() or not @marks.is_empty() or @had_hint)
+pub fn Progress.has_round(self) -> Bool { @handed_in is not none }
+
+// The detective work ends when the labels are handed in, with the round or with a plain delivery.
+pub fn Progress.is_detecting(self) -> Bool {
+  claim result == (@outcome is none and @handed_in is none)
+
+  not @is_over() and not @has_round()
 }
 
-pub fn Progress.can_send(self) -> Bool { not @is_over() and @routes.size < max_trips }
+pub fn Progress.is_under_way(self) -> Bool {
+  not @is_over() and (not @routes.is_empty() or not @marks.is_empty() or @had_hint or @has_round())
+}
+
+pub fn Progress.can_send(self) -> Bool { @is_detecting() and @routes.size < max_trips }
 
 // This is false only for a damaged save, whose times may be too large to work with.
 pub fn Progress.has_possible_times(self) -> Bool {
@@ -68,7 +81,7 @@ pub fn Progress.penciled(self, street: Int) -> Delay? {
 }
 
 pub fn Progress.send(edit self, town: Town, route: [Int]) {
-  spec is_sent = old @outcome is none and old @routes.size < 24 and is_legal(town, route, depot)
+  spec is_sent = old @is_detecting() and old @routes.size < 24 and is_legal(town, route, depot)
   claim if is_sent { @routes == old @routes + [route] } else { identical(self, old self) }
   claim identical(self, Progress { ..old self, routes: @routes })
 
@@ -77,26 +90,45 @@ pub fn Progress.send(edit self, town: Town, route: [Int]) {
 
 // A delay of none rubs the mark out.
 pub fn Progress.pencil(edit self, street: Int, delay: Delay?) {
-  claim if old @outcome is none { @penciled(street) == delay } else { identical(self, old self) }
+  claim if old @is_detecting() { @penciled(street) == delay } else { identical(self, old self) }
   claim every other: Int { other == street or @penciled(other) == old @penciled(other) }
   claim identical(self, Progress { ..old self, marks: @marks })
 
-  if @is_over() { return }
+  if not @is_detecting() { return }
   @marks.retain(mark => mark.street != street)
   if delay is some(minutes) { @marks.push(Mark { street, delay: minutes }) }
 }
 
 pub fn Progress.take_hint(edit self) {
-  claim if old @outcome is none { @had_hint } else { identical(self, old self) }
+  claim if old @is_detecting() { @had_hint } else { identical(self, old self) }
   claim identical(self, Progress { ..old self, had_hint: @had_hint })
 
-  if not @is_over() { @had_hint = true }
+  if @is_detecting() { @had_hint = true }
+}
+
+// Hands in the labels as they stand. `subtracts` is whether the player's notebook does.
+pub fn Progress.take_round(edit self, puzzle: Puzzle, subtracts: Bool) {
+  claim if old @is_detecting() { @handed_in is not none } else { identical(self, old self) }
+  claim identical(self, Progress { ..old self, handed_in: @handed_in })
+
+  if not @is_detecting() { return }
+  notebook = write_up(puzzle, @routes, subtracts)
+  @handed_in = List.filled_by(puzzle.delays.size, street => {
+    Label(notebook.delay(street), @penciled(street)).delay()
+  })
+}
+
+// Two of the parcels give jams away, so there are none until the round is taken.
+pub fn Progress.parcels(self, puzzle: Puzzle, day: Int) -> List<Int> {
+  require day >= 1
+  claim if @handed_in is none { result.is_empty() }
+
+  if @has_round() { choose_parcels(puzzle.town, puzzle.delays, day) } else { [] }
 }
 
 // The jams are shown after a promise, so there's no second try.
 pub fn Progress.promise(edit self, shift: Shift, promise: Promise) {
-  spec is_taken =
-    old @outcome is none and is_legal(shift.puzzle.town, promise.route, shift.customer)
+  spec is_taken = old @is_detecting() and is_legal(shift.puzzle.town, promise.route, shift.customer)
   claim if not is_taken { identical(self, old self) }
   claim if is_taken {
     @outcome is some(outcome)
@@ -106,7 +138,8 @@ pub fn Progress.promise(edit self, shift: Shift, promise: Promise) {
 
   claim identical(self, Progress { ..old self, outcome: @outcome })
 
-  if @is_over() or not is_trip_to(shift.puzzle.town, promise.route, shift.customer) { return }
+  if not @is_detecting() { return }
+  if not is_trip_to(shift.puzzle.town, promise.route, shift.customer) { return }
   verdict = judge(shift, promise, @routes.size, @par(shift.puzzle), @had_hint)
   @outcome = Outcome { promise, verdict }
 }

@@ -26,3 +26,39 @@ test "the first promise whose route reaches the customer ends the shift" {
   progress.promise(hamlet_shift(), Promise { route: [3], minutes: 4, labels: [] })
   expect progress.outcome?.promise.minutes == 5
 }
+
+test "taking the round hands in ink, then pencil, then nothing" {
+  var progress = Progress()
+  progress.pencil(0, 7)
+  progress.pencil(1, 3)
+  progress.send(hamlet, [0, 5, 6, 3])
+  progress.send(hamlet, [0, 1, 3])
+  (subtracts, label) = each((true, 4), (false, 3))
+  progress.take_round(hamlet_shift().puzzle, subtracts)
+  expect progress.handed_in == [0, label, 0, 0, 0, 0, 0]
+}
+
+test "once the round is taken, there's no trip, hint, mark, plain delivery or second taking" {
+  var progress = Progress()
+  progress.send(hamlet, [0, 5, 6, 3])
+  progress.send(hamlet, [0, 1, 3])
+  progress.take_round(hamlet_shift().puzzle, false)
+  taken = copy progress
+  progress.send(hamlet, [0, 1, 3])
+  progress.take_hint()
+  progress.pencil(1, 4)
+  progress.promise(hamlet_shift(), Promise { route: [3], minutes: 4, labels: [] })
+  progress.take_round(hamlet_shift().puzzle, true)
+  expect progress == taken
+}
+
+test "taking the round begins a shift, but not one that's over" {
+  is_over = each(false, true)
+  var progress = Progress()
+  if is_over {
+    progress.promise(hamlet_shift(), Promise { route: [3], minutes: 4, labels: [] })
+  }
+
+  progress.take_round(hamlet_shift().puzzle, true)
+  expect progress.has_round() != is_over and progress.is_under_way() != is_over
+}
