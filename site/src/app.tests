@@ -35,7 +35,7 @@ test "a finished shift can be shared, and leads on to a new day" {
   tab.click("Another day here")
   tab.click("Little Wicket · day 2")
   expect tab.texts(css(".district small"))[..2]
-    == ["12 streets · 2 jams · best 2 of 4 stamps", "18 streets · 2 jams"]
+    == ["12 streets · 2 jams · best 2 of 5 stamps", "18 streets · 2 jams"]
 }
 
 test "a mistyped address still leads to a game" {

@@ -56,7 +56,7 @@ test "a district's best is the most stamps of any day there" {
 
   tab.click("Little Wicket · day 3")
   expect tab.texts(css(".district strong"))[..2] == ["Little Wicket, day 4", "Market Circus, day 1"]
-  expect tab.texts(css(".district small"))[0] == "12 streets · 2 jams · best 2 of 4 stamps"
+  expect tab.texts(css(".district small"))[0] == "12 streets · 2 jams · best 2 of 5 stamps"
 }
 
 test "a day can repeat an earlier day's jams, and the list of districts says so" {

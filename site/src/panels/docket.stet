@@ -16,12 +16,12 @@ pub view Docket(game: game, outcome: Outcome) {
     </p>
   </hgroup>
   <ul class="stamps">
-    for stamp in Stamp.all {
-      <StampBox stamp={stamp} is_earned={verdict.stamps.has(stamp)}/>
+    for stamp in outcome.possible_stamps() {
+      <StampBox stamp={stamp} is_earned={outcome.stamps().has(stamp)}/>
     }
   </ul>
   <Answers game={game} outcome={outcome}/>
-  <Onward game={game} stamps={verdict.stamps}/>
+  <Onward game={game} outcome={outcome}/>
 }
 
 view Answers(game: game, outcome: Outcome) {

@@ -3,15 +3,16 @@ import browser
 import icons { Icon }
 import widgets/toasts
 import ../atlas/district { District }
-import ../rules/verdict { Stamp }
+import ../rules/progress { Outcome }
 import ../state/game { game }
 import ../state/saved
 import ./districts { PostingLink }
 
-pub view Onward(game: game, stamps: [Stamp]) {
+pub view Onward(game: game, outcome: Outcome) {
   fn copy_result() {
     (district, day) = (game.district, game.day)
-    marks = Stamp.all.map(stamp => if stamps.has(stamp) { "🟩" } else { "⬜" }).join("")
+    stamps = outcome.stamps()
+    marks = outcome.possible_stamps().map(stamp => if stamps.has(stamp) { "🟩" } else { "⬜" }).join("")
     lines = [
       "Only the Total Time: {district.title}, day {day}",
       "{marks} in {game.notebook.trips.size.with_noun("trip", "trips")} (par {game.par})",

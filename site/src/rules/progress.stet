@@ -3,16 +3,33 @@ import json { Json }
 import ./label { Label }
 import ./parcels { choose_parcels }
 import ./puzzle { Delay, Puzzle, max_trips }
+import ./round { is_round }
 import ./route { is_legal, is_round_trip, is_trip_to }
 import ./shift { Shift, write_up }
 import ./town { Town, depot }
-import ./verdict { Minutes, Promise, Verdict, is_fair, judge }
+import ./verdict { Drop, Minutes, Promise, Stamp, Verdict, is_fair, judge, judge_round, time_drops }
 
 pub data Mark { street: Int, delay: Delay }
 pub Mark is Json
 
-pub data Outcome { promise: Promise, verdict: Verdict }
+// The promise and the verdict are about the customer. A plain delivery has no drops.
+pub data Outcome { promise: Promise, verdict: Verdict, drops: List<Drop> = [] }
 pub Outcome is Json
+
+pub fn Outcome.is_round(self) -> Bool { not @drops.is_empty() }
+
+pub fn Outcome.possible_stamps(self) -> List<Stamp> {
+  Stamp.all.filter(stamp => stamp != :round or @is_round())
+}
+
+// The fifth stamp follows from the times, and isn't saved. A tab that's still running the page from
+// before the round couldn't read it, and would drop the whole shift.
+pub fn Outcome.stamps(self) -> List<Stamp> {
+  is_full_round = @is_round()
+    and @promise.minutes == @verdict.minutes
+    and @drops.all(drop => drop.promised == drop.minutes)
+  if is_full_round { @verdict.stamps + [Stamp.round] } else { @verdict.stamps }
+}
 
 pub type Progress {
   pub readonly routes: List<List<Int>> = [],
@@ -72,7 +89,8 @@ pub fn Progress.can_send(self) -> Bool { @is_detecting() and @routes.size < max_
 // This is false only for a damaged save, whose times may be too large to work with.
 pub fn Progress.has_possible_times(self) -> Bool {
   outcome = @outcome else return true
-  times = [outcome.promise.minutes, outcome.verdict.minutes, outcome.verdict.best_minutes]
+  times = outcome.drops.flat_map(drop => [drop.promised, drop.minutes])
+    + [outcome.promise.minutes, outcome.verdict.minutes, outcome.verdict.best_minutes]
   times.all(minutes => Minutes.of(minutes) is not none)
 }
 
@@ -142,4 +160,25 @@ pub fn Progress.promise(edit self, shift: Shift, promise: Promise) {
   if not is_trip_to(shift.puzzle.town, promise.route, shift.customer) { return }
   verdict = judge(shift, promise, @routes.size, @par(shift.puzzle), @had_hint)
   @outcome = Outcome { promise, verdict }
+}
+
+// `promised` has a time for each parcel, in the order that they're listed, and `minutes` is the
+// customer's.
+pub fn Progress.promise_round(
+  edit self,
+  shift: Shift,
+  day: Int,
+  route: [Int],
+  promised: [Int],
+  minutes: Int,
+) {
+  require day >= 1
+
+  labels = @handed_in else return
+  parcels = @parcels(shift.puzzle, day)
+  if @is_over() or promised.size != parcels.size { return }
+  if not is_round(shift.puzzle.town, route, parcels, shift.customer) { return }
+  promise = Promise { route, minutes, labels }
+  verdict = judge_round(shift, parcels, promise, @routes.size, @par(shift.puzzle), @had_hint)
+  @outcome = Outcome { promise, verdict, drops: time_drops(shift, route, parcels, promised) }
 }

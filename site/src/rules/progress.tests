@@ -1,3 +1,5 @@
+import ../atlas/district { District }
+import ./old_hand { repertoire }
 import ./sample { hamlet, hamlet_shift }
 
 test "only legal round trips are sent, and only 24 of them" {
@@ -61,4 +63,58 @@ test "taking the round begins a shift, but not one that's over" {
 
   progress.take_round(hamlet_shift().puzzle, true)
   expect progress.has_round() != is_over and progress.is_under_way() != is_over
+}
+
+// Little Wicket's day 1, whose parcels are on Bell Row, Orchard Way and The Green.
+fn wicket_shift() -> Shift {
+  (town, delays) = (District.wicket.plan().town, [0, 0, 0, 0, 0, 0, 6, 5, 0, 0, 0, 0])
+  Shift { puzzle: Puzzle(town, delays, repertoire(town)) else panic("it's solved"), customer: 7 }
+}
+
+// By way of B, A, D, E, B, C and F.
+const best_round: List<Int> = [1, 3, 5, 8, 6, 4, 7, 11]
+
+test "the first promise of a legal round ends the shift, but only once the round is taken" {
+  var progress = Progress()
+  shift = wicket_shift()
+  progress.promise_round(shift, 1, best_round, [4, 29, 19], 33)
+  progress.promise_round(shift, 1, best_round, [], 33)
+  expect not progress.is_over() and progress.parcels(shift.puzzle, 1).is_empty()
+  progress.take_round(shift.puzzle, true)
+  progress.promise_round(shift, 1, [0, 3, 6, 9, 11], [4, 29, 19], 33)
+  progress.promise_round(shift, 1, best_round[..7], [4, 29, 19], 33)
+  expect not progress.is_over() and progress.parcels(shift.puzzle, 1) == [3, 7, 6]
+  for minutes in [30, 33] {
+    progress.promise_round(shift, 1, best_round, [1, 2, 3], minutes)
+  }
+
+  outcome = progress.outcome else panic("it's over")
+  expect outcome.promise.minutes == 30 and outcome.verdict.minutes == 33
+  expect outcome.drops.map(drop => (drop.street, drop.promised, drop.minutes))
+    == [(3, 1, 4), (6, 3, 19), (7, 2, 29)]
+}
+
+test "the fifth stamp needs all four times, and the first only the customer's" {
+  (wrong, error) = (each(0..4), each(-1, 0, 1))
+  var progress = Progress(), times = [4, 29, 19, 33]
+  times[wrong] += error
+  shift = wicket_shift()
+  progress.take_round(shift.puzzle, true)
+  progress.promise_round(shift, 1, best_round, times[..3], times[3])
+  stamps = progress.outcome?.stamps() else panic("it's over")
+  expect stamps.has(:round) == (error == 0) and stamps.has(:kept) == (error == 0 or wrong != 3)
+}
+
+test "a round makes par with 7 trips, but not with 8 or a hint" {
+  (trip_count, has_hint, stamp_count) = each((7, false, 5), (8, false, 4), (7, true, 4))
+  var progress = Progress()
+  shift = wicket_shift()
+  for _ in 0..trip_count { progress.send(shift.puzzle.town, [0, 3, 1]) }
+  if has_hint { progress.take_hint() }
+  progress.pencil(6, 6)
+  progress.pencil(7, 5)
+  progress.take_round(shift.puzzle, true)
+  progress.promise_round(shift, 1, best_round, [4, 29, 19], 33)
+  stamps = progress.outcome?.stamps() else panic("it's over")
+  expect stamps.size == stamp_count and stamps.has(:par) == (stamp_count == 5)
 }

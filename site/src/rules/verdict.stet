@@ -1,5 +1,6 @@
 // How a shift is judged, once the customer has been given a time.
 import json { Json }
+import ./round { is_round, quickest_round }
 import ./route { is_trip_to, total_minutes }
 import ./shift { Shift, is_least_time, quickest }
 
@@ -15,6 +16,7 @@ pub table Stamp | title: Str     | goal: Str {
   jams          | "Every jam"    | "Label each jam with its delay, and nothing else."
   quickest      | "Quickest way" | "Take a route that no other beats today."
   par           | "Made par"     | "Label every jam within par, with no hints."
+  round         | "Full round"   | "Be right about all four of the round's times."
 }
 
 pub Stamp is Json
@@ -22,8 +24,25 @@ pub Stamp is Json
 pub data Verdict { minutes: Int, best_minutes: Int, stamps: List<Stamp> }
 pub Verdict is Json
 
+// One of a round's parcels, with the minutes that it was promised in, and those that it took.
+pub data Drop { street: Int, promised: Int, minutes: Int }
+pub Drop is Json
+
 // Whether the verdict has the delivery's real minutes, and just the stamps that were earned.
 pub spec fn is_fair(
+  verdict: Verdict,
+  shift: Shift,
+  promise: Promise,
+  trip_count: Int,
+  par: Int,
+  had_hint: Bool,
+) -> Bool {
+  is_least_time(shift.puzzle.town, shift.puzzle.delays, shift.customer, verdict.best_minutes)
+    and is_stamped_fairly(verdict, shift, promise, trip_count, par, had_hint)
+}
+
+// The same for either ending, taking the quickest time as given.
+pub spec fn is_stamped_fairly(
   verdict: Verdict,
   shift: Shift,
   promise: Promise,
@@ -35,25 +54,60 @@ pub spec fn is_fair(
   is_within_par = trip_count <= par
   promise.route.all(id => 0 <= id < delays.size)
     and verdict.minutes == promise.route.sum(id => town.streets[id].minutes + delays[id])
-    and is_least_time(town, delays, shift.customer, verdict.best_minutes)
     and verdict.stamps.has(:kept) == (promise.minutes == verdict.minutes)
     and verdict.stamps.has(:jams) == (promise.labels == delays)
     and verdict.stamps.has(:quickest) == (verdict.minutes == verdict.best_minutes)
     and verdict.stamps.has(:par) == (promise.labels == delays and is_within_par and not had_hint)
+    and not verdict.stamps.has(:round)
 }
 
 pub fn judge(shift: Shift, promise: Promise, trip_count: Int, par: Int, had_hint: Bool) -> Verdict {
   require is_trip_to(shift.puzzle.town, promise.route, shift.customer)
   claim is_fair(result, shift, promise, trip_count, par, had_hint)
 
+  best = quickest(shift.puzzle.town, shift.puzzle.delays, shift.customer)
+  judge_against(best, shift, promise, trip_count <= par and not had_hint)
+}
+
+pub fn judge_round(
+  shift: Shift,
+  parcels: [Int],
+  promise: Promise,
+  trip_count: Int,
+  par: Int,
+  had_hint: Bool,
+) -> Verdict {
+  require is_round(shift.puzzle.town, promise.route, parcels, shift.customer)
+  claim is_stamped_fairly(result, shift, promise, trip_count, par, had_hint)
+
+  best = quickest_round(shift.puzzle.town, shift.puzzle.delays, parcels, shift.customer)
+  judge_against(best, shift, promise, trip_count <= par and not had_hint)
+}
+
+fn judge_against(best: [Int], shift: Shift, promise: Promise, can_make_par: Bool) -> Verdict {
   (town, delays) = (shift.puzzle.town, shift.puzzle.delays)
   minutes = total_minutes(town, delays, promise.route)
-  best_minutes = total_minutes(town, delays, quickest(town, delays, shift.customer))
+  best_minutes = total_minutes(town, delays, best)
   has_every_jam = promise.labels == delays
   var stamps = List<Stamp>()
   if promise.minutes == minutes { stamps.push(:kept) }
   if has_every_jam { stamps.push(:jams) }
   if minutes == best_minutes { stamps.push(:quickest) }
-  if has_every_jam and trip_count <= par and not had_hint { stamps.push(:par) }
+  if has_every_jam and can_make_par { stamps.push(:par) }
   Verdict { minutes, best_minutes, stamps }
+}
+
+// The parcels in order of arrival, which is at the end of the first ride along their streets.
+// `promised` has a time for each of `parcels`.
+pub fn time_drops(shift: Shift, route: [Int], parcels: [Int], promised: [Int]) -> List<Drop> {
+  require promised.size == parcels.size and parcels.all(street => route.has(street))
+
+  var drops = List<Drop>()
+  for i, street in parcels {
+    first_ride = route.find(street) else panic("a round rides every parcel's street")
+    minutes = total_minutes(shift.puzzle.town, shift.puzzle.delays, route[..first_ride + 1])
+    drops.push(Drop { street, promised: promised[i], minutes })
+  }
+
+  drops.sorted_by(drop => drop.minutes)
 }

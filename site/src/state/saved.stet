@@ -122,7 +122,7 @@ pub fn most_stamps(district: District) -> Int? {
   var counts = List<Int>()
   for key, shift in @career.value.shifts {
     if key.starts_with("{district.name}-") and shift.outcome is some(outcome) {
-      counts.push(outcome.verdict.stamps.size)
+      counts.push(outcome.stamps().size)
     }
   }
 
