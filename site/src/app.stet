@@ -39,13 +39,13 @@ view NotFound() at else {
 }
 
 view Desk(posting: Posting) {
-  var section = if saved.progress(posting).is_over() { Section.delivery } else { Section.trips }
+  var section = if saved.progress(posting).is_detecting() { Section.trips } else { Section.delivery }
   var listener = shortcuts.Listener()
 
   live courier = rider.rider()
   live shift = game(posting, @courier)
-  live drawing =
-    pen(posting, @shift.town, if @section == :delivery { @shift.customer } else { depot })
+  live finish = if @section == :delivery or @shift.has_round { @shift.customer } else { depot }
+  live drawing = pen(posting, @shift.town, @finish, @shift.parcels)
 
   fn send() {
     if not (@drawing.is_round_trip and @drawing.is_complete and @shift.can_send) { return }

@@ -40,5 +40,9 @@ pub fn deliver(tab: BrowserTab, corners: Str, minutes: Int) {
   wait(5s)
 }
 
+pub fn take_round(tab: BrowserTab) {
+  for target in ["Delivery", "Take the full round", "Hand in my labels"] { tab.click(target) }
+}
+
 // What's saved once these routes have been sent.
 pub fn career_with(routes: Str) -> Text { `{"shifts":{"wicket-1":{"routes":[` + routes + `]}}}` }

@@ -45,10 +45,23 @@ fn label(known: Label) -> Text {
   }
 }
 
-pub fn sign(street: Street, known: Label) -> Text {
+pub fn labeled(count: Int, jam_count: Int) -> Text {
+  "You've labeled {count.with_noun("jam", "jams")}, and there are {jam_count}."
+}
+
+// Writes "this, that and the other".
+pub fn list(names: [Text]) -> Text {
+  if names.size < 2 { return names.join("") }
+  "{names[..names.size - 1].join(", ")} and {names[names.size - 1]}"
+}
+
+pub fn ends(street: Street) -> Text {
   way = if street.is_one_way { "one way from " } else { "" }
-  ends = "{way}{corner_name(street.from)} to {corner_name(street.to)}"
-  "{street.name}, {ends}: {street.minutes} min, {label(known)}"
+  "{way}{corner_name(street.from)} to {corner_name(street.to)}"
+}
+
+pub fn sign(street: Street, known: Label) -> Text {
+  "{street.name}, {ends(street)}: {street.minutes} min, {label(known)}"
 }
 
 pub fn way(town: Town, route: [Int]) -> Text {

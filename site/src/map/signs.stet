@@ -1,5 +1,5 @@
-// Each street's sign shows its usual minutes and its label. Until it's inked, it takes a pencil
-// mark.
+// Each street's sign shows its usual minutes and its label. Until it's inked, or the labels are
+// handed in for the round, it takes a pencil mark.
 import widgets/floating { Placement }
 import widgets/menus { Popover }
 import ../rules/label { Label }
@@ -13,7 +13,7 @@ pub view Signs(game: game) {
   for id, street in game.town.streets key id {
     known = game.labels[id]
     <Pin plan={game.plan} at={game.plan.middle(id)}>
-      if known.is_certain() {
+      if known.is_certain() or game.has_round {
         <span
           role="img"
           aria-label={wording.sign(street, known)}

@@ -5,6 +5,7 @@ import ../rules/verdict { Minutes }
 import ../state/game { game }
 import ../state/pen { pen }
 import ../wording
+import ./round_offer { RoundOffer }
 
 pub view Delivery(game: game, pen: pen) {
   var minutes: Minutes? = pen.minutes
@@ -45,10 +46,11 @@ pub view Delivery(game: game, pen: pen) {
     "A promise ends the shift."
     if game.jams_labeled != game.district.jam_count {
       <b class="late">
-        " You've labeled {game.jams_labeled.with_noun("jam", "jams")}, and there are {game.district.jam_count}."
+        " {wording.labeled(game.jams_labeled, game.district.jam_count)}"
       </b>
     }
   </p>
+  <RoundOffer game={game}/>
 }
 
 view Itinerary(game: game, route: [Int]) {

@@ -12,6 +12,9 @@ pub view HintButton(game: game, pen: pen) {
     }
 
     if not game.had_hint and not await is_sure() { return }
+
+    // Another tab may have taken the round while the question was open.
+    if game.has_round { return }
     game.take_hint()
     pen.set(route)
   }

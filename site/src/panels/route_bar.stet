@@ -42,7 +42,7 @@ view Tools(game: game, pen: pen, on.send) {
     >
       <Icon name={icons.x}/>
     </button>
-    <button disabled={pen.end == pen.goal} on.click={pen.complete()}>
+    <button disabled={not pen.can_complete} on.click={pen.complete()}>
       if pen.is_round_trip { "Head home" } else { "Head to the customer" }
     </button>
     if pen.is_round_trip {
@@ -70,10 +70,14 @@ view Report(game: game, pen: pen, rider: rider) {
     <span>"Pencil in your best guess, and make the delivery."</span>
   } else if pen.was_refused {
     <strong class="late">"That's too far."</strong>
-    <span>"A rider has to finish within {max_streets} streets."</span>
+    duty = if pen.is_full_round { "drop every parcel and finish" } else { "finish" }
+    <span>"A rider has to {duty} within {max_streets} streets."</span>
   } else if not pen.route.is_empty() {
     <strong>"Usually {usual_minutes(game.town, pen.route)} min"</strong>
     <span>"{pen.route.size} of at most {max_streets} streets"</span>
+  } else if pen.is_full_round {
+    <strong>"Draw the round."</strong>
+    <span>"It drops {game.parcels.size} parcels, and ends at {corner_name(game.customer)}."</span>
   } else if not pen.is_round_trip {
     <strong>"Draw the delivery."</strong>
     <span>"It runs from the depot to {corner_name(game.customer)}."</span>

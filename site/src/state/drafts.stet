@@ -5,7 +5,7 @@ import storage
 import ../rules/verdict { Minutes }
 import ./saved { Posting }
 
-pub data Draft { trip: List<Int> = [], delivery: List<Int> = [], minutes: Minutes? = none }
+pub data Draft { trip: List<Int> = [], delivery: List<Int> = [], minutes: Minutes? = none, round: List<Int> = [] }
 pub Draft is Json
 
 data Drafts { shifts: Map<Text, Draft> = Map() }

@@ -29,6 +29,8 @@ pub helper game(posting: Posting, rider: rider) {
   pub live notebook = write_up(@shift.puzzle, @returned, saved.subtracts)
   pub live outcome = if rider.is_out { none } else { @progress.outcome }
   pub live had_hint = @progress.had_hint
+  pub live has_round = @progress.has_round()
+  pub live parcels = @progress.parcels(@shift.puzzle, posting.day)
   pub live is_over = @progress.is_over()
   pub live is_open = not rider.is_out and not @is_over
   pub live can_send = @is_open and @progress.can_send()
@@ -41,7 +43,7 @@ pub helper game(posting: Posting, rider: rider) {
     }
   })
 
-  live answers = @outcome?.promise.labels else @labels.map(label => label.delay())
+  live answers = @outcome?.promise.labels else @progress.handed_in else @labels.map(label => label.delay())
   pub live jams_labeled = @answers.count(delay => delay > 0)
 
   // Up to two trips to show on the map, of which the second is subtracted from the first.
@@ -73,6 +75,13 @@ pub helper game(posting: Posting, rider: rider) {
   }
 
   pub fn take_hint() { saved.change(posting, it => it.take_hint()) }
+
+  pub fn take_round() {
+    if not @is_open { return }
+    (puzzle, subtracts) = (@shift.puzzle, saved.subtracts)
+    saved.change(posting, it => it.take_round(puzzle, subtracts))
+    @picks = []
+  }
 
   pub fn promise(route: List<Int>, minutes: Int) {
     if not @is_open { return }

@@ -1,31 +1,42 @@
-import ../rules/route { is_trip_to }
+import ../rules/round { can_finish_round, is_round, steer_round }
 import ../rules/town { Town, depot }
 import ../rules/verdict { Minutes }
 import ../rules/wayfinding { can_finish, end_of, most_direct, steer }
 import ./drafts
 import ./saved { Posting }
 
-// The route that the player is drawing, from the depot to `finish`. Each finish has its own draft,
-// so a round trip that's half drawn survives a look at the delivery.
-pub helper pen(posting: Posting, town: Town, finish: Int) {
+// The route that the player is drawing, from the depot to `finish`. Each kind has its own draft,
+// so a round trip that's half drawn survives a look at the delivery. Only the full round has
+// `parcels`.
+pub helper pen(posting: Posting, town: Town, finish: Int, parcels: List<Int>) {
   // The finish and the route from which a corner was last refused.
   var refusal: (Int, List<Int>)? = none
 
   live draft = drafts.get(posting)
-  live kept: List<Int> = if @is_round_trip { @draft.trip } else { @draft.delivery }
+  live kept: List<Int> = if @is_full_round { @draft.round } else if @is_round_trip { @draft.trip } else { @draft.delivery }
 
   // A draft that's damaged, or from another map, may not be one that a rider can follow.
-  pub live route: List<Int> = if can_finish(town, @kept, finish) { @kept } else { [] }
+  live is_sound = if @is_full_round {
+    can_finish_round(town, @kept, parcels, finish)
+  } else {
+    can_finish(town, @kept, finish)
+  }
+
+  pub live route: List<Int> = if @is_sound { @kept } else { [] }
 
   pub live minutes = @draft.minutes
-  pub live goal = finish
   pub live is_round_trip = finish == depot
+  pub live is_full_round = not parcels.is_empty()
+  pub live parcels_left = round.parcels_left(@route, parcels)
   pub live end = end_of(town, @route)
-  pub live is_complete = is_trip_to(town, @route, finish)
+  pub live is_complete = is_round(town, @route, parcels, finish)
+  pub live can_complete = @end != finish and @parcels_left.is_empty()
   pub live was_refused = @refusal == (finish, @route)
 
   pub fn set(streets: [Int]) {
-    if @is_round_trip {
+    if @is_full_round {
+      drafts.change(posting, it => it.round = streets)
+    } else if @is_round_trip {
       drafts.change(posting, it => it.trip = streets)
     } else {
       drafts.change(posting, it => it.delivery = streets)
@@ -36,7 +47,10 @@ pub helper pen(posting: Posting, town: Town, finish: Int) {
 
   pub fn set_minutes(typed: Minutes?) { drafts.change(posting, it => it.minutes = typed) }
 
-  pub fn after_picking(corner: Int) -> List<Int>? { steer(town, @route, corner, finish) }
+  pub fn after_picking(corner: Int) -> List<Int>? {
+    if @is_full_round { return steer_round(town, @route, corner, parcels, finish) }
+    steer(town, @route, corner, finish)
+  }
 
   pub fn pick(corner: Int) {
     if after_picking(corner) is some(streets) { set(streets) } else { @refusal = (finish, @route) }
@@ -47,6 +61,6 @@ pub helper pen(posting: Posting, town: Town, finish: Int) {
   }
 
   pub fn complete() {
-    if most_direct(town, @route, finish) is some(streets) { set(streets) }
+    if @can_complete and most_direct(town, @route, finish) is some(streets) { set(streets) }
   }
 }

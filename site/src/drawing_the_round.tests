@@ -1,0 +1,63 @@
+import test_tabs { BrowserTab, css, open_tab }
+import ./playing { draw, report, take_round }
+
+with test_tabs
+
+fn missing(tab: BrowserTab) -> List<Text> { tab.texts(css(".missing p")) }
+
+test "a round starts empty, whatever else was drawn" {
+  tab = open_tab("/")
+  draw(tab, "AB")
+  tab.click("Delivery")
+  draw(tab, "BE")
+  take_round(tab)
+  expect report(tab) == ["Draw the round.", "It drops 3 parcels, and ends at corner G."]
+  expect missing(tab) == [
+    "Bell Row, Orchard Way and The Green are missing from the way.",
+    "The route has to end at corner G.",
+  ]
+}
+
+test "the page says which street is missing, and refuses a corner that would leave no round" {
+  tab = open_tab("/")
+  take_round(tab)
+  draw(tab, "ABEFG")
+  expect missing(tab) == ["Orchard Way is missing from the way."]
+  expect tab.texts(css(".due")) == ["Parcel due", "Parcel due"]
+  tab.click("Clear route")
+  draw(tab, "AB*AB*AB*AB")
+  expect report(tab)[0] == "That's too far." and tab.count(css(".itinerary li")) == 10
+  draw(tab, "DEBCFG")
+  expect report(tab)[1] == "16 of at most 16 streets" and missing(tab).is_empty()
+}
+
+test "heading to the customer works only once all three streets are on the way" {
+  tab = open_tab("/")
+  take_round(tab)
+  draw(tab, "BADEBC")
+  tab.press(".")
+  expect tab.is_disabled("Head to the customer") and report(tab)[1] == "6 of at most 16 streets"
+  draw(tab, "F")
+  tab.click("Head to the customer")
+  expect report(tab) == ["Usually 22 min", "8 of at most 16 streets"]
+}
+
+test "a parcel is due after the first ride along its street, and the customer at the way's end" {
+  tab = open_tab("/")
+  take_round(tab)
+  draw(tab, "ABEDGFC*BEDG")
+  expect tab.texts(css(".itinerary li")) == [
+    "Mill Lane 3", "Bell Row 2 Parcel due", "The Green 3 Parcel due", "Kiln Row 2", "Manor Drive 5",
+    "Hay Lane 4", "Orchard Way 4 Parcel due", "Duck Walk 3", "High Street 2", "The Green 3",
+    "Kiln Row 2", "Manor Drive 5 Customer due",
+  ]
+}
+
+test "a saved round that no rider could finish is left out" {
+  route = each("99", "0,0", "0,3,1,0,3,1,0,3,1,0,3", List.filled(6, "0,3,1").join(","))
+  tab = open_tab("/")
+  take_round(tab)
+  draw(tab, "B")
+  tab.store(:local, "drafts", `{"shifts":{"wicket-1":{"round":[` + route + `]}}}`)
+  expect report(tab)[0] == "Draw the round."
+}

@@ -1,0 +1,10 @@
+hgroup { outline: none; }
+h2 { font-size: 1.45rem; }
+p { margin: 0; }
+.parcels { font-weight: 700; }
+.parcels span { font-size: 0.8rem; font-weight: 400; text-align: end; }
+.itinerary { padding: 0.6rem 0.75rem; border-radius: 8px; background: var(--shade); }
+
+/* A line is ruled under the streets that have to be added up, as on a bill. */
+.stop { flex-wrap: wrap; row-gap: 0.2rem; }
+.due { width: 100%; border-top: 2px solid var(--gold); font-size: 0.8rem; text-align: end; }
