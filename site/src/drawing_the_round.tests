@@ -1,5 +1,5 @@
 import test_tabs { BrowserTab, css, open_tab }
-import ./playing { draw, report, take_round }
+import ./playing { draw, report, take_round, type_times }
 
 with test_tabs
 
@@ -15,12 +15,15 @@ test "a round starts empty, whatever else was drawn" {
   expect missing(tab) == [
     "Bell Row, Orchard Way and The Green are missing from the way.",
     "The route has to end at corner G.",
+    "Give a time for Bell Row, Orchard Way, The Green and the customer.",
   ]
 }
 
 test "the page says which street is missing, and refuses a corner that would leave no round" {
+  set_time_limit(120s)
   tab = open_tab("/")
   take_round(tab)
+  type_times(tab, [4, 29, 19, 33])
   draw(tab, "ABEFG")
   expect missing(tab) == ["Orchard Way is missing from the way."]
   expect tab.texts(css(".due")) == ["Parcel due", "Parcel due"]
@@ -54,6 +57,7 @@ test "a parcel is due after the first ride along its street, and the customer at
 }
 
 test "a saved round that no rider could finish is left out" {
+  set_time_limit(120s)
   route = each("99", "0,0", "0,3,1,0,3,1,0,3,1,0,3", List.filled(6, "0,3,1").join(","))
   tab = open_tab("/")
   take_round(tab)

@@ -44,5 +44,18 @@ pub fn take_round(tab: BrowserTab) {
   for target in ["Delivery", "Take the full round", "Hand in my labels"] { tab.click(target) }
 }
 
+// The times are for the parcels in the order of their names, and then the customer.
+pub fn type_times(tab: BrowserTab, times: [Int]) {
+  for i, field in tab.texts(css("fieldset label")) { tab.type(field, "{times[i]}") }
+}
+
+pub fn ride_round(tab: BrowserTab, corners: Str, times: [Int]) {
+  tab.set_frame_rate(4)
+  draw(tab, corners)
+  type_times(tab, times)
+  tab.click("Promise all four")
+  wait(5s)
+}
+
 // What's saved once these routes have been sent.
 pub fn career_with(routes: Str) -> Text { `{"shifts":{"wicket-1":{"routes":[` + routes + `]}}}` }

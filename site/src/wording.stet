@@ -118,6 +118,10 @@ pub fn fit(missing: Int) -> Text {
 pub fn clock(minutes: Int) -> Text { "{5 + minutes / 60}:{(minutes % 60).zero_pad(2)} pm" }
 
 pub fn punctuality(late: Int) -> Text {
-  if late == 0 { return "To the minute!" }
-  "{late.abs().with_noun("minute", "minutes")} {if late > 0 { "late" } else { "early" }}."
+  if late == 0 { "To the minute!" } else { "{timing(late)}." }
+}
+
+pub fn timing(late: Int) -> Text {
+  if late == 0 { return "on time" }
+  "{late.abs().with_noun("minute", "minutes")} {if late > 0 { "late" } else { "early" }}"
 }

@@ -17,6 +17,8 @@ h2 { font-size: 1.8rem; }
 .stamps small { color: inherit; font-size: 0.75rem; line-height: 1.25; }
 .stamps .earned { border: 4px double; color: var(--route); rotate: -2deg; }
 .stamps .earned:nth-child(2), .stamps .earned:nth-child(3) { color: var(--clear); rotate: 1.5deg; }
+.stamps li:nth-child(5) { grid-column: 1 / -1; }
+.stamps .earned:nth-child(5) { color: var(--subtracted); rotate: 1deg; }
 
 @media (prefers-reduced-motion: no-preference) {
   .earned { animation: stamp 0.3s ease-in backwards; }

@@ -1,6 +1,7 @@
 // The full round, once it's taken.
 import ../map/signs { Sign }
 import ../rules/town { corner_name }
+import ../rules/verdict { Minutes }
 import ../state/game { game }
 import ../state/pen { pen }
 import ../wording
@@ -25,7 +26,8 @@ pub view Round(game: game, pen: pen) {
   } else {
     <Itinerary game={game} pen={pen}/>
   }
-  <Missing game={game} pen={pen}/>
+  <Promises game={game} pen={pen}/>
+  <p class="muted">"The promises end the shift."</p>
 }
 
 view Itinerary(game: game, pen: pen) {
@@ -49,8 +51,54 @@ table due(is_drop: Bool, is_end: Bool) -> Str? {
   false | false => none
 }
 
+view Promises(game: game, pen: pen) {
+  live times: List<Int> = pen.stop_minutes.filter_map(minutes => Int(try minutes))
+  live is_ready = pen.is_complete and @times.size == pen.stop_minutes.size
+
+  fn promise() {
+    last = game.parcels.size
+    if @is_ready { game.promise_round(pen.route, @times[..last], @times[last]) }
+  }
+
+  <form on.submit={promise()}>
+    <fieldset>
+      <legend>"Your promises, in minutes after {wording.clock(0)}"</legend>
+      for stop, minutes in pen.stop_minutes key stop {
+        <TimeField
+          name={street_name(game, stop) else "Customer"}
+          minutes={minutes}
+          on.type={pen.set_stop_minutes(stop, value)}
+        />
+      }
+    </fieldset>
+    <Missing game={game} pen={pen}/>
+    <button class="primary" disabled={not (@is_ready and game.is_open)}>"Promise all four"</button>
+  </form>
+}
+
+view TimeField(name: Str, minutes: Minutes?, on.type: Minutes?) {
+  var typed: Minutes? = minutes
+
+  task follow_other_tabs {
+    restart on minutes
+
+    @typed = minutes
+  }
+
+  <label>
+    {name}
+    <input inputmode="numeric" autocomplete="off" value={edit @typed} on.input={on.type(@typed)}/>
+  </label>
+}
+
+// It's none for the last stop, which is the customer's.
+fn street_name(game: game, stop: Int) -> Text? { game.town.streets[try game.parcels.get(stop)].name }
+
 view Missing(game: game, pen: pen) {
   streets = pen.parcels_left.map(id => game.town.streets[id].name)
+  untimed = List.filled_by(pen.stop_minutes.size, stop => stop)
+    .filter(stop => pen.stop_minutes[stop] is none)
+    .map(stop => street_name(game, stop) else "the customer")
 
   <div class="missing late" role="status">
     if not streets.is_empty() {
@@ -59,5 +107,6 @@ view Missing(game: game, pen: pen) {
       </p>
     }
     if pen.end != game.customer { <p>"The route has to end at {corner_name(game.customer)}."</p> }
+    if not untimed.is_empty() { <p>"Give a time for {wording.list(untimed)}."</p> }
   </div>
 }

@@ -63,7 +63,8 @@ view Report(game: game, pen: pen, rider: rider) {
     <strong>"The rider is out…"</strong>
     <span>"They won't say where they were held up."</span>
   } else if game.outcome is some(outcome) {
-    <strong>"The delivery took {outcome.verdict.minutes} min."</strong>
+    ending = if outcome.is_round() { "round" } else { "delivery" }
+    <strong>"The {ending} took {outcome.verdict.minutes} min."</strong>
     <span>"The shift is over, and the map shows where the jams really were."</span>
   } else if pen.is_round_trip and not pen.route.is_empty() and not game.can_send {
     <strong class="late">"All {max_trips} riders have been out."</strong>

@@ -5,7 +5,14 @@ import storage
 import ../rules/verdict { Minutes }
 import ./saved { Posting }
 
-pub data Draft { trip: List<Int> = [], delivery: List<Int> = [], minutes: Minutes? = none, round: List<Int> = [] }
+pub data Draft {
+  trip: List<Int> = [],
+  delivery: List<Int> = [],
+  minutes: Minutes? = none,
+  round: List<Int> = [],
+  // The round's stops are numbered as they're listed, with the customer after the parcels.
+  stop_minutes: Map<Int, Minutes?> = Map(),
+}
 pub Draft is Json
 
 data Drafts { shifts: Map<Text, Draft> = Map() }

@@ -90,4 +90,12 @@ pub helper game(posting: Posting, rider: rider) {
     @picks = []
     rider.ride(route)
   }
+
+  pub fn promise_round(route: List<Int>, promised: List<Int>, minutes: Int) {
+    if not @is_open { return }
+    (dealt, today) = (@shift, @day)
+    saved.change(posting, it => it.promise_round(dealt, today, route, promised, minutes))
+    @picks = []
+    rider.ride(route)
+  }
 }

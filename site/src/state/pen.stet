@@ -25,6 +25,7 @@ pub helper pen(posting: Posting, town: Town, finish: Int, parcels: List<Int>) {
   pub live route: List<Int> = if @is_sound { @kept } else { [] }
 
   pub live minutes = @draft.minutes
+  pub live stop_minutes: List<Minutes?> = List.filled_by(parcels.size + 1, stop => try @draft.stop_minutes.get(stop))
   pub live is_round_trip = finish == depot
   pub live is_full_round = not parcels.is_empty()
   pub live parcels_left = round.parcels_left(@route, parcels)
@@ -46,6 +47,10 @@ pub helper pen(posting: Posting, town: Town, finish: Int, parcels: List<Int>) {
   }
 
   pub fn set_minutes(typed: Minutes?) { drafts.change(posting, it => it.minutes = typed) }
+
+  pub fn set_stop_minutes(stop: Int, typed: Minutes?) {
+    drafts.change(posting, it => it.stop_minutes[stop] = typed)
+  }
 
   pub fn after_picking(corner: Int) -> List<Int>? {
     if @is_full_round { return steer_round(town, @route, corner, parcels, finish) }
