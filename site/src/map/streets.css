@@ -1,4 +1,5 @@
 .curb, .road { stroke-linecap: round; }
+.has-parcel { stroke: var(--gold); stroke-width: 39; }
 .curb { stroke: light-dark(#c4b597, #0f1622); stroke-width: 28; }
 .road { stroke: light-dark(#fffdf7, #566178); stroke-width: 24; transition: stroke 0.6s; }
 .one-way { fill: light-dark(#7d7461, #d0d6e2); stroke: var(--paper); stroke-width: 3; paint-order: stroke; }

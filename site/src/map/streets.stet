@@ -1,7 +1,10 @@
 import ../atlas/district { Plan }
 import ../rules/label { Label }
 
-pub view Streets(plan: Plan, labels: [Label]) {
+pub view Streets(plan: Plan, labels: [Label], parcels: [Int]) {
+  for street in parcels {
+    <path class="has-parcel" d={line(plan, street)}/>
+  }
   for street in 0..plan.town.streets.size {
     <path class="curb" d={line(plan, street)}/>
   }

@@ -5,6 +5,7 @@ import ../state/rider { rider }
 import ./bicycle { Bicycle }
 import ./corners { Corners }
 import ./landscape { Landscape }
+import ./parcels { Parcels }
 import ./signs { Signs }
 import ./streets { Streets }
 import ./trail { Trail }
@@ -17,10 +18,11 @@ pub view TownMap(game: game, pen: pen, rider: rider) {
       <Landscape plan={game.plan}/>
     </svg>
     <svg class="traffic" viewBox="0 0 {game.plan.size.svg()}" aria-hidden="true">
-      <Streets plan={game.plan} labels={game.labels}/>
+      <Streets plan={game.plan} labels={game.labels} parcels={game.parcels}/>
       <Trail plan={game.plan} route={rider.route} purpose={:preview}/>
       <Trails game={game} pen={pen} hovered={@hovered}/>
     </svg>
+    <Parcels plan={game.plan} streets={game.parcels} customer={game.customer}/>
     <Signs game={game}/>
     <Corners
       plan={game.plan}
