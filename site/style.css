@@ -14,6 +14,7 @@
   --clear: #22703f;
   --added: #7442b8;
   --subtracted: #b35f00;
+  --quickest: #f45fb0;
   --shade: #f6efdd;
   --lift: 0 2px 12px #0005;
 }

@@ -7,6 +7,9 @@
 .added .line { stroke: var(--added); stroke-width: 13; }
 .subtracted .line { stroke: #f59a23; stroke-width: 6; }
 
+/* This too is wide, since the way that the player took is drawn over it. */
+.quickest .line { stroke: var(--quickest); stroke-width: 17; }
+
 @media (prefers-reduced-motion: no-preference) {
   .dots { animation: march 0.7s linear infinite; }
 }

@@ -1,7 +1,7 @@
 import ../atlas/district { Plan }
 import ../atlas/lanes { lane_points }
 
-pub type Purpose = draft | preview | added | subtracted
+pub type Purpose = draft | preview | added | subtracted | quickest
 
 pub view Trail(plan: Plan, route: [Int], purpose: Purpose) {
   if route.is_empty() { return }

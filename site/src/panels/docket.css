@@ -19,6 +19,7 @@ h2 { font-size: 1.8rem; }
 .stamps .earned:nth-child(2), .stamps .earned:nth-child(3) { color: var(--clear); rotate: 1.5deg; }
 .stamps li:nth-child(5) { grid-column: 1 / -1; }
 .stamps .earned:nth-child(5) { color: var(--subtracted); rotate: 1deg; }
+.missed-way { display: grid; margin: -0.5rem 0 0; padding-inline-start: 0.6rem; border-inline-start: 8px solid var(--quickest); }
 
 @media (prefers-reduced-motion: no-preference) {
   .earned { animation: stamp 0.3s ease-in backwards; }

@@ -24,6 +24,12 @@ pub view Docket(game: game, outcome: Outcome) {
     }
   </ul>
   <Answers game={game} outcome={outcome}/>
+  if game.missed_way is some(way) {
+    <p class="missed-way">
+      <b>{wording.way(game.town, way)}</b>
+      <small class="muted">" That's the wide pink line on the map."</small>
+    </p>
+  }
   <Onward game={game} outcome={outcome}/>
 }
 

@@ -65,7 +65,10 @@ view Report(game: game, pen: pen, rider: rider) {
   } else if game.outcome is some(outcome) {
     ending = if outcome.is_round() { "round" } else { "delivery" }
     <strong>"The {ending} took {outcome.verdict.minutes} min."</strong>
-    <span>"The shift is over, and the map shows where the jams really were."</span>
+    <span>
+      "The shift is over, and the map shows where the jams really were."
+      if game.missed_way is not none { " The quickest way is in pink." }
+    </span>
   } else if pen.is_round_trip and not pen.route.is_empty() and not game.can_send {
     <strong class="late">"All {max_trips} riders have been out."</strong>
     <span>"Pencil in your best guess, and make the delivery."</span>

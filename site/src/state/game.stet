@@ -1,7 +1,8 @@
 import ../rules/label { Label }
 import ../rules/old_hand
 import ../rules/puzzle { Delay }
-import ../rules/shift { deal, write_up }
+import ../rules/round { quickest_round }
+import ../rules/shift { deal, quickest, write_up }
 import ../rules/verdict { Promise }
 import ./rider { rider }
 import ./saved { Posting }
@@ -45,6 +46,15 @@ pub helper game(posting: Posting, rider: rider) {
 
   live answers = @outcome?.promise.labels else @progress.handed_in else @labels.map(label => label.delay())
   pub live jams_labeled = @answers.count(delay => delay > 0)
+
+  // A quickest way, once the shift has ended by a slower one.
+  pub live missed_way: List<Int>? = if @outcome?.verdict.stamps.has(:quickest) != false {
+    none
+  } else if @has_round {
+    quickest_round(@town, @shift.puzzle.delays, @parcels, @customer)
+  } else {
+    quickest(@town, @shift.puzzle.delays, @customer)
+  }
 
   // Up to two trips to show on the map, of which the second is subtracted from the first.
   pub live picked = @picks.filter(trip => trip < @notebook.trips.size)
