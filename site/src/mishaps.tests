@@ -1,6 +1,6 @@
 import json
 import test_tabs { css, open_blank_tab, open_tab }
-import ./playing { career_with, deliver, draw, report, send }
+import ./playing { career_with, deliver, draw, report, send, take_round }
 
 with test_tabs
 
@@ -55,6 +55,13 @@ test "a picked trip may be erased from another tab" {
 test "clicking at random breaks nothing" {
   set_time_limit(120s)
   open_tab(each("/", "/?district=circus")).run_random_steps(60)
+}
+
+test "nor does it once the round is taken" {
+  set_time_limit(120s)
+  tab = open_tab("/?district=heights&day=10")
+  take_round(tab)
+  tab.run_random_steps(60)
 }
 
 test "one damaged shift doesn't erase the others" {

@@ -1,5 +1,5 @@
-import test_tabs { css, open_blank_tab }
-import ./playing { report }
+import test_tabs { css, open_blank_tab, wait }
+import ./playing { report, type_times }
 
 with test_tabs
 
@@ -20,4 +20,28 @@ test "on a phone, the map stands upright and fits, and a finger draws on it" {
   tab.resize(800, 390)
   expect tab.attribute(css(".traffic"), "viewBox") == "0 0 1000.0 680.0"
   expect report(tab)[0] == "Usually 9 min"
+}
+
+test "a round can be played by touch on the smallest phone, and all of it fits" {
+  set_time_limit(120s)
+  tab = open_blank_tab()
+  tab.add_touch_screen()
+  tab.resize(320, 568)
+  tab.visit("/?district=port&day=99999")
+  tab.set_frame_rate(4)
+  for target in ["Delivery", "Take the full round", "Hand in my labels"] { tab.tap(target) }
+  expect tab.texts(css(".parcels li"))
+    == ["Crab Way L to G only", "Eel Way F to K only", "The Slip L to O, or back"]
+  for letter in "FKNOLGHM".chars {
+    tab.tap("Ride to corner {letter}")
+    wait(1s)
+  }
+
+  expect report(tab) == ["Usually 14 min", "8 of at most 16 streets"]
+  type_times(tab, [300, 300, 300, 300])
+  expect not tab.overflows_horizontally(css("html, .page"))
+  tab.tap("Promise all four")
+  wait(5s)
+  expect tab.texts(css(".answers li")).last() == "The quickest way took 29 min"
+  expect not tab.overflows_horizontally(css("html, .arrivals"))
 }

@@ -26,11 +26,8 @@ test "the round says what it costs, and shows no parcel and begins no day until 
   )
 
   take_round(tab)
-  expect parcels(tab) == [
-    "Bell Row corner A to corner B",
-    "Orchard Way corner C to corner F",
-    "The Green corner B to corner E",
-  ]
+  expect parcels(tab)
+    == ["Bell Row A to B, or back", "Orchard Way C to F, or back", "The Green B to E, or back"]
   expect tab.is_focused(css("#round")) and begun(tab) == ["Begun, with no trips sent"]
   tab.visit("/?district=wicket&day=9")
   take_round(tab)

@@ -56,17 +56,21 @@ pub fn list(names: [Text]) -> Text {
 }
 
 pub fn ends(street: Street) -> Text {
-  way = if street.is_one_way { "one way from " } else { "" }
-  "{way}{corner_name(street.from)} to {corner_name(street.to)}"
+  ways = if street.is_one_way { " only" } else { ", or back" }
+  "{short_name(street.from)} to {short_name(street.to)}{ways}"
 }
 
+fn short_name(corner: Int) -> Text { if corner == depot { "Depot" } else { corner_letter(corner) } }
+
 pub fn sign(street: Street, known: Label) -> Text {
-  "{street.name}, {ends(street)}: {street.minutes} min, {label(known)}"
+  way = if street.is_one_way { "one way from " } else { "" }
+  span = "{way}{corner_name(street.from)} to {corner_name(street.to)}"
+  "{street.name}, {span}: {street.minutes} min, {label(known)}"
 }
 
 pub fn way(town: Town, route: [Int]) -> Text {
   corners = corners_of(town, route) else panic("only a legal route is ridden")
-  corners.map(corner => if corner == depot { "Depot" } else { corner_letter(corner) }).join(" › ")
+  corners.map(short_name).join(" › ")
 }
 
 pub fn equation(town: Town, known: Equation) -> Text {

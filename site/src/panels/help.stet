@@ -28,7 +28,14 @@ pub view HelpDialog(on.close) {
     <p>
       <b>"Par"</b>
       " is how many trips the depot's old hand needed to ink the same jams. Once yours are labeled, "
-      "open Delivery, draw the quickest way to the parcel pin, and promise the exact minute."
+      "open Delivery, draw the quickest way to the customer's pin, and promise the exact minute."
+    </p>
+    <p>
+      <b>"The full round"</b>
+      " is the harder ending. Taking it hands in your labels, and gives up trips, hints, the pencil and "
+      "the plain delivery. Then three streets get parcels, and two of them are jammed. Ride all three "
+      "on your way to the customer, and get all four times right for a fifth stamp. A parcel arrives "
+      "at the end of the first ride along its street, and the customer is served at the way's end."
     </p>
     <p><b>"Keys."</b> " Type a corner's letter to ride to it."</p>
     <shortcuts.Sheet commands={keys.common()}/>
