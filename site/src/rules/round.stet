@@ -20,7 +20,7 @@ pub fn parcels_left(route: [Int], parcels: [Int]) -> List<Int> {
 }
 
 pub fn quickest_round(town: Town, delays: [Int], parcels: [Int], customer: Int) -> List<Int> {
-  require delays.size == town.streets.size
+  require delays.size == town.streets.size and delays.all(delay => delay >= 0)
 
   costs = List.filled_by(delays.size, street => town.streets[street].minutes + delays[street])
   cheapest_round(town, [], parcels, customer, costs) else panic("every day has a legal round")
@@ -77,7 +77,7 @@ fn cheapest_round(
   customer: Int,
   costs: [Int],
 ) -> List<Int>? {
-  require costs.size == town.streets.size
+  require costs.size == town.streets.size and costs.all(cost => cost >= 0)
 
   corners = try corners_of(town, route)
   start = Place {
@@ -89,16 +89,24 @@ fn cheapest_round(
   var walks = Map<Place, Walk>(), best: Walk? = none
   walks[start] = Walk { route, cost: route.sum(id => costs[id]) }
   for size in route.size..max_streets + 1 {
-    for place, walk in walks {
-      if size == 0 or place.corner != customer or not place.parcels.is_empty() { continue }
-      if best is some(known) and known.cost <= walk.cost { continue }
-      best = walk
-    }
-
+    if size > 0 { best = cheapest_finished(walks, customer, best) }
+    walks.retain((_, walk) => not is_beaten(walk.cost, best))
     walks = ride_on(town, walks, costs)
   }
 
   best?.route
+}
+
+fn is_beaten(cost: Int, best: Walk?) -> Bool { best is some(known) and known.cost <= cost }
+
+// The cheapest of `best` and the walks that are at the customer, with no parcel left.
+fn cheapest_finished(walks: Map<Place, Walk>, customer: Int, take best: Walk?) -> Walk? {
+  for place, walk in walks {
+    is_finished = place.corner == customer and place.parcels.is_empty()
+    if is_finished and not is_beaten(walk.cost, best) { best = walk }
+  }
+
+  best
 }
 
 // The cheapest walk to each place that's one street on from these.
