@@ -39,7 +39,12 @@ view NotFound() at else {
 }
 
 view Desk(posting: Posting) {
-  var section = if saved.progress(posting).is_detecting() { Section.trips } else { Section.delivery }
+  var section = if saved.progress(posting).is_detecting() {
+    Section.trips
+  } else {
+    Section.delivery
+  }
+
   var listener = shortcuts.Listener()
 
   live courier = rider.rider()

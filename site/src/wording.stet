@@ -60,7 +60,9 @@ pub fn ends(street: Street) -> Text {
   "{short_name(street.from)} to {short_name(street.to)}{ways}"
 }
 
-fn short_name(corner: Int) -> Text { if corner == depot { "Depot" } else { corner_letter(corner) } }
+fn short_name(corner: Int) -> Text {
+  if corner == depot { "Depot" } else { corner_letter(corner) }
+}
 
 pub fn sign(street: Street, known: Label) -> Text {
   way = if street.is_one_way { "one way from " } else { "" }

@@ -36,7 +36,9 @@ pub view TownMap(game: game, pen: pen, rider: rider) {
 }
 
 view Trails(game: game, pen: pen, hovered: Int?) {
-  if game.missed_way is some(way) { <Trail plan={game.plan} route={way} purpose={:quickest}/> }
+  if game.missed_way is some(way) {
+    <Trail plan={game.plan} route={way} purpose={:quickest}/>
+  }
   for i, trip in game.picked key i {
     route = game.notebook.trips[trip].route
     <Trail plan={game.plan} route={route} purpose={if i == 0 { :added } else { :subtracted }}/>

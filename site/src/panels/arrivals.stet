@@ -25,7 +25,9 @@ pub view Arrivals(town: Town, outcome: Outcome) {
         "promised" => "{wording.clock(row.promised)}"
         "real" => {
           "{wording.clock(row.real)} "
-          <b class={if late == 0 { "on-time" } else { "late" }}>{wording.timing(late)}</b>
+          <b class={if late == 0 { "on-time" } else { "late" }}>
+            {wording.timing(late)}
+          </b>
         }
         else => "{row.stop}"
       }

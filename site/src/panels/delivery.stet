@@ -45,9 +45,7 @@ pub view Delivery(game: game, pen: pen) {
   <p class="caution muted">
     "A promise ends the shift."
     if game.jams_labeled != game.district.jam_count {
-      <b class="late">
-        " {wording.labeled(game.jams_labeled, game.district.jam_count)}"
-      </b>
+      <b class="late">" {wording.labeled(game.jams_labeled, game.district.jam_count)}"</b>
     }
   </p>
   <RoundOffer game={game}/>

@@ -12,7 +12,8 @@ pub view Onward(game: game, outcome: Outcome) {
   fn copy_result() {
     (district, day) = (game.district, game.day)
     stamps = outcome.stamps()
-    marks = outcome.possible_stamps().map(stamp => if stamps.has(stamp) { "🟩" } else { "⬜" }).join("")
+    marks =
+      outcome.possible_stamps().map(stamp => if stamps.has(stamp) { "🟩" } else { "⬜" }).join("")
     lines = [
       "Only the Total Time: {district.title}, day {day}",
       "{marks} in {game.notebook.trips.size.with_noun("trip", "trips")} (par {game.par})",

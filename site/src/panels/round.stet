@@ -92,11 +92,14 @@ view TimeField(name: Str, minutes: Minutes?, on.type: Minutes?) {
 }
 
 // It's none for the last stop, which is the customer's.
-fn street_name(game: game, stop: Int) -> Text? { game.town.streets[try game.parcels.get(stop)].name }
+fn street_name(game: game, stop: Int) -> Text? {
+  game.town.streets[try game.parcels.get(stop)].name
+}
 
 view Missing(game: game, pen: pen) {
   streets = pen.parcels_left.map(id => game.town.streets[id].name)
-  untimed = List.filled_by(pen.stop_minutes.size, stop => stop)
+  untimed = List
+    .filled_by(pen.stop_minutes.size, stop => stop)
     .filter(stop => pen.stop_minutes[stop] is none)
     .map(stop => street_name(game, stop) else "the customer")
 
@@ -106,7 +109,9 @@ view Missing(game: game, pen: pen) {
         "{wording.list(streets)} {if streets.size == 1 { "is" } else { "are" }} missing from the way."
       </p>
     }
-    if pen.end != game.customer { <p>"The route has to end at {corner_name(game.customer)}."</p> }
+    if pen.end != game.customer {
+      <p>"The route has to end at {corner_name(game.customer)}."</p>
+    }
     if not untimed.is_empty() { <p>"Give a time for {wording.list(untimed)}."</p> }
   </div>
 }

@@ -13,6 +13,7 @@ pub data Draft {
   // The round's stops are numbered as they're listed, with the customer after the parcels.
   stop_minutes: Map<Int, Minutes?> = Map(),
 }
+
 pub Draft is Json
 
 data Drafts { shifts: Map<Text, Draft> = Map() }

@@ -44,7 +44,9 @@ pub helper game(posting: Posting, rider: rider) {
     }
   })
 
-  live answers = @outcome?.promise.labels else @progress.handed_in else @labels.map(label => label.delay())
+  live answers =
+    @outcome?.promise.labels else @progress.handed_in else @labels.map(label => label.delay())
+
   pub live jams_labeled = @answers.count(delay => delay > 0)
 
   // A quickest way, once the shift has ended by a slower one.

@@ -13,7 +13,14 @@ pub helper pen(posting: Posting, town: Town, finish: Int, parcels: List<Int>) {
   var refusal: (Int, List<Int>)? = none
 
   live draft = drafts.get(posting)
-  live kept: List<Int> = if @is_full_round { @draft.round } else if @is_round_trip { @draft.trip } else { @draft.delivery }
+
+  live kept: List<Int> = if @is_full_round {
+    @draft.round
+  } else if @is_round_trip {
+    @draft.trip
+  } else {
+    @draft.delivery
+  }
 
   // A draft that's damaged, or from another map, may not be one that a rider can follow.
   live is_sound = if @is_full_round {
@@ -25,7 +32,10 @@ pub helper pen(posting: Posting, town: Town, finish: Int, parcels: List<Int>) {
   pub live route: List<Int> = if @is_sound { @kept } else { [] }
 
   pub live minutes = @draft.minutes
-  pub live stop_minutes: List<Minutes?> = List.filled_by(parcels.size + 1, stop => try @draft.stop_minutes.get(stop))
+
+  pub live stop_minutes: List<Minutes?> =
+    List.filled_by(parcels.size + 1, stop => try @draft.stop_minutes.get(stop))
+
   pub live is_round_trip = finish == depot
   pub live is_full_round = not parcels.is_empty()
   pub live parcels_left = round.parcels_left(@route, parcels)

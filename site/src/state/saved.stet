@@ -37,7 +37,10 @@ fn Career.days_under_way(self, district: District) -> List<Day> {
     result.has(day)
       == (@shifts.get(Posting { district, day }.key()) is some(shift)
         and shift.outcome is none
-        and (shift.routes.size > 0 or shift.marks.size > 0 or shift.had_hint or shift.handed_in is not none))
+        and (shift.routes.size > 0
+          or shift.marks.size > 0
+          or shift.had_hint
+          or shift.handed_in is not none))
   }
 
   claim every i in 1..result.size { result[i - 1] < result[i] }
