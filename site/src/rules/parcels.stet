@@ -1,11 +1,24 @@
 // Which streets have a parcel to drop on the full round.
 import ./town { Town }
 
-pub const parcel_count = 3
+// Whether the street is jammed, and none is worse unless it has a parcel.
+pub spec fn is_worst_jam(street: Int, delays: [Int], parcels: [Int]) -> Bool {
+  0 <= street < delays.size
+    and delays[street] > 0
+    and every other, delay in delays { parcels.has(other) or delay <= delays[street] }
+}
 
 // The two worst jams and one clear street, in the order of their names.
 pub fn choose_parcels(town: Town, delays: [Int], day: Int) -> List<Int> {
   require delays.size == town.streets.size and day >= 1
+  require delays.count(delay => delay > 0) >= 2 and delays.has(0)
+  claim result.size == 3 and result.all(street => 0 <= street < delays.size)
+  claim any street in result { delays[street] == 0 }
+  claim any one in result {
+    any other in result {
+      one != other and is_worst_jam(one, delays, result) and is_worst_jam(other, delays, result)
+    }
+  }
 
   by_name = List.filled_by(delays.size, id => id).sorted_by(id => town.streets[id].name[..])
 
@@ -13,5 +26,13 @@ pub fn choose_parcels(town: Town, delays: [Int], day: Int) -> List<Int> {
   jams = by_name.filter(id => delays[id] > 0).sorted_by(id => -delays[id])
   clear = by_name.filter(id => delays[id] == 0)
   chosen = [jams[0], jams[1], clear[(day - 1) % clear.size]]
-  chosen.sorted_by(id => town.streets[id].name[..])
+  parcels = chosen.sorted_by(id => town.streets[id].name[..])
+  prove every id in 0..delays.size { by_name.has(id) }
+  prove every id, delay in delays { delay <= 0 or jams.has(id) }
+  prove by_name.all_distinct(id => id)
+  prove jams.all_distinct(id => id)
+  prove jams[0] != jams[1] and parcels.has(jams[0]) and parcels.has(jams[1])
+  prove every i in 1..jams.size { delays[jams[i]] <= delays[jams[1]] <= delays[jams[0]] }
+  prove is_worst_jam(jams[0], delays, parcels) and is_worst_jam(jams[1], delays, parcels)
+  parcels
 }

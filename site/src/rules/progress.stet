@@ -3,11 +3,14 @@ import json { Json }
 import ./label { Label }
 import ./parcels { choose_parcels }
 import ./puzzle { Delay, Puzzle, max_trips }
-import ./round { is_round }
+import ./round { is_legal_round, is_round }
 import ./route { is_legal, is_round_trip, is_trip_to }
 import ./shift { Shift, write_up }
 import ./town { Town, depot }
-import ./verdict { Drop, Minutes, Promise, Stamp, Verdict, is_fair, judge, judge_round, time_drops }
+import ./verdict {
+  Drop, Minutes, Promise, Stamp, Verdict, are_true_drops, is_fair, is_stamped_fairly, judge,
+  judge_round, time_drops,
+}
 
 pub data Mark { street: Int, delay: Delay }
 pub Mark is Json
@@ -25,6 +28,13 @@ pub fn Outcome.possible_stamps(self) -> List<Stamp> {
 // The fifth stamp follows from the times, and isn't saved. A tab that's still running the page from
 // before the round couldn't read it, and would drop the whole shift.
 pub fn Outcome.stamps(self) -> List<Stamp> {
+  spec is_all_right = @drops.size > 0
+    and @promise.minutes == @verdict.minutes
+    and every drop in @drops { drop.promised == drop.minutes }
+  claim every stamp: Stamp {
+    result.has(stamp) == (@verdict.stamps.has(stamp) or (stamp == :round and is_all_right))
+  }
+
   is_full_round = @is_round()
     and @promise.minutes == @verdict.minutes
     and @drops.all(drop => drop.promised == drop.minutes)
@@ -41,6 +51,15 @@ pub type Progress {
   // Only a save from before the hints set par lacks this, and so gets its default.
   keeps_old_par: Bool = true,
 }
+  // Once the round is taken, no move changes what it's judged by, even one that's added later.
+  claim every method {
+    if old @handed_in is not none {
+      @handed_in == old @handed_in
+        and @routes == old @routes
+        and @marks == old @marks
+        and @had_hint == old @had_hint
+    }
+  }
 
 pub Progress is Json
 
@@ -129,6 +148,15 @@ pub fn Progress.take_round(edit self, puzzle: Puzzle, subtracts: Bool) {
   claim if old @is_detecting() { @handed_in is not none } else { identical(self, old self) }
   claim identical(self, Progress { ..old self, handed_in: @handed_in })
 
+  // Each label is the real delay where there's ink, and otherwise the pencil's, or else 0.
+  claim if old @is_detecting() and @handed_in is some(labels) {
+    labels.size == puzzle.delays.size
+      and every street, inked in write_up(puzzle, @routes, subtracts).entries {
+        labels[street]
+          == if inked is none { @penciled(street) else 0 } else { puzzle.delays[street] }
+      }
+  }
+
   if not @is_detecting() { return }
   notebook = write_up(puzzle, @routes, subtracts)
   @handed_in = List.filled_by(puzzle.delays.size, street => {
@@ -139,7 +167,11 @@ pub fn Progress.take_round(edit self, puzzle: Puzzle, subtracts: Bool) {
 // Two of the parcels give jams away, so there are none until the round is taken.
 pub fn Progress.parcels(self, puzzle: Puzzle, day: Int) -> List<Int> {
   require day >= 1
-  claim if @handed_in is none { result.is_empty() }
+  claim if @handed_in is none {
+    result.is_empty()
+  } else {
+    result == choose_parcels(puzzle.town, puzzle.delays, day)
+  }
 
   if @has_round() { choose_parcels(puzzle.town, puzzle.delays, day) } else { [] }
 }
@@ -151,6 +183,7 @@ pub fn Progress.promise(edit self, shift: Shift, promise: Promise) {
   claim if is_taken {
     @outcome is some(outcome)
       and outcome.promise == promise
+      and outcome.drops.is_empty()
       and is_fair(outcome.verdict, shift, promise, @routes.size, old @par(shift.puzzle), @had_hint)
   }
 
@@ -173,6 +206,38 @@ pub fn Progress.promise_round(
   minutes: Int,
 ) {
   require day >= 1
+
+  spec streets = old @parcels(shift.puzzle, day)
+  spec is_taken = old @handed_in is not none
+    and old @outcome is none
+    and promised.size == 3
+    and is_legal_round(shift.puzzle.town, route, streets, shift.customer)
+  claim if not is_taken { identical(self, old self) }
+  claim if is_taken {
+    @outcome is some(outcome)
+      and outcome.promise.route == route
+      and outcome.promise.minutes == minutes
+      and @handed_in == outcome.promise.labels
+      and are_true_drops(outcome.drops, shift, route, streets, promised)
+      and is_stamped_fairly(
+        outcome.verdict,
+        shift,
+        outcome.promise,
+        @routes.size,
+        old @par(shift.puzzle),
+        @had_hint,
+      )
+  }
+
+  claim identical(self, Progress { ..old self, outcome: @outcome })
+
+  // A plain delivery can go around the jams, but a round can't.
+  spec jams = route.filter(street => (shift.puzzle.delays.get(street) else 0) > 0)
+  claim if is_taken {
+    any one in jams {
+      any other in jams { one != other }
+    }
+  }
 
   labels = @handed_in else return
   parcels = @parcels(shift.puzzle, day)

@@ -97,10 +97,39 @@ fn judge_against(best: [Int], shift: Shift, promise: Promise, can_make_par: Bool
   Verdict { minutes, best_minutes, stamps }
 }
 
-// The parcels in order of arrival, which is at the end of the first ride along their streets.
+// Whether the drop's minutes are those of the route, to the end of its first ride along that
+// street.
+pub spec fn is_true_drop(drop: Drop, shift: Shift, route: [Int]) -> Bool {
+  (town, delays) = (shift.puzzle.town, shift.puzzle.delays)
+  route.all(id => 0 <= id < delays.size) and any at, street in route {
+    street == drop.street
+      and not route[..at].has(street)
+      and drop.minutes == route[..at + 1].sum(id => town.streets[id].minutes + delays[id])
+  }
+}
+
+// Whether each parcel has a drop with its own promise and its real minutes, in order of arrival.
+pub spec fn are_true_drops(
+  drops: [Drop],
+  shift: Shift,
+  route: [Int],
+  parcels: [Int],
+  promised: [Int],
+) -> Bool {
+  drops.size == parcels.size
+    and promised.size == parcels.size
+    and drops.all(drop => is_true_drop(drop, shift, route))
+    and (every i in 1..drops.size { drops[i - 1].minutes <= drops[i].minutes })
+    and every i, street in parcels {
+      any drop in drops { drop.street == street and drop.promised == promised[i] }
+    }
+}
+
 // `promised` has a time for each of `parcels`.
 pub fn time_drops(shift: Shift, route: [Int], parcels: [Int], promised: [Int]) -> List<Drop> {
+  require route.all(id => 0 <= id < shift.puzzle.delays.size)
   require promised.size == parcels.size and parcels.all(street => route.has(street))
+  claim are_true_drops(result, shift, route, parcels, promised)
 
   var drops = List<Drop>()
   for i, street in parcels {
