@@ -3,7 +3,7 @@ import json { Json }
 import ./label { Label }
 import ./parcels { choose_parcels }
 import ./puzzle { Delay, Puzzle, max_trips }
-import ./round { is_legal_round, is_round }
+import ./round { is_least_round_time, is_legal_round, is_round }
 import ./route { is_legal, is_round_trip, is_trip_to }
 import ./shift { Shift, write_up }
 import ./town { Town, depot }
@@ -207,11 +207,13 @@ pub fn Progress.promise_round(
 ) {
   require day >= 1
 
+  spec town = shift.puzzle.town
+  spec delays = shift.puzzle.delays
   spec streets = old @parcels(shift.puzzle, day)
   spec is_taken = old @handed_in is not none
     and old @outcome is none
     and promised.size == 3
-    and is_legal_round(shift.puzzle.town, route, streets, shift.customer)
+    and is_legal_round(town, route, streets, shift.customer)
   claim if not is_taken { identical(self, old self) }
   claim if is_taken {
     @outcome is some(outcome)
@@ -219,6 +221,7 @@ pub fn Progress.promise_round(
       and outcome.promise.minutes == minutes
       and @handed_in == outcome.promise.labels
       and are_true_drops(outcome.drops, shift, route, streets, promised)
+      and is_least_round_time(town, delays, streets, shift.customer, outcome.verdict.best_minutes)
       and is_stamped_fairly(
         outcome.verdict,
         shift,
@@ -232,7 +235,7 @@ pub fn Progress.promise_round(
   claim identical(self, Progress { ..old self, outcome: @outcome })
 
   // A plain delivery can go around the jams, but a round can't.
-  spec jams = route.filter(street => (shift.puzzle.delays.get(street) else 0) > 0)
+  spec jams = route.filter(street => (delays.get(street) else 0) > 0)
   claim if is_taken {
     any one in jams {
       any other in jams { one != other }

@@ -1,11 +1,19 @@
 // A round is a delivery that also rides each street that has a parcel.
-import ./route { corners_of, is_legal, is_trip_to, max_streets }
+import ./route {
+  Track, corners_of, is_legal, is_trip_to, leads, max_streets, never_turns_back, passes, reaches,
+}
 import ./town { Town }
-import ./wayfinding { end_of, has_just_left, most_direct }
+import ./wayfinding { end_of, goes_on, has_just_left, most_direct }
+
+part proofs/round
 
 // What "a legal round" means in every claim.
 pub spec fn is_legal_round(town: Town, route: [Int], parcels: [Int], customer: Int) -> Bool {
   is_legal(town, route, customer) and every street in parcels { route.has(street) }
+}
+
+pub spec fn begins_with(way: [Int], route: [Int]) -> Bool {
+  route.size <= way.size and way[..route.size] == route
 }
 
 pub fn is_round(town: Town, route: [Int], parcels: [Int], customer: Int) -> Bool {
@@ -19,8 +27,38 @@ pub fn parcels_left(route: [Int], parcels: [Int]) -> List<Int> {
   parcels.filter(street => not route.has(street))
 }
 
+// Whether some legal round takes these minutes, and none takes fewer.
+pub spec fn is_least_round_time(
+  town: Town,
+  delays: [Int],
+  parcels: [Int],
+  customer: Int,
+  minutes: Int,
+) -> Bool {
+  require delays.size == town.streets.size
+
+  is_possible = any way: List<Int> {
+    is_legal_round(town, way, parcels, customer)
+      and way.sum(id => town.streets[id].minutes + delays[id]) == minutes
+  }
+
+  is_possible and every way: List<Int> {
+    if is_legal_round(town, way, parcels, customer) {
+      way.sum(id => town.streets[id].minutes + delays[id]) >= minutes
+    }
+  }
+}
+
 pub fn quickest_round(town: Town, delays: [Int], parcels: [Int], customer: Int) -> List<Int> {
   require delays.size == town.streets.size and delays.all(delay => delay >= 0)
+  claim is_legal_round(town, result, parcels, customer)
+  claim is_least_round_time(
+    town,
+    delays,
+    parcels,
+    customer,
+    result.sum(id => town.streets[id].minutes + delays[id]),
+  )
 
   costs = List.filled_by(delays.size, street => town.streets[street].minutes + delays[street])
   cheapest_round(town, [], parcels, customer, costs) else panic("every day has a legal round")
@@ -60,6 +98,10 @@ fn ways_on(town: Town, route: [Int], size: Int) -> List<List<Int>> {
 
 // Whether some legal round begins with the route.
 pub fn can_finish_round(town: Town, route: [Int], parcels: [Int], customer: Int) -> Bool {
+  claim result == any way: List<Int> {
+    is_legal_round(town, way, parcels, customer) and begins_with(way, route)
+  }
+
   cheapest_round(town, route, parcels, customer, town.streets.map(_ => 1)) is not none
 }
 
@@ -78,6 +120,23 @@ fn cheapest_round(
   costs: [Int],
 ) -> List<Int>? {
   require costs.size == town.streets.size and costs.all(cost => cost >= 0)
+  claim if result is some(way) {
+    is_legal_round(town, way, parcels, customer) and begins_with(way, route)
+  }
+
+  claim every other: List<Int> {
+    if is_legal_round(town, other, parcels, customer) and begins_with(other, route) {
+      result is some(way) and way.sum(id => costs[id]) <= other.sum(id => costs[id])
+    }
+  }
+
+  prove every other: List<Int> {
+    every track: Track {
+      if is_rival(other, track.corners, town, route, parcels, customer) {
+        passes(town, route, track.corners[..route.size + 1]) and never_turns_back(route)
+      }
+    }
+  }
 
   corners = try corners_of(town, route)
   start = Place {
@@ -88,10 +147,42 @@ fn cheapest_round(
 
   var walks = Map<Place, Walk>(), best: Walk? = none
   walks[start] = Walk { route, cost: route.sum(id => costs[id]) }
+  prove is_as_good(walks[start], start, route, start.corner, parcels, costs)
+  prove keeps_up(walks, route, start.corner, parcels, costs)
   for size in route.size..max_streets + 1 {
+    invariant are_true_walks(walks, town, route, parcels, costs, size)
+    invariant if best is some(known) {
+      is_legal_round(town, known.route, parcels, customer)
+        and begins_with(known.route, route)
+        and known.cost == cost_of(known.route, costs)
+    }
+
+    invariant every other: List<Int> {
+      every track: Track {
+        if is_rival(other, track.corners, town, route, parcels, customer) {
+          is_matched(other, track.corners, walks, best, parcels, costs, size)
+        }
+      }
+    }
+
+    spec before = walks
     if size > 0 { best = cheapest_finished(walks, customer, best) }
     walks.retain((_, walk) => not is_beaten(walk.cost, best))
-    walks = ride_on(town, walks, costs)
+    longer = ride_on(town, walks, costs)
+    proof walks_stay_true(walks, longer, town, route, parcels, costs, size)
+    prove every other: List<Int> {
+      every track: Track {
+        if is_rival(other, track.corners, town, route, parcels, customer) {
+          is_matched(other, track.corners, longer, best, parcels, costs, size + 1)
+        }
+      }
+    } by {
+      stays_matched(
+        other, track.corners, town, route, parcels, customer, costs, size, before, longer, best,
+      )
+    }
+
+    walks = longer
   }
 
   best?.route
@@ -99,11 +190,17 @@ fn cheapest_round(
 
 fn is_beaten(cost: Int, best: Walk?) -> Bool { best is some(known) and known.cost <= cost }
 
-// The cheapest of `best` and the walks that are at the customer, with no parcel left.
+// The cheapest of `best` and the walks that have finished.
 fn cheapest_finished(walks: Map<Place, Walk>, customer: Int, take best: Walk?) -> Walk? {
+  claim result == old best
+    or any place, walk in walks { place.is_finish(customer) and result == walk }
+  claim if old best is some(known) { is_beaten(known.cost, result) }
+  claim every place, walk in walks {
+    if place.is_finish(customer) { is_beaten(walk.cost, result) }
+  }
+
   for place, walk in walks {
-    is_finished = place.corner == customer and place.parcels.is_empty()
-    if is_finished and not is_beaten(walk.cost, best) { best = walk }
+    if place.is_finish(customer) and not is_beaten(walk.cost, best) { best = walk }
   }
 
   best
@@ -112,10 +209,22 @@ fn cheapest_finished(walks: Map<Place, Walk>, customer: Int, take best: Walk?) -
 // The cheapest walk to each place that's one street on from these.
 fn ride_on(town: Town, walks: Map<Place, Walk>, costs: [Int]) -> Map<Place, Walk> {
   require costs.size == town.streets.size
+  claim every next, walk in result { is_ridden_on(walk, next, town, walks, costs) }
+  claim every place, walk in walks { has_steps(result, town, costs, place, walk.cost) }
 
   var longer = Map<Place, Walk>()
   for place, walk in walks {
+    invariant every to, known in longer { is_ridden_on(known, to, town, walks, costs) }
+    invariant every from, known in walks {
+      _rest.has(from) or has_steps(longer, town, costs, from, known.cost)
+    }
+
+    spec before = longer
     for id in 0..costs.size {
+      invariant every to, known in longer { is_ridden_on(known, to, town, walks, costs) }
+      invariant every to, known in before { longer.get(to) is some(now) and now.cost <= known.cost }
+      invariant every done in 0..id { has_step(longer, town, costs, place, walk.cost, done) }
+
       next = place.after(town, id) else continue
       cost = walk.cost + costs[id]
       if longer.get(next) is some(known) and known.cost <= cost { continue }
@@ -129,8 +238,11 @@ fn ride_on(town: Town, walks: Map<Place, Walk>, costs: [Int]) -> Map<Place, Walk
 // It's none if the rider can't take that street next.
 fn Place.after(self, town: Town, id: Int) -> Place? {
   require 0 <= id < town.streets.size
+  claim if result is some(next) { is_step(town, self, id, next) }
 
   corner = try town.streets[id].exit(@corner)
   if @last == id { return none }
   Place { last: id, corner, parcels: @parcels.filter(street => street != id) }
 }
+
+fn Place.is_finish(self, customer: Int) -> Bool { @corner == customer and @parcels.is_empty() }

@@ -9,7 +9,7 @@ spec fn is_true_walk(walk: Walk, town: Town, costs: [Int], start: [Int]) -> Bool
     and (not start.is_empty() or walk.cost == walk.route.sum(id => costs[id]))
 }
 
-proof fn goes_on(town: Town, route: [Int], corner: Int, id: Int, next: Int) {
+pub proof fn goes_on(town: Town, route: [Int], corner: Int, id: Int, next: Int) {
   require reaches(town, route, corner) and route.last() != id
   require 0 <= id < town.streets.size and leads(town.streets[id], corner, next)
   claim reaches(town, route + [id], next)
