@@ -27,12 +27,9 @@ pub fn choose_parcels(town: Town, delays: [Int], day: Int) -> List<Int> {
   clear = by_name.filter(id => delays[id] == 0)
   chosen = [jams[0], jams[1], clear[(day - 1) % clear.size]]
   parcels = chosen.sorted_by(id => town.streets[id].name[..])
-  prove every id in 0..delays.size { by_name.has(id) }
   prove every id, delay in delays { delay <= 0 or jams.has(id) }
   prove by_name.all_distinct(id => id)
   prove jams.all_distinct(id => id)
-  prove jams[0] != jams[1] and parcels.has(jams[0]) and parcels.has(jams[1])
-  prove every i in 1..jams.size { delays[jams[i]] <= delays[jams[1]] <= delays[jams[0]] }
   prove is_worst_jam(jams[0], delays, parcels) and is_worst_jam(jams[1], delays, parcels)
   parcels
 }

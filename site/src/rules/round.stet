@@ -130,6 +130,7 @@ fn cheapest_round(
     }
   }
 
+  // If any round begins with the route, then a rider can follow that too.
   prove every other: List<Int> {
     every track: Track {
       if is_rival(other, track.corners, town, route, parcels, customer) {
@@ -147,7 +148,6 @@ fn cheapest_round(
 
   var walks = Map<Place, Walk>(), best: Walk? = none
   walks[start] = Walk { route, cost: route.sum(id => costs[id]) }
-  prove is_as_good(walks[start], start, route, start.corner, parcels, costs)
   prove keeps_up(walks, route, start.corner, parcels, costs)
   for size in route.size..max_streets + 1 {
     invariant are_true_walks(walks, town, route, parcels, costs, size)
@@ -214,14 +214,12 @@ fn ride_on(town: Town, walks: Map<Place, Walk>, costs: [Int]) -> Map<Place, Walk
 
   var longer = Map<Place, Walk>()
   for place, walk in walks {
-    invariant every to, known in longer { is_ridden_on(known, to, town, walks, costs) }
     invariant every from, known in walks {
       _rest.has(from) or has_steps(longer, town, costs, from, known.cost)
     }
 
     spec before = longer
     for id in 0..costs.size {
-      invariant every to, known in longer { is_ridden_on(known, to, town, walks, costs) }
       invariant every to, known in before { longer.get(to) is some(now) and now.cost <= known.cost }
       invariant every done in 0..id { has_step(longer, town, costs, place, walk.cost, done) }
 

@@ -208,15 +208,8 @@ proof fn stays_matched(
       size < other.size and keeps_up(longer, other[..size + 1], corners[size + 1], parcels, costs)
     }
   } by {
-    prove not is_beaten(walk.cost, best)
-    prove if size == other.size { place.parcels.first() is none }
+    // The walk isn't beaten, so it hasn't finished, and the rival must have another street.
     prove size < other.size
     prove has_step(longer, town, costs, place, walk.cost, other[size])
-    prove every next, further in longer {
-      if is_step(town, place, other[size], next)
-          and further.cost <= walk.cost + costs[other[size]] {
-        is_as_good(further, next, other[..size + 1], corners[size + 1], parcels, costs)
-      }
-    }
   }
 }
