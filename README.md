@@ -36,7 +36,7 @@ The brief leaves "legal" open. Here a round trip starts and ends at the depot, n
 
 ### The full round
 
-- **Taking the round hands in the labels as they stand,** ink and pencil. The player confirms first, and can't while their rider is out. From then on, no tab can send a trip, take a hint, change a pencil mark or make the plain delivery, and the shift opens on the round.
+- **Taking the round hands in the labels as they stand,** ink and pencil. The player confirms first, and can't while a rider is out in that tab. Other tabs get a trip's total at once, so there it counts as back. From then on, no tab can send a trip, take a hint, change a pencil mark or make the plain delivery, and the shift opens on the round.
 - **The trips and the notebook can still be read,** and the map goes on drawing the round meanwhile. Turning subtraction on or off still changes the ink that's shown, but not the labels that were handed in, or the count of "Jams labeled".
 - **The parcels aren't shown until the round is taken.** Two are on the day's worst jams, with ties going to the alphabetically first name. The third is on a clear street: alphabetically the first on day 1, the second on day 2, and so on, wrapping around. They're listed alphabetically, and marked alike.
 - **A round starts empty, and has a delivery's rules.** It rides all three streets, in any order and any allowed direction. A parcel arrives at the end of the first ride along its street, and the customer is served at the way's end.
@@ -54,9 +54,15 @@ The proofs cover calls that return. All but the last two are about site/src/rule
 - **A shift from an old save keeps the old par exactly when it had a trip or was over.** A fresh shift has the new par, and no move changes which it has. Telling an old save from a new one is only tested. (`Progress.settle_par`, `Progress`)
 - **The notebook fills in a street only when the recorded totals force its value.** Every set of whole, non-negative delays that explains the totals agrees with each entry. So an entry is never wrong about the real jams. A pencil mark never passes for ink, or hides it, and where there's no ink a label has the penciled delay. (`Notebook`, `write_up`, `Label`)
 - **The working that's kept with an entry forces it.** That one sum of trips, with the streets that were inked before it, leaves no other delay, given that none is negative. Inking more never changes an entry. The words under "Forced by" are only tested. (`Notebook`, `is_shown_by_working`)
-- **Every legal round trip is accepted, and no other,** until the shift is over or 24 riders have been sent. (`is_legal`, `is_round_trip`, `Progress.send`)
-- **A promise is taken exactly when its way to the customer is legal,** and the shift isn't over. A delivery has a round trip's rules, apart from where it ends. (`Progress.promise`)
-- **Each stamp is given exactly when it's earned.** The first needs the real minutes, and the second every label right. The third needs a way that no other beats, and the quickest time in the result is the real one. Par's needs every label right, no hint, and no more trips sent than that shift's own par. (`is_fair`, `Progress.promise`, `cheapest`)
+- **Every legal round trip is accepted, and no other,** until the round is taken, the shift is over or 24 riders have been sent. (`is_legal`, `is_round_trip`, `Progress.send`)
+- **A plain delivery's promise is taken exactly when its way to the customer is legal,** the round isn't taken, and the shift isn't over. A delivery has a round trip's rules, apart from where it ends. (`Progress.promise`)
+- **Each of a plain delivery's stamps is given exactly when it's earned.** The first needs the real minutes, and the second every label right. The third needs a way that no other beats, and the quickest time in the result is the real one. Par's needs every label right, no hint, and no more trips sent than that shift's own par. (`is_fair`, `Progress.promise`, `cheapest`)
+- **Taking the round hands in each street's ink, or else its pencil mark, or else 0.** After that no move changes the shift's trips, its hint, its marks or those labels, and that covers moves that are added later. Until then, a shift has no parcels to show. (`Progress.take_round`, `Progress`, `Progress.parcels`)
+- **There are three parcels: two on the worst jams, and one on a clear street.** So every legal round rides at least two jams. Ties, which clear street it is, and their order are only tested. (`choose_parcels`, `Progress.promise_round`)
+- **A round's four promises are taken exactly when its way is a legal round,** the round is taken, and the shift isn't over. (`is_legal_round`, `Progress.promise_round`)
+- **Each of a round's real times is exactly the sum of the streets ridden so far,** jams and repeats included. A parcel's runs to the end of the first ride along its street, and the customer's to the way's end. Each parcel keeps its own promise, and they're in order of arrival. (`are_true_drops`, `Progress.promise_round`)
+- **Each of a round's stamps is given exactly when it's earned,** by the labels that were handed in. The quickest time is one that some legal round takes and none beats, and the fifth stamp needs all four times right. (`is_stamped_fairly`, `is_least_round_time`, `Progress.promise_round`, `Outcome.stamps`)
+- **A half-drawn round is said to be one that can be finished exactly when some legal round begins with it.** The way that picking a corner takes, and refusing it by that answer, are only tested. (`can_finish_round`)
 - **A move changes only its own part of a shift,** so none takes back a trip or a hint. No move changes a shift that's over. (`Progress`)
 - **The old hand's routes are all legal round trips,** and the one that they suggest has a street that they haven't inked. (`repertoire`, `suggest`)
 - **Each day of each district has its own seed, and its own place in the save.** Two seeds can still deal the same jams. (`postings_are_kept_apart`, in state/)
@@ -65,23 +71,25 @@ The proofs cover calls that return. All but the last two are about site/src/rule
 ### Only tested
 
 - That dealing finishes, that the customer is across town, and that the jams can be inked in par.
+- That every day has a legal round. The test tries any three streets in each district, with every corner that can be its customer's, so it covers all 99,999 days. A change to a map has to keep it passing, since in Gridlock Heights some parcels would have no round to corner A or F.
+- That parcels hide no sign or corner. Their places are worked out for any three streets at the sizes of a phone that's 320 pixels wide, and measured in Chromium on one day of each district.
 - That par is the trips that the hints take, unless the old par is lower. It's compared with a plain player on generated days.
 - That the par that's shown and copied is the one that decides the stamp, in old saves too.
 - That a day keeps its jams, its customer and its old par, and that a link opens them. Days 1 to 120 and 99,999 of each district are pinned, and its first 16 days all differ.
 - That the notebook inks every street that adding and subtracting can single out. It tries single trips, differences of two, and elimination over all of them. It can miss a value that's forced, and doesn't use the number of jams or their limit of 9 minutes, which is how a player gets ahead of it.
 - That the words under "Forced by" give the delay. A test reads them back and does the sum, in generated games.
 - That a hint's total can't be had by adding and subtracting earlier trips and the ink, and that the hints go on until every jam is inked. They're the same whether or not the player's notebook subtracts, and asking for one is recorded.
-- That a quickest way is found, and has at most 16 streets. Its time is also compared with a separate plain search.
+- That a plain delivery's quickest way is found, and has at most 16 streets. Its time is also compared with a separate plain search.
 - That any legal round trip can be drawn by picking its corners.
 - That no two streets on a map join the same corners. The proofs take "turning straight back" to mean riding one street twice running.
-- All that the page shows and does: the drawing, the figures, the labels that are handed in, saving, reloading, two tabs, keys and touch.
+- All that the page shows and does: the drawing, the figures, the labels that a plain delivery hands in, the question before the round, the quickest way that's shown, saving, reloading, two tabs, keys and touch.
 - That a damaged shift or setting in a save is left out, and the rest is kept. The player isn't told. What can be read is taken on trust, so a save that's edited by hand can have any stamps, and a saved route that doesn't fit the map isn't shown but has used up a rider.
 
 ## The code
 
 | In site/src | What it has |
 |-|-|
-| rules/ | Routes, equations, the notebook, the old hand, dealing and judging, with no vars or views. The lemmas about the quickest way are in its proofs/ |
+| rules/ | Routes, equations, the notebook, the old hand, dealing, the round and judging, with no vars or views. The lemmas about the quickest way and the quickest round are in its proofs/ |
 | atlas/ | The five districts, and their geometry and scenery |
 | state/ | The shift that's being played, the route that's being drawn, and what's saved |
 | map/, panels/ | The views, each with its own style sheet |
@@ -90,4 +98,6 @@ A save or a link names only a district and a day. So a change to the maps, the d
 
 A saved shift is known to be old by its lack of `keeps_old_par`. A tab that's still running the page from before the hints set par drops that field when it saves. No move or stamp is lost, but each shift that has a trip or is finished by then gets its old par.
 
-The page uses Stet's look, data table, tabs, dialogs, popovers, tooltips, toasts, shortcuts, list keys and icons. It leaves out extra/zoomable, since a drag on the map draws a route, and on a phone the map turns upright to fit. It leaves out extra/undo, since Undo only drops a route's last street. The trips aren't a data table, since each is one button with several lines of text. The begun days aren't a menu, a combobox or a tree view, since 50 of them fit about one phone screen as a grid of links, with nothing to open first. Each district's grid is one stop for Tab, and the arrows, Home and End move within it.
+A tab that's still running the page from before the full round knows nothing of it, and drops its fields when it saves, as a rollback would. A round that's under way is then no longer taken, and a finished one reads as a plain delivery, without its parcels or its fifth stamp. No shift is lost.
+
+The page uses Stet's look, data table, tabs, dialogs, popovers, tooltips, toasts, shortcuts, list keys and icons. It leaves out extra/zoomable, since a drag on the map draws a route, and on a phone the map turns upright to fit. It leaves out extra/undo, since Undo only drops a route's last street. The trips aren't a data table, since each is one button with several lines of text, and nor are the itineraries, which read as bills. The begun days aren't a menu, a combobox or a tree view, since 50 of them fit about one phone screen as a grid of links, with nothing to open first. Each district's grid is one stop for Tab, and the arrows, Home and End move within it.
