@@ -11,7 +11,7 @@ It's a web page written in Stet, whose pages are experimental. It has only been 
 
 ## How to play
 
-1. **Draw a round trip** by clicking corners, dragging across them or typing their letters, and send the rider.
+1. **Draw a round trip** by clicking corners, dragging across them or typing their letters, and send the rider. If you see a slip while they're out, press "Call back" or Escape, and mend it.
 2. **Read the total.** Each late trip becomes an equation. Pick two trips to subtract one from the other.
 3. **Label the jams.** The notebook inks what's certain, and shows its working. Click a street's sign to pencil in the rest. To do all the arithmetic yourself, turn off the notebook's subtraction.
 4. **Make the delivery.** Draw a way to the customer, and promise the minute. That ends the shift.
@@ -34,6 +34,15 @@ The brief leaves "legal" open. Here a round trip starts and ends at the depot, n
 - **After either ending, a player who missed the quickest way is shown one,** corner by corner and on the map. That goes for old results too.
 - **A round's result shows and copies five stamps, and a plain delivery's four.** The copy names no street. A district's best is out of five.
 
+### Calling a rider back
+
+- **While a rider is out on a round trip, "Call back" or Escape calls them back,** with no question and no limit. An Escape that closes a dialog or a pencil pad does only that, even if it's held. Tooltips wait until the ride is over, since one would take the Escape. A delivery or a full round can't be called back.
+- **It costs nothing.** There's no total, and the trip isn't listed or counted toward par, the 24 riders or the day being begun. Pencil marks stay. As with a mark that's rubbed out, the home page then opens that shift.
+- **The route is on the map again,** in place of any round trip that was drawn meanwhile, and the bar says "Called back." until it's changed. If Delivery is open, the desk turns to Trips to show it, and the delivery keeps its own way and minutes.
+- **A round trip's ride lasts at least three seconds.** With reduced motion the total comes at once, so there's no one to call back.
+- **"Call back" has a place of its own in the bar,** so a double click on "Send rider" only sends, and one on "Call back" only calls back.
+- **Only the tab that shows the rider can call them back.** After a reload or a visit to another shift, the trip counts. Other tabs get its total at once, and lose that one trip if it's called back. Once another tab has taken the round or made the delivery, the trip has been counted, and can't be called back.
+
 ### The full round
 
 - **Taking the round hands in the labels as they stand,** ink and pencil. The player confirms first, and can't while a rider is out in that tab. Other tabs get a trip's total at once, so there it counts as back. From then on, no tab can send a trip, take a hint, change a pencil mark or make the plain delivery, and the shift opens on the round.
@@ -41,6 +50,7 @@ The brief leaves "legal" open. Here a round trip starts and ends at the depot, n
 - **The parcels aren't shown until the round is taken.** Two are on the day's worst jams, with ties going to the alphabetically first name. The third is on a clear street: alphabetically the first on day 1, the second on day 2, and so on, wrapping around. They're listed alphabetically, and marked alike.
 - **A round starts empty, and has a delivery's rules.** It rides all three streets, in any order and any allowed direction. A parcel arrives at the end of the first ride along its street, and the customer is served at the way's end.
 - **A corner is refused as too far exactly when no round could then be finished within 16 streets.** A corner that's further than the next is reached by the fewest streets. If several ways are that short, it's refused only if none of them would do. "Head to the customer" works once all three streets are on the way.
+- **The time boxes are in the order that the way reaches their parcels.** Any that it hasn't reached follow alphabetically, and the customer's is last. What's typed stays with its own parcel as the boxes move.
 - **The four times are promised together, and end the shift.** Each is 1 to 300 minutes. "On the dot" goes by the customer's, "Quickest way" by the legal rounds, and "Every jam" and "Made par" by the labels that were handed in.
 
 ### Proved
