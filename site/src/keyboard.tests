@@ -57,7 +57,7 @@ test "a round can be taken, drawn and promised from the keyboard" {
   for key in ["enter", "escape", "enter"] { tab.press(key) }
   tab_to(tab, "Hand in my labels")
   for key in ["enter", "b", "a", "d", "g", "backspace", "e", "b", "c", "f", "."] { tab.press(key) }
-  for key in ["tab", "4", "tab", "2", "9", "tab", "1", "9", "tab", "3", "3", "enter"] {
+  for key in ["tab", "4", "tab", "1", "9", "tab", "2", "9", "tab", "3", "3", "enter"] {
     tab.press(key)
   }
 

@@ -44,9 +44,11 @@ pub fn take_round(tab: BrowserTab) {
   for target in ["Delivery", "Take the full round", "Hand in my labels"] { tab.click(target) }
 }
 
-// The times are for the parcels in the order of their names, and then the customer.
+// The times are for the parcels in the order of their names, and then the customer, wherever their
+// boxes are.
 pub fn type_times(tab: BrowserTab, times: [Int]) {
-  for i, field in tab.texts(css("fieldset label")) { tab.type(field, "{times[i]}") }
+  fields = tab.texts(css("fieldset label")).sorted_by(name => (name == "Customer", name[..]))
+  for i, field in fields { tab.type(field, "{times[i]}") }
 }
 
 pub fn ride_round(tab: BrowserTab, corners: Str, times: [Int]) {

@@ -63,10 +63,10 @@ view Promises(game: game, pen: pen) {
   <form on.submit={promise()}>
     <fieldset>
       <legend>"Your promises, in minutes after {wording.clock(0)}"</legend>
-      for stop, minutes in pen.stop_minutes key stop {
+      for stop in pen.stop_order key stop {
         <TimeField
           name={street_name(game, stop) else "Customer"}
-          minutes={minutes}
+          minutes={pen.stop_minutes[stop]}
           on.type={pen.set_stop_minutes(stop, value)}
         />
       }

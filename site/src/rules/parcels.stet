@@ -33,3 +33,11 @@ pub fn choose_parcels(town: Town, delays: [Int], day: Int) -> List<Int> {
   prove is_worst_jam(jams[0], delays, parcels) and is_worst_jam(jams[1], delays, parcels)
   parcels
 }
+
+// A round's stops are numbered as the parcels are listed, and then the customer. This puts those
+// numbers in the order that the route reaches them, then any that it doesn't, and the customer
+// last.
+pub fn order_stops(route: [Int], parcels: [Int]) -> List<Int> {
+  stops = List.filled_by(parcels.size, stop => stop)
+  stops.sorted_by(stop => route.find(parcels[stop]) else (route.size + stop)) + [parcels.size]
+}

@@ -35,3 +35,11 @@ test "a street has a parcel exactly when its rank says so" (district: District, 
 
   expect names(town, delays, day) == expected.sorted_by(name => name.lower_ascii())
 }
+
+test "the stops go by their first rides, then as they're listed, and the customer's is last" {
+  parcels = [3, 7, 6]
+  expect order_stops([], parcels) == [0, 1, 2, 3]
+  expect order_stops([1, 6], parcels) == [2, 0, 1, 3]
+  expect order_stops([2, 7, 9, 6], parcels) == [1, 2, 0, 3]
+  expect order_stops([1, 6, 8, 5, 3, 6, 9, 7], parcels) == [2, 0, 1, 3]
+}

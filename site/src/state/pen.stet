@@ -1,3 +1,4 @@
+import ../rules/parcels { order_stops }
 import ../rules/round { can_finish_round, is_round, steer_round }
 import ../rules/town { Town, depot }
 import ../rules/verdict { Minutes }
@@ -35,6 +36,8 @@ pub helper pen(posting: Posting, town: Town, finish: Int, parcels: List<Int>) {
 
   pub live stop_minutes: List<Minutes?> =
     List.filled_by(parcels.size + 1, stop => try @draft.stop_minutes.get(stop))
+
+  pub live stop_order = order_stops(@route, parcels)
 
   pub live is_round_trip = finish == depot
   pub live is_full_round = not parcels.is_empty()
