@@ -49,6 +49,17 @@ test "two tabs that send riders at once share one shift" {
   expect report(first)[0] == "Trip 2 took 6 min, on time" and report(second) == report(first)
 }
 
+test "a rider's total waits for them, even when another tab has sent a trip since" {
+  (first, second) = (open_tab("/"), open_tab("/"))
+  for (tab, corners) in [(first, "AB*"), (second, "BC*")] {
+    draw(tab, corners)
+    tab.click("Send rider")
+  }
+
+  expect first.texts(css(".way")) == ["Depot › B › C › Depot"]
+  expect second.texts(css(".way")) == ["Depot › A › B › Depot"]
+}
+
 test "with reduced motion, the total comes at once" {
   tab = open_tab("/")
   tab.set_reduced_motion(true)

@@ -117,6 +117,13 @@ pub fn Progress.penciled(self, street: Int) -> Delay? {
   @marks.first_where(mark => mark.street == street)?.delay
 }
 
+// All the trips but the latest one along this route. That needn't be the last, since tabs share a
+// shift.
+pub fn Progress.routes_without(self, route: [Int]) -> List<List<Int>> {
+  trip = @routes.find_last_where(sent => sent == route) else return @routes
+  @routes[..trip] + @routes[trip + 1..]
+}
+
 pub fn Progress.send(edit self, town: Town, route: [Int]) {
   spec is_sent = old @is_detecting() and old @routes.size < 24 and is_legal(town, route, depot)
   claim if is_sent { @routes == old @routes + [route] } else { identical(self, old self) }

@@ -22,8 +22,8 @@ pub helper game(posting: Posting, rider: rider) {
   live shift = deal(@town, @district.jam_count, @repertoire, posting.seed())
   live progress = saved.progress(posting)
 
-  live is_trip_out = rider.is_out and not @progress.is_over() and not @progress.routes.is_empty()
-  live returned = @progress.routes[..@progress.routes.size - if @is_trip_out { 1 } else { 0 }]
+  live is_trip_out = rider.is_out and not @progress.is_over()
+  live returned = if @is_trip_out { @progress.routes_without(rider.route) } else { @progress.routes }
 
   pub live par = @progress.par(@shift.puzzle)
   pub live customer = @shift.customer
