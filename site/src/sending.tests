@@ -33,6 +33,23 @@ test "nothing is learned and nobody else is sent until the rider is back" {
   expect not tab.is_disabled("Send rider") and tab.count(css(".bicycle")) == 0
 }
 
+test "the shortest round trip is out for three seconds, and a delivery as short is back sooner" {
+  tab = open_tab("/")
+  tab.set_frame_rate(10)
+  draw(tab, "AB*")
+  tab.click("Send rider")
+  wait(2900ms)
+  expect tab.count(css(".bicycle")) == 1
+  wait(400ms)
+  expect tab.count(css(".bicycle")) == 0
+
+  for target in ["Delivery", "Head to the customer"] { tab.click(target) }
+  tab.type("Minutes after 5:00 pm", "12")
+  tab.press("enter")
+  wait(1600ms)
+  expect tab.is_visible(css(".headline"))
+}
+
 test "a trip counts even if the page is reloaded while the rider is out" {
   tab = open_tab("/")
   draw(tab, "AB*")

@@ -8,6 +8,8 @@ import ./rider { rider }
 import ./saved { Posting }
 import ./screen
 
+const ms_to_call_back = 3000.0
+
 // One shift as it's being played. A move is saved at once, but what it found out isn't shown until
 // the rider is back.
 pub helper game(posting: Posting, rider: rider) {
@@ -74,7 +76,7 @@ pub helper game(posting: Posting, rider: rider) {
     streets = @town
     saved.change(posting, it => it.send(streets, route))
     @picks = []
-    rider.ride(route)
+    rider.ride(route, min_ms: ms_to_call_back)
   }
 
   pub fn pencil(street: Int, delay: Delay?) {

@@ -9,12 +9,12 @@ pub helper rider() {
 
   pub live is_out = not @route.is_empty()
 
-  pub action ride(streets: List<Int>) {
+  pub action ride(streets: List<Int>, min_ms: F64 = 0.0) {
     restart if running
 
     if Window.matches_media("(prefers-reduced-motion: reduce)") { return }
     (@route, @fraction) = (streets, 0.0)
-    duration = ms_to_set_off + ms_a_street * F64(@route.size)
+    duration = max(ms_to_set_off + ms_a_street * F64(@route.size), min_ms)
     start = await Window.next_frame()
     while @fraction < 1.0 {
       now = await Window.next_frame()
