@@ -58,6 +58,14 @@ view Desk(posting: Posting) {
     @drawing.set([])
   }
 
+  fn call_back() {
+    route = @shift.call_back() else return
+    @drawing.put_back(route)
+
+    // Under Delivery, the map draws the way to the customer and not the round trip.
+    if @section == :delivery { @section = :trips }
+  }
+
   fn press(event: KeyEvent) {
     if @shift.is_over { return }
     move = @listener.press(event, keys.commands(@shift.town)) else return
@@ -76,7 +84,7 @@ view Desk(posting: Posting) {
       <div class="map-room">
         <TownMap game={@shift} pen={@drawing} rider={@courier}/>
       </div>
-      <RouteBar game={@shift} pen={@drawing} rider={@courier} on.send={send()}/>
+      <RouteBar game={@shift} pen={@drawing} rider={@courier} on.send={send()} on.call_back={call_back()}/>
     </main>
     <Sidebar game={@shift} pen={@drawing} section={edit @section}/>
     <Tooltips/>

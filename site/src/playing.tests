@@ -17,10 +17,15 @@ pub fn draw(tab: BrowserTab, corners: Str) {
 
 pub fn report(tab: BrowserTab) -> List<Text> { tab.texts(css(".report > *")) }
 
-pub fn send(tab: BrowserTab, corners: Str) {
+// Leaves the rider out.
+pub fn set_off(tab: BrowserTab, corners: Str) {
   tab.set_frame_rate(4)
   draw(tab, corners)
   tab.click("Send rider")
+}
+
+pub fn send(tab: BrowserTab, corners: Str) {
+  set_off(tab, corners)
   wait(5s)
 }
 

@@ -1,5 +1,5 @@
 import test_tabs { css, open_tab, wait }
-import ./playing { draw, report, send }
+import ./playing { draw, report, send, set_off }
 
 with test_tabs
 
@@ -68,11 +68,8 @@ test "two tabs that send riders at once share one shift" {
 
 test "a rider's total waits for them, even when another tab has sent a trip since" {
   (first, second) = (open_tab("/"), open_tab("/"))
-  for (tab, corners) in [(first, "AB*"), (second, "BC*")] {
-    draw(tab, corners)
-    tab.click("Send rider")
-  }
-
+  set_off(first, "AB*")
+  set_off(second, "BC*")
   expect first.texts(css(".way")) == ["Depot › B › C › Depot"]
   expect second.texts(css(".way")) == ["Depot › A › B › Depot"]
 }

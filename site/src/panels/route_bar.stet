@@ -10,19 +10,26 @@ import ../wording
 import ./hint { HintButton }
 import ./stopwatch { Stopwatch }
 
-pub view RouteBar(game: game, pen: pen, rider: rider, on.send) {
+pub view RouteBar(game: game, pen: pen, rider: rider, on.send, on.call_back) {
   <div class="route-bar">
     <Stopwatch
       minutes={game.outcome?.verdict.minutes else game.notebook.trips.last()?.total else 0}
       is_running={rider.is_out}
     />
     <p class="report" role="status"><Report game={game} pen={pen} rider={rider}/></p>
-    if game.outcome is none { <Tools game={game} pen={pen} on.send={on.send()}/> }
+    if game.outcome is none { <Tools game={game} pen={pen} on.send={on.send()} on.call_back={on.call_back()}/> }
   </div>
 }
 
-view Tools(game: game, pen: pen, on.send) {
+view Tools(game: game, pen: pen, on.send, on.call_back) {
   <div class="tools">
+    if pen.is_round_trip or game.can_call_back {
+      <div class="call-back" class.wide={not pen.is_round_trip}>
+        if game.can_call_back {
+          <button class="primary" on.click={on.call_back()}>"Call back"</button>
+        }
+      </div>
+    }
     if pen.is_round_trip { <HintButton game={game} pen={pen}/> }
     <button
       class="ghost icon"
@@ -76,6 +83,9 @@ view Report(game: game, pen: pen, rider: rider) {
     <strong class="late">"That's too far."</strong>
     duty = if pen.is_full_round { "drop every parcel and finish" } else { "finish" }
     <span>"A rider has to {duty} within {max_streets} streets."</span>
+  } else if pen.was_called_back {
+    <strong>"Called back."</strong>
+    <span>"Mend the route, or send it again."</span>
   } else if not pen.route.is_empty() {
     <strong>"Usually {usual_minutes(game.town, pen.route)} min"</strong>
     <span>"{pen.route.size} of at most {max_streets} streets"</span>

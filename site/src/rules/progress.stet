@@ -132,6 +132,16 @@ pub fn Progress.send(edit self, town: Town, route: [Int]) {
   if @can_send() and is_round_trip(town, route) { @routes.push(route) }
 }
 
+// Once the labels are handed in, the trips that they came from have to count.
+pub fn Progress.can_call_back(self, route: [Int]) -> Bool { @is_detecting() and @routes.has(route) }
+
+// Takes back the trip of a rider who's out on this route. Returns false if it can't be.
+pub fn Progress.call_back(edit self, route: [Int]) -> Bool {
+  if not @can_call_back(route) { return false }
+  @routes = @routes_without(route)
+  true
+}
+
 // A delay of none rubs the mark out.
 pub fn Progress.pencil(edit self, street: Int, delay: Delay?) {
   claim if old @is_detecting() { @penciled(street) == delay } else { identical(self, old self) }

@@ -10,6 +10,28 @@ test "only legal round trips are sent, and only 24 of them" {
   expect progress.routes.size == 24 and not progress.can_send()
 }
 
+test "calling back takes the latest trip along that route, and no other" {
+  var progress = Progress()
+  (short, long): (List<Int>, List<Int>) = ([0, 1, 3], [0, 5, 6, 3])
+  for route in [short, long, short, long] { progress.send(hamlet, route) }
+  expect not progress.call_back([3, 1, 0])
+  expect progress.call_back(short)
+  expect progress.routes == [short, long, long]
+}
+
+test "no one is called back once the round is taken, or the shift is over" {
+  var progress = Progress()
+  progress.send(hamlet, [0, 1, 3])
+  if each(false, true) {
+    progress.take_round(hamlet_shift().puzzle, true)
+  } else {
+    progress.promise(hamlet_shift(), Promise { route: [3], minutes: 4, labels: [] })
+  }
+
+  expect not progress.call_back([0, 1, 3])
+  expect progress.routes.size == 1
+}
+
 test "a pencil mark can be changed and rubbed out" {
   var progress = Progress()
   progress.pencil(1, 5)

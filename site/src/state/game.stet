@@ -37,6 +37,7 @@ pub helper game(posting: Posting, rider: rider) {
   pub live is_over = @progress.is_over()
   pub live is_open = not rider.is_out and not @is_over
   pub live can_send = @is_open and @progress.can_send()
+  pub live can_call_back = @is_trip_out and @progress.can_call_back(rider.route)
 
   pub live labels = List.filled_by(@town.streets.size, street => {
     if @outcome is none or @notebook.delay(street) is not none {
@@ -77,6 +78,15 @@ pub helper game(posting: Posting, rider: rider) {
     saved.change(posting, it => it.send(streets, route))
     @picks = []
     rider.ride(route, min_ms: ms_to_call_back)
+  }
+
+  // Returns the rider's route, or none if there's no one to call back.
+  pub fn call_back() -> List<Int>? {
+    if not @can_call_back { return none }
+    route = rider.route
+    if not saved.change(posting, it => it.call_back(route)) { return none }
+    rider.stop()
+    route
   }
 
   pub fn pencil(street: Int, delay: Delay?) {

@@ -13,6 +13,9 @@ pub helper pen(posting: Posting, town: Town, finish: Int, parcels: List<Int>) {
   // The finish and the route from which a corner was last refused.
   var refusal: (Int, List<Int>)? = none
 
+  // The route of a rider who was called back, until something else is drawn.
+  var called_back: List<Int>? = none
+
   live draft = drafts.get(posting)
 
   live kept: List<Int> = if @is_full_round {
@@ -46,6 +49,7 @@ pub helper pen(posting: Posting, town: Town, finish: Int, parcels: List<Int>) {
   pub live is_complete = is_round(town, @route, parcels, finish)
   pub live can_complete = @end != finish and @parcels_left.is_empty()
   pub live was_refused = @refusal == (finish, @route)
+  pub live was_called_back = @is_round_trip and @called_back == @route
 
   pub fn set(streets: [Int]) {
     if @is_full_round {
@@ -56,7 +60,13 @@ pub helper pen(posting: Posting, town: Town, finish: Int, parcels: List<Int>) {
       drafts.change(posting, it => it.delivery = streets)
     }
 
-    @refusal = none
+    (@refusal, @called_back) = (none, none)
+  }
+
+  // Draws the round trip of a rider who was called back.
+  pub fn put_back(streets: [Int]) {
+    drafts.change(posting, it => it.trip = streets)
+    (@refusal, @called_back) = (none, streets)
   }
 
   pub fn set_minutes(typed: Minutes?) { drafts.change(posting, it => it.minutes = typed) }

@@ -23,4 +23,9 @@ pub helper rider() {
 
     @route = []
   }
+
+  pub fn stop() {
+    ride.stop()
+    @route = []
+  }
 }

@@ -104,10 +104,10 @@ pub fn progress(posting: Posting) -> Progress {
   @career.value.shifts.get(posting.key()) else Progress()
 }
 
-pub fn change(posting: Posting, make_change: pure fn(edit Progress)) {
+pub fn change<R: Owned>(posting: Posting, make_change: pure fn(edit Progress) -> R) -> R {
   @career.change(it => {
-    make_change(edit it.shifts.get_or_insert(posting.key(), Progress()))
     it.latest = posting
+    make_change(edit it.shifts.get_or_insert(posting.key(), Progress()))
   })
 }
 
