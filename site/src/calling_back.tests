@@ -45,6 +45,19 @@ test "the route replaces what was drawn meanwhile, and earlier trips and pencil 
   expect signs(tab) == "3✓ 2✓ 3 2✓ 1 4 3+6 4 2 2 5 4"
 }
 
+test "a double click only sends, or only calls back, and the map keeps still" {
+  set_time_limit(120s)
+  tab = open_tab("/")
+  tab.resize(each(960, 1100, 1120, 1366), 650)
+  tab.set_frame_rate(4)
+  draw(tab, "AB*")
+  (route, map) = (drawn(tab), tab.bounding_box(css(".map")))
+  tab.double_click("Send rider")
+  expect report(tab)[0] == "The rider is out…" and tab.bounding_box(css(".map")) == map
+  tab.double_click("Call back")
+  expect report(tab)[0] == "Called back." and drawn(tab) == route
+}
+
 test "the 24th rider can be called back and sent again, and is then the last" {
   set_time_limit(120s)
   tab = open_tab("/")

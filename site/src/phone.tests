@@ -1,5 +1,5 @@
 import test_tabs { css, open_blank_tab, wait }
-import ./playing { report, type_times }
+import ./playing { draw, report, type_times }
 
 with test_tabs
 
@@ -44,4 +44,29 @@ test "a round can be played by touch on the smallest phone, and all of it fits" 
   wait(5s)
   expect tab.texts(css(".answers li")).last() == "The quickest way took 29 min"
   expect not tab.overflows_horizontally(css("html, .arrivals"))
+}
+
+test "a finger calls a rider back, and a second tap in the same place finds no other button" {
+  set_time_limit(120s)
+  (width, height) = each((320, 568), (390, 800), (480, 800), (800, 390), (1180, 820))
+  tab = open_blank_tab()
+  tab.add_touch_screen()
+  tab.resize(width, height)
+  tab.visit("/")
+  tab.set_frame_rate(4)
+  draw(tab, "AB*")
+  for section in ["Trips", "Delivery"] {
+    tab.focus("Send rider")
+    pressed = tab.bounding_box("Send rider")
+    tab.tap("Send rider")
+    expect tab.bounding_box("Send rider") == pressed
+
+    tab.tap(section)
+    tab.focus("Call back")
+    offered = tab.bounding_box("Call back")
+    expect offered.height >= 44.0 and not tab.overflows_horizontally(css("html, .call-back"))
+    tab.tap("Call back")
+    expect report(tab)[0] == "Called back."
+    expect not tab.bounding_boxes(css("button")).any(button => button.overlaps(offered))
+  }
 }

@@ -10,7 +10,7 @@
 }
 
 /* Its height is steady, so that the map above doesn't move as the words change. */
-.report { display: grid; align-content: center; flex: 1 1 13rem; min-height: 4.2rem; margin: 0; }
+.report { display: grid; align-content: center; flex: 1 1 13rem; min-height: 4.25rem; margin: 0; }
 .report strong { font: 700 1.3rem / 1.25 var(--font-heading); }
 .report span { color: var(--muted-foreground); line-height: 1.3; }
 .tools { display: flex; flex-wrap: wrap; justify-content: end; gap: 0.4rem; margin-inline-start: auto; }
