@@ -75,6 +75,8 @@ view Desk(posting: Posting) {
       :undo => @drawing.undo()
       :clear => @drawing.set([])
       :send => send()
+      // An Escape that has closed a dialog may still be held.
+      :call_back => if not event.repeat { call_back() }
     }
   }
 
@@ -87,7 +89,8 @@ view Desk(posting: Posting) {
       <RouteBar game={@shift} pen={@drawing} rider={@courier} on.send={send()} on.call_back={call_back()}/>
     </main>
     <Sidebar game={@shift} pen={@drawing} section={edit @section}/>
-    <Tooltips/>
+    // A tooltip would take the Escape that calls the rider back.
+    if not @shift.can_call_back { <Tooltips/> }
     <ToastList/>
     <ConfirmDialog/>
   </div>

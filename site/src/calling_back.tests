@@ -1,5 +1,5 @@
 import test_tabs { BrowserTab, css, open_tab, wait }
-import ./playing { career_with, draw, pencil, report, send, set_off, signs, take_round }
+import ./playing { career_with, draw, pencil, report, send, set_off, signs, take_round, type_times }
 
 with test_tabs
 
@@ -32,6 +32,7 @@ test "the route replaces what was drawn meanwhile, and earlier trips and pencil 
   draw(tab, "AB*")
   tab.double_click("Send rider")
   wait(5s)
+  tab.press("escape")
   expect report(tab) == ["Trip 1 took 7 min, on time", "Inked: 3 clear streets."]
   expect not tab.is_visible("Call back")
 
@@ -132,6 +133,119 @@ test "a trip counts once another tab has taken the round, or made the delivery" 
   }
 
   expect first.count(css(".bicycle")) == 1 and not first.is_visible("Call back")
+  first.press("escape")
   wait(5s)
   expect ways(first) == ["Depot › A › B › Depot"]
+}
+
+test "Escape calls back late in the ride, and leaves no trip, no ink and no day begun" {
+  set_time_limit(120s)
+  tab = open_tab("/")
+  tab.set_frame_rate(10)
+  for key in ["a", "b", ".", "shift+enter"] { tab.press(key) }
+  wait(2500ms)
+  tab.press("escape")
+  wait(10s)
+  expect report(tab)[0] == "Called back." and tab.count(css(".trip, .inked")) == 0
+  tab.click("Little Wicket · day 1")
+  expect tab.is_visible("Where to next?") and tab.count(css(".sent, .begun")) == 0
+  tab.reload()
+  expect report(tab) == ["Usually 7 min", "3 of at most 16 streets"] and ways(tab).is_empty()
+}
+
+const popup_openers: List<Text> = [
+  "How to play",
+  "Little Wicket · day 1",
+  "The Green, corner B to corner E: 3 min, unknown",
+]
+
+test "an Escape that closes a dialog or a pencil pad does only that, even if it's held" {
+  set_time_limit(120s)
+  tab = open_tab("/")
+  set_off(tab, "AB*")
+  tab.click(each(popup_openers))
+  expect tab.is_visible(css("dialog, .pad"))
+  tab.key_down("escape")
+  tab.key_repeat("escape")
+  tab.key_up("escape")
+  expect not tab.is_visible(css("dialog, .pad"))
+  wait(5s)
+  expect report(tab)[0] == "Trip 1 took 7 min, on time"
+}
+
+test "the next Escape calls the rider back" {
+  set_time_limit(120s)
+  tab = open_tab("/")
+  set_off(tab, "AB*")
+  tab.click(each(popup_openers))
+  for _ in 0..2 {
+    tab.press("escape")
+    wait(1s)
+  }
+
+  expect report(tab)[0] == "Called back."
+}
+
+test "a tooltip doesn't take the Escape" {
+  tab = open_tab("/")
+  set_off(tab, "AB*")
+  tab.hover("How to play")
+  wait(1s)
+  tab.press("escape")
+  expect report(tab)[0] == "Called back."
+  tab.hover("Undo")
+  wait(1s)
+  expect tab.is_visible("Take back a street")
+}
+
+test "nor does the notebook, or the delivery's time field" {
+  (section, field) = each(("Notebook", "Street"), ("Delivery", "Minutes after 5:00 pm"))
+  tab = open_tab("/")
+  set_off(tab, "AB*")
+  tab.click(section)
+  tab.press_in(field, "escape")
+  expect report(tab)[0] == "Called back."
+  tab.press("backspace")
+  expect report(tab)[1] == "2 of at most 16 streets"
+}
+
+// Presses Escape during the ride that has just begun, and gives the number of stamps that it earns.
+fn try_to_call_back(tab: BrowserTab) -> Int {
+  expect not tab.is_visible("Call back")
+  tab.press("escape")
+  expect tab.count(css(".bicycle")) == 1
+  wait(5s)
+  tab.count(css(".earned"))
+}
+
+test "riders who were called back don't count toward par, and a delivery can't be called back" {
+  set_time_limit(240s)
+  tab = open_tab("/")
+
+  // With no corners, it's the route that was called back that's sent.
+  for corners in ["AB*", ""] {
+    send(tab, corners)
+    set_off(tab, "AB*")
+    tab.click("Call back")
+  }
+
+  for corners in ["", "BC*", "ADGFEDA*", "ADEB*", "CFEDA*"] { send(tab, corners) }
+  tab.click("Delivery")
+  draw(tab, "ADG")
+  tab.type("Minutes after 5:00 pm", "12")
+  tab.click("Promise 5:12 pm")
+  expect try_to_call_back(tab) == 4
+  tab.click("Copy result")
+  expect (tab.copied() else "").lines()[1] == "🟩🟩🟩🟩 in 7 trips (par 7)"
+}
+
+test "nor can a full round" {
+  set_time_limit(120s)
+  tab = open_tab("/")
+  tab.set_frame_rate(4)
+  take_round(tab)
+  draw(tab, "BADEBCFG")
+  type_times(tab, [4, 29, 19, 33])
+  tab.click("Promise all four")
+  expect try_to_call_back(tab) == 3
 }

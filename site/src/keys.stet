@@ -1,7 +1,7 @@
 import widgets/shortcuts { Command }
 import ./rules/town { Town, corner_letter, corner_name }
 
-pub type Move = pick(Int) | complete | undo | clear | send
+pub type Move = pick(Int) | complete | undo | clear | send | call_back
 
 pub fn common() -> List<Command<Move>> {
   [
@@ -9,6 +9,7 @@ pub fn common() -> List<Command<Move>> {
     Command { id: Move.undo, label: "Take back a street", keys: "backspace" },
     Command { id: Move.clear, label: "Clear the route", keys: "shift+backspace" },
     Command { id: Move.send, label: "Send the rider", keys: "shift+enter" },
+    Command { id: Move.call_back, label: "Call the rider back", keys: "escape" },
   ]
 }
 

@@ -67,6 +67,7 @@ test "two tabs that send riders at once share one shift" {
 }
 
 test "a rider's total waits for them, even when another tab has sent a trip since" {
+  set_time_limit(120s)
   (first, second) = (open_tab("/"), open_tab("/"))
   set_off(first, "AB*")
   set_off(second, "BC*")
@@ -79,5 +80,7 @@ test "with reduced motion, the total comes at once" {
   tab.set_reduced_motion(true)
   draw(tab, "AB*")
   tab.click("Send rider")
+  expect report(tab)[0] == "Trip 1 took 7 min, on time" and not tab.is_visible("Call back")
+  tab.press("escape")
   expect report(tab)[0] == "Trip 1 took 7 min, on time"
 }
