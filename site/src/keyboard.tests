@@ -28,6 +28,8 @@ test "the help lists the keys, which do nothing behind it" {
   tab.click("How to play")
   expect tab.has_text(css("dialog"), "Take back a street")
   expect tab.has_text(css("dialog"), "The full round is the harder ending.")
+  expect tab.has_text(css("dialog"), "Calling back costs nothing.")
+  expect tab.has_text(css("dialog"), "Call the rider back")
   tab.press("a")
   tab.click("Back to work")
   expect report(tab)[0] == "Draw a round trip."

@@ -14,6 +14,13 @@ pub view HelpDialog(on.close) {
       "A shift has {max_trips} riders."
     </p>
     <p>
+      <b>"Calling back"</b>
+      " costs nothing. While a rider is out on a round trip, press “Call back” or Escape. There's no "
+      "total, the trip doesn't count, and its route is on the map again. You have at least three "
+      "seconds, except with reduced motion, where the total comes at once. A delivery or a full round "
+      "can't be called back."
+    </p>
+    <p>
       <b>"Jams"</b>
       " add 1 to {max_delay} minutes in either direction, all day. They're only ever where round trips "
       "can single them out, "
