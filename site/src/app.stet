@@ -86,7 +86,13 @@ view Desk(posting: Posting) {
       <div class="map-room">
         <TownMap game={@shift} pen={@drawing} rider={@courier}/>
       </div>
-      <RouteBar game={@shift} pen={@drawing} rider={@courier} on.send={send()} on.call_back={call_back()}/>
+      <RouteBar
+        game={@shift}
+        pen={@drawing}
+        rider={@courier}
+        on.send={send()}
+        on.call_back={call_back()}
+      />
     </main>
     <Sidebar game={@shift} pen={@drawing} section={edit @section}/>
     // A tooltip would take the Escape that calls the rider back.

@@ -17,7 +17,9 @@ pub view RouteBar(game: game, pen: pen, rider: rider, on.send, on.call_back) {
       is_running={rider.is_out}
     />
     <p class="report" role="status"><Report game={game} pen={pen} rider={rider}/></p>
-    if game.outcome is none { <Tools game={game} pen={pen} on.send={on.send()} on.call_back={on.call_back()}/> }
+    if game.outcome is none {
+      <Tools game={game} pen={pen} on.send={on.send()} on.call_back={on.call_back()}/>
+    }
   </div>
 }
 

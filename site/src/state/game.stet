@@ -25,7 +25,12 @@ pub helper game(posting: Posting, rider: rider) {
   live progress = saved.progress(posting)
 
   live is_trip_out = rider.is_out and not @progress.is_over()
-  live returned = if @is_trip_out { @progress.routes_without(rider.route) } else { @progress.routes }
+
+  live returned = if @is_trip_out {
+    @progress.routes_without(rider.route)
+  } else {
+    @progress.routes
+  }
 
   pub live par = @progress.par(@shift.puzzle)
   pub live customer = @shift.customer
