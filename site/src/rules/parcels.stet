@@ -34,10 +34,30 @@ pub fn choose_parcels(town: Town, delays: [Int], day: Int) -> List<Int> {
   parcels
 }
 
+// Whether the route reaches the first stop no later than the second, or else reaches neither, and
+// the first is listed first.
+pub spec fn comes_before(first: Int, second: Int, route: [Int], parcels: [Int]) -> Bool {
+  require 0 <= first < parcels.size and 0 <= second < parcels.size
+
+  match (route.find(parcels[first]), route.find(parcels[second])) {
+    (some(one), some(other)) => one <= other
+    (some(_), none) => true
+    (none, some(_)) => false
+    (none, none) => first <= second
+  }
+}
+
 // A round's stops are numbered as the parcels are listed, and then the customer. This puts those
 // numbers in the order that the route reaches them, then any that it doesn't, and the customer
 // last.
 pub fn order_stops(route: [Int], parcels: [Int]) -> List<Int> {
+  claim result.size == parcels.size + 1 and result[parcels.size] == parcels.size
+  claim result[..parcels.size].all(stop => 0 <= stop < parcels.size)
+  claim every i in 1..parcels.size { comes_before(result[i - 1], result[i], route, parcels) }
+
+  // No parcel is left without a place.
+  claim every stop in 0..parcels.size { result.has(stop) }
+
   stops = List.filled_by(parcels.size, stop => stop)
   stops.sorted_by(stop => route.find(parcels[stop]) else (route.size + stop)) + [parcels.size]
 }

@@ -137,9 +137,33 @@ pub fn Progress.can_call_back(self, route: [Int]) -> Bool { @is_detecting() and 
 
 // Takes back the trip of a rider who's out on this route. Returns false if it can't be.
 pub fn Progress.call_back(edit self, route: [Int]) -> Bool {
+  claim result == (old @outcome is none and old @handed_in is none and old @routes.has(route))
+  claim if not result { identical(self, old self) }
+  claim identical(self, Progress { ..old self, routes: @routes })
+
+  // Just one trip goes, and the others keep their order.
+  claim if result {
+    any trip, sent in old @routes {
+      sent == route and @routes == (old @routes)[..trip] + (old @routes)[trip + 1..]
+    }
+  }
+
   if not @can_call_back(route) { return false }
   @routes = @routes_without(route)
   true
+}
+
+// Any rider who's sent can be called back, and the shift is then as if they had never gone.
+pub proof fn calling_back_costs_nothing(before: Progress, town: Town, route: [Int]) {
+  require before.can_send() and is_legal(town, route, depot)
+  claim identical(after_calling_back(before, town, route), before)
+}
+
+fn after_calling_back(before: Progress, town: Town, route: [Int]) -> Progress {
+  var progress = before
+  progress.send(town, route)
+  _ = progress.call_back(route)
+  progress
 }
 
 // A delay of none rubs the mark out.
