@@ -65,15 +65,17 @@ The proofs cover calls that return. All but the last two are about site/src/rule
 - **The notebook fills in a street only when the recorded totals force its value.** Every set of whole, non-negative delays that explains the totals agrees with each entry. So an entry is never wrong about the real jams. A pencil mark never passes for ink, or hides it, and where there's no ink a label has the penciled delay. (`Notebook`, `write_up`, `Label`)
 - **The working that's kept with an entry forces it.** That one sum of trips, with the streets that were inked before it, leaves no other delay, given that none is negative. Inking more never changes an entry. The words under "Forced by" are only tested. (`Notebook`, `is_shown_by_working`)
 - **Every legal round trip is accepted, and no other,** until the round is taken, the shift is over or 24 riders have been sent. (`is_legal`, `is_round_trip`, `Progress.send`)
+- **Sending a rider and calling them back leaves the shift exactly as it was.** With other moves in between, calling back takes out one trip along that route, and keeps the other trips in order, the marks, the hint and the par. It's refused exactly when there's no such trip, the round is taken or the shift is over. That only a rider who's still out can be called back, and that their route is drawn again, are only tested. (`calling_back_costs_nothing`, `Progress.call_back`)
 - **A plain delivery's promise is taken exactly when its way to the customer is legal,** the round isn't taken, and the shift isn't over. A delivery has a round trip's rules, apart from where it ends. (`Progress.promise`)
 - **Each of a plain delivery's stamps is given exactly when it's earned.** The first needs the real minutes, and the second every label right. The third needs a way that no other beats, and the quickest time in the result is the real one. Par's needs every label right, no hint, and no more trips sent than that shift's own par. (`is_fair`, `Progress.promise`, `cheapest`)
 - **Taking the round hands in each street's ink, or else its pencil mark, or else 0.** After that no move changes the shift's trips, its hint, its marks or those labels, and that covers moves that are added later. Until then, a shift has no parcels to show. (`Progress.take_round`, `Progress`, `Progress.parcels`)
 - **There are three parcels: two on the worst jams, and one on a clear street.** So every legal round rides at least two jams. Ties, which clear street it is, and their order are only tested. (`choose_parcels`, `Progress.promise_round`)
+- **The order of the time boxes has each parcel once, by the first ride along its street.** Those that aren't reached follow as they're listed, and the customer is last. That typed minutes stay with their parcel is only tested. (`order_stops`)
 - **A round's four promises are taken exactly when its way is a legal round,** the round is taken, and the shift isn't over. (`is_legal_round`, `Progress.promise_round`)
 - **Each of a round's real times is exactly the sum of the streets ridden so far,** jams and repeats included. A parcel's runs to the end of the first ride along its street, and the customer's to the way's end. Each parcel keeps its own promise, and they're in order of arrival. (`are_true_drops`, `Progress.promise_round`)
 - **Each of a round's stamps is given exactly when it's earned,** by the labels that were handed in. The quickest time is one that some legal round takes and none beats, and the fifth stamp needs all four times right. (`is_stamped_fairly`, `is_least_round_time`, `Progress.promise_round`, `Outcome.stamps`)
 - **A half-drawn round is said to be one that can be finished exactly when some legal round begins with it.** The way that picking a corner takes, and refusing it by that answer, are only tested. (`can_finish_round`)
-- **A move changes only its own part of a shift,** so none takes back a trip or a hint. No move changes a shift that's over. (`Progress`)
+- **A move changes only its own part of a shift,** so none takes back a hint, and only calling back takes back a trip. No move changes a shift that's over. (`Progress`)
 - **The old hand's routes are all legal round trips,** and the one that they suggest has a street that they haven't inked. (`repertoire`, `suggest`)
 - **Each day of each district has its own seed, and its own place in the save.** Two seeds can still deal the same jams. (`postings_are_kept_apart`, in state/)
 - **Every day in the save that's begun and not finished is found, and no other,** once each and lowest first. Showing them, with their trips and beside the first unfinished day, is only tested. (`Career.days_under_way`, in state/)
@@ -90,6 +92,7 @@ The proofs cover calls that return. All but the last two are about site/src/rule
 - That the words under "Forced by" give the delay. A test reads them back and does the sum, in generated games.
 - That a hint's total can't be had by adding and subtracting earlier trips and the ink, and that the hints go on until every jam is inked. They're the same whether or not the player's notebook subtracts, and asking for one is recorded.
 - That a plain delivery's quickest way is found, and has at most 16 streets. Its time is also compared with a separate plain search.
+- That a rider's total stays hidden in their own tab until they're back, that the ride lasts three seconds or more, and that one who isn't called back counts once. Double clicks and double taps are tried at nine sizes of window.
 - That any legal round trip can be drawn by picking its corners.
 - That no two streets on a map join the same corners. The proofs take "turning straight back" to mean riding one street twice running.
 - All that the page shows and does: the drawing, the figures, the labels that a plain delivery hands in, the question before the round, the quickest way that's shown, saving, reloading, two tabs, keys and touch.
