@@ -55,30 +55,45 @@ The brief leaves "legal" open. Here a round trip starts and ends at the depot, n
 
 ### Proved
 
-The proofs cover calls that return. All but the last two are about site/src/rules. They stop there: what the page passes to the rules, and how it shows their answers, is only tested.
+These are proved of the game's rules, which are in site/src/rules, and the last two of its saves, in site/src/state. The page around them is only tested: how clicks become a route, which labels and minutes it passes on, and how it shows the answers. No proof says that the code can't hang or stop with an error. The names in brackets are where the claims are.
 
-- **A trip's time is exactly the sum of its streets' whole minutes,** jams and repeats included. So is the delivery's. (`total_minutes`, `write_up`, `judge`)
-- **Jams lie only where legal round trips can tell their delays apart.** Any other delays that gave the same total on every legal round trip would have the same minutes on each jammed street. This is checked on every deal: the old hand solves it, and it's dealt again if they can't. What's proved is that the check is enough, and that no puzzle can skip it. (`Puzzle`, `jams_can_be_told_apart`)
-- **A deal has just the number of jams that was asked for,** each of 1 to 9 minutes. Some way leads to its customer. (`deal`)
-- **A shift's par is never more than its day's old par, or than 24, and some legal round trips, no more than par, force every jam's delay.** That those trips ink the jams is checked on every deal. (`Puzzle`, `Progress.par`)
+#### Jams and par
+
+- **A day has just the number of jams that was asked for,** each of 1 to 9 minutes, and some way leads to its customer. (`deal`)
+- **Jams lie only where legal round trips can tell their delays apart.** Any delays that give the real total on every legal round trip are right about each jammed street. This is checked on every deal: the old hand has to ink every jam, or the day is dealt again. What's proved is that the check is enough, and can't be skipped. (`Puzzle`, `jams_can_be_told_apart`)
+- **Par is enough trips to force every jam's delay,** if they're the right ones. That rests on the same check. Par is never more than the day's old par, or than 24. (`Puzzle`, `Progress.par`)
 - **A shift from an old save keeps the old par exactly when it had a trip or was over.** A fresh shift has the new par, and no move changes which it has. Telling an old save from a new one is only tested. (`Progress.settle_par`, `Progress`)
-- **The notebook fills in a street only when the recorded totals force its value.** Every set of whole, non-negative delays that explains the totals agrees with each entry. So an entry is never wrong about the real jams. A pencil mark never passes for ink, or hides it, and where there's no ink a label has the penciled delay. (`Notebook`, `write_up`, `Label`)
-- **The working that's kept with an entry forces it.** That one sum of trips, with the streets that were inked before it, leaves no other delay, given that none is negative. Inking more never changes an entry. The words under "Forced by" are only tested. (`Notebook`, `is_shown_by_working`)
-- **Every legal round trip is accepted, and no other,** until the round is taken, the shift is over or 24 riders have been sent. (`is_legal`, `is_round_trip`, `Progress.send`)
-- **Sending a rider and calling them back leaves the shift exactly as it was.** With other moves in between, calling back takes out one trip along that route, and keeps the other trips in order, the marks, the hint and the par. It's refused exactly when there's no such trip, the round is taken or the shift is over. That only a rider who's still out can be called back, and that their route is drawn again, are only tested. (`calling_back_costs_nothing`, `Progress.call_back`)
-- **A plain delivery's promise is taken exactly when its way to the customer is legal,** the round isn't taken, and the shift isn't over. A delivery has a round trip's rules, apart from where it ends. (`Progress.promise`)
-- **Each of a plain delivery's stamps is given exactly when it's earned.** The first needs the real minutes, and the second every label right. The third needs a way that no other beats, and the quickest time in the result is the real one. Par's needs every label right, no hint, and no more trips sent than that shift's own par. (`is_fair`, `Progress.promise`, `cheapest`)
-- **Taking the round hands in each street's ink, or else its pencil mark, or else 0.** After that no move changes the shift's trips, its hint, its marks or those labels, and that covers moves that are added later. Until then, a shift has no parcels to show. (`Progress.take_round`, `Progress`, `Progress.parcels`)
-- **There are three parcels: two on the worst jams, and one on a clear street.** So every legal round rides at least two jams. Ties, which clear street it is, and their order are only tested. (`choose_parcels`, `Progress.promise_round`)
-- **The order of the time boxes has each parcel once, by the first ride along its street.** Those that aren't reached follow as they're listed, and the customer is last. That typed minutes stay with their parcel is only tested. (`order_stops`)
-- **A round's four promises are taken exactly when its way is a legal round,** the round is taken, and the shift isn't over. (`is_legal_round`, `Progress.promise_round`)
-- **Each of a round's real times is exactly the sum of the streets ridden so far,** jams and repeats included. A parcel's runs to the end of the first ride along its street, and the customer's to the way's end. Each parcel keeps its own promise, and they're in order of arrival. (`are_true_drops`, `Progress.promise_round`)
-- **Each of a round's stamps is given exactly when it's earned,** by the labels that were handed in. The quickest time is one that some legal round takes and none beats, and the fifth stamp needs all four times right. (`is_stamped_fairly`, `is_least_round_time`, `Progress.promise_round`, `Outcome.stamps`)
-- **A half-drawn round is said to be one that can be finished exactly when some legal round begins with it.** The way that picking a corner takes, and refusing it by that answer, are only tested. (`can_finish_round`)
-- **A move changes only its own part of a shift,** so none takes back a hint, and only calling back takes back a trip. No move changes a shift that's over. (`Progress`)
-- **The old hand's routes are all legal round trips,** and the one that they suggest has a street that they haven't inked. (`repertoire`, `suggest`)
-- **Each day of each district has its own seed, and its own place in the save.** Two seeds can still deal the same jams. (`postings_are_kept_apart`, in state/)
-- **Every day in the save that's begun and not finished is found, and no other,** once each and lowest first. Showing them, with their trips and beside the first unfinished day, is only tested. (`Career.days_under_way`, in state/)
+
+#### Trips and the notebook
+
+- **A trip's time is exactly the sum of its streets' whole minutes,** jams and repeats included. So is a delivery's. (`total_minutes`, `write_up`, `judge`)
+- **Every legal round trip can be sent, and no other,** until the round is taken, the shift is over or 24 riders have been sent. Whether a corner is "too far" while it's being drawn isn't proved. (`is_legal`, `is_round_trip`, `Progress.send`)
+- **Sending a rider and calling them back leaves the shift exactly as it was.** If other moves came between, just one trip along that route goes. The other trips keep their order, and the pencil marks, the hint and the par stay. Calling back is refused exactly when there's no such trip, the round is taken or the shift is over. That only a rider who's still out can be called back is only tested. (`calling_back_costs_nothing`, `Progress.call_back`)
+- **The notebook inks a street only when the recorded totals force its delay,** given that delays are whole minutes and never negative. So ink is never wrong, and inking more never changes it. (`Notebook`, `write_up`)
+- **The sum of trips that's kept with an inked street is enough to force it,** along with the streets that were inked before it. Putting that sum into words, under "Forced by", is only tested. (`Notebook`, `is_shown_by_working`)
+- **A pencil mark never passes for ink, or hides it.** Where there's no ink, the street's label is the penciled delay. (`Label`)
+- **A hint is a legal round trip,** with a street that the old hand hasn't inked. (`repertoire`, `suggest`)
+- **A move changes only its own part of a shift.** None takes back a hint, only calling back takes back a trip, and none changes a shift that's over. (`Progress`)
+
+#### The plain delivery
+
+- **A promise is taken exactly when its way to the customer is legal,** the round isn't taken, and the shift isn't over. The way has a round trip's rules, apart from where it ends. (`Progress.promise`)
+- **Each stamp is given exactly when it's earned.** "On the dot" needs the real minutes, and "Every jam" needs every label right. "Quickest way" needs a way that no other beats, and the quickest time in the result is the real one. "Made par" needs every label right, no hint, and no more trips than that shift's par. (`is_fair`, `Progress.promise`, `cheapest`)
+
+#### The round
+
+- **Taking the round hands in each street's ink, or else its pencil mark, or else 0.** After that, no move can change those labels, the trips, the pencil marks or whether a hint was taken, even a move that's added to the game later. There are no parcels until then. (`Progress.take_round`, `Progress`, `Progress.parcels`)
+- **There are three parcels: two on the worst jams, and one on a clear street.** So every legal round rides at least two jams. How ties are broken, which clear street it is, and the order of the list are only tested. (`choose_parcels`, `Progress.promise_round`)
+- **The game knows exactly whether a half-drawn round can still be finished.** Using that to choose a way to a corner, or to refuse the corner, is only tested. (`can_finish_round`)
+- **The time boxes are in the order that the way first rides their streets,** with one for each parcel. Those that it hasn't reached follow as they're listed, and the customer's is last. That what's typed moves with its box is only tested. (`order_stops`)
+- **The four promises are taken exactly when the way is a legal round,** the round is taken, and the shift isn't over. (`is_legal_round`, `Progress.promise_round`)
+- **Each real time is exactly the sum of the streets ridden so far,** jams and repeats included. A parcel arrives at the end of the first ride along its street, and the customer is served at the way's end. The result has the parcels in order of arrival, each with its own promise. (`are_true_drops`, `Progress.promise_round`)
+- **Each stamp is given exactly when it's earned,** going by the labels that were handed in. The quickest time is that of the best legal round, and "Full round" needs all four times right. (`is_stamped_fairly`, `is_least_round_time`, `Progress.promise_round`, `Outcome.stamps`)
+
+#### Saves
+
+- **No two shifts share a place in the save, or the seed that they're dealt from.** Two seeds can still deal the same jams. (`postings_are_kept_apart`)
+- **A district's list of begun days has every saved day that's begun and not finished, and no other,** once each and lowest first. (`Career.days_under_way`)
 
 ### Only tested
 
