@@ -51,6 +51,8 @@ pub type Progress {
   // Only a save from before the hints set par lacks this, and so gets its default.
   keeps_old_par: Bool = true,
 }
+  // A trip whose total may have been shown counts for good, and keeps its number.
+  claim every method { old @routes.size <= @routes.size and @routes[..old @routes.size] == old @routes }
   // Once the round is taken, no move changes what it's judged by, even one that's added later.
   claim every method {
     if old @handed_in is not none {
