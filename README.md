@@ -41,11 +41,14 @@ The brief leaves "legal" open. Here a round trip starts and ends at the depot, n
 - **The route is on the map again,** in place of any round trip that was drawn meanwhile, and the bar says "Called back." until it's changed. If Delivery is open, the desk turns to Trips to show it, and the delivery keeps its own way and minutes.
 - **A round trip's ride lasts at least three seconds.** With reduced motion the total comes at once, so there's no one to call back.
 - **"Call back" has a place of its own in the bar,** so a double click on "Send rider" only sends, and one on "Call back" only calls back.
-- **Only the tab that shows the rider can call them back.** After a reload or a visit to another shift, the trip counts. Other tabs get its total at once, and lose that one trip if it's called back. Once another tab has taken the round or made the delivery, the trip has been counted, and can't be called back.
+- **While a rider can be called back, no tab shows their total,** or ink or anything else that comes from it. Once any tab has shown it, the trip counts for good. Another tab doesn't prevent calling back, even if it's opened in mid-ride. A private window is beyond this rule, as another browser is, since it has a save of its own.
+- **Only the tab that shows the rider can call them back.** If it's closed or reloaded, or visits another shift, the trip counts at once. If it's hidden, frozen or killed, the trip counts six seconds after it was sent.
+- **Another tab's taking the round or making the delivery counts the trip,** and the labels that it hands in have that trip's ink.
+- **Trips are numbered as their riders come back,** so one that's listed keeps its number when two tabs have riders out.
 
 ### The full round
 
-- **Taking the round hands in the labels as they stand,** ink and pencil. The player confirms first, and can't while a rider is out in that tab. Other tabs get a trip's total at once, so there it counts as back. From then on, no tab can send a trip, take a hint, change a pencil mark or make the plain delivery, and the shift opens on the round.
+- **Taking the round hands in the labels as they stand,** ink and pencil. The player confirms first, and can't while a rider is out in that tab. From then on, no tab can send a trip, take a hint, change a pencil mark or make the plain delivery, and the shift opens on the round.
 - **The trips and the notebook can still be read,** and the map goes on drawing the round meanwhile. Turning subtraction on or off still changes the ink that's shown, but not the labels that were handed in, or the count of "Jams labeled".
 - **The parcels aren't shown until the round is taken.** Two are on the day's worst jams, with ties going to the alphabetically first name. The third is on a clear street: alphabetically the first on day 1, the second on day 2, and so on, wrapping around. They're listed alphabetically, and marked alike.
 - **A round starts empty, and has a delivery's rules.** It rides all three streets, in any order and any allowed direction. A parcel arrives at the end of the first ride along its street, and the customer is served at the way's end.
@@ -68,12 +71,13 @@ These are proved of the game's rules, which are in site/src/rules, and the last 
 
 - **A trip's time is exactly the sum of its streets' whole minutes,** jams and repeats included. So is a delivery's. (`total_minutes`, `write_up`, `judge`)
 - **Every legal round trip can be sent, and no other,** until the round is taken, the shift is over or 24 riders have been sent. Whether a corner is "too far" while it's being drawn isn't proved. (`is_legal`, `is_round_trip`, `Progress.send`)
-- **Sending a rider and calling them back leaves the shift exactly as it was.** If other moves came between, just one trip along that route goes. The other trips keep their order, and the pencil marks, the hint and the par stay. Calling back is refused exactly when there's no such trip, the round is taken or the shift is over. That only a rider who's still out can be called back is only tested. (`calling_back_costs_nothing`, `Progress.call_back`)
+- **Sending a rider and calling them back leaves the shift exactly as it was.** If other moves came between, just that rider goes, and the trips, the other riders, the pencil marks, the hint and the par stay. Calling back is refused exactly when that rider isn't out. (`calling_back_costs_nothing`, `Progress.call_back`)
+- **A rider who's brought in becomes one trip, and is no longer out.** No move takes back a trip or changes its number, even a move that's added to the game later. Either ending counts every rider who's out, and leaves none. When a rider is brought in, and that the page shows nothing of them until then, are only tested. (`Progress.bring_in`, `Progress`, `Progress.take_round`, `Progress.promise`)
 - **The notebook inks a street only when the recorded totals force its delay,** given that delays are whole minutes and never negative. So ink is never wrong, and inking more never changes it. (`Notebook`, `write_up`)
 - **The sum of trips that's kept with an inked street is enough to force it,** along with the streets that were inked before it. Putting that sum into words, under "Forced by", is only tested. (`Notebook`, `is_shown_by_working`)
 - **A pencil mark never passes for ink, or hides it.** Where there's no ink, the street's label is the penciled delay. (`Label`)
 - **A hint is a legal round trip,** with a street that the old hand hasn't inked. (`repertoire`, `suggest`)
-- **A move changes only its own part of a shift.** None takes back a hint, only calling back takes back a trip, and none changes a shift that's over. (`Progress`)
+- **A move changes only its own part of a shift.** None takes back a hint or a trip, and none changes a shift that's over. (`Progress`)
 
 #### The plain delivery
 
@@ -82,7 +86,7 @@ These are proved of the game's rules, which are in site/src/rules, and the last 
 
 #### The round
 
-- **Taking the round hands in each street's ink, or else its pencil mark, or else 0.** After that, no move can change those labels, the trips, the pencil marks or whether a hint was taken, even a move that's added to the game later. There are no parcels until then. (`Progress.take_round`, `Progress`, `Progress.parcels`)
+- **Taking the round hands in each street's ink, or else its pencil mark, or else 0.** After that, no move can change those labels, the trips, the pencil marks or whether a hint was taken, even a move that's added to the game later. There are no parcels until then. (`Progress.labels_to_hand_in`, `Progress.take_round`, `Progress`, `Progress.parcels`)
 - **There are three parcels: two on the worst jams, and one on a clear street.** So every legal round rides at least two jams. How ties are broken, which clear street it is, and the order of the list are only tested. (`choose_parcels`, `Progress.promise_round`)
 - **The game knows exactly whether a half-drawn round can still be finished.** Using that to choose a way to a corner, or to refuse the corner, is only tested. (`can_finish_round`)
 - **The time boxes are in the order that the way first rides their streets,** with one for each parcel. Those that it hasn't reached follow as they're listed, and the customer's is last. That what's typed moves with its box is only tested. (`order_stops`)
@@ -107,7 +111,7 @@ These are proved of the game's rules, which are in site/src/rules, and the last 
 - That the words under "Forced by" give the delay. A test reads them back and does the sum, in generated games.
 - That a hint's total can't be had by adding and subtracting earlier trips and the ink, and that the hints go on until every jam is inked. They're the same whether or not the player's notebook subtracts, and asking for one is recorded.
 - That a plain delivery's quickest way is found, and has at most 16 streets. Its time is also compared with a separate plain search.
-- That a rider's total stays hidden in their own tab until they're back, that the ride lasts three seconds or more, and that one who isn't called back counts once. Double clicks and double taps are tried at nine sizes of window.
+- That a rider's total stays hidden in every tab until they're back, that the ride lasts three seconds or more, and that one who isn't called back counts once. Three tabs send, call back, reload, close and leave at random. Double clicks and double taps are tried at nine sizes of window.
 - That any legal round trip can be drawn by picking its corners.
 - That no two streets on a map join the same corners. The proofs take "turning straight back" to mean riding one street twice running.
 - All that the page shows and does: the drawing, the figures, the labels that a plain delivery hands in, the question before the round, the quickest way that's shown, saving, reloading, two tabs, keys and touch.
@@ -127,5 +131,7 @@ A save or a link names only a district and a day. So a change to the maps, the d
 A saved shift is known to be old by its lack of `keeps_old_par`. A tab that's still running the page from before the hints set par drops that field when it saves. No move or stamp is lost, but each shift that has a trip or is finished by then gets its old par.
 
 A tab that's still running the page from before the full round knows nothing of it, and drops its fields when it saves, as a rollback would. A round that's under way is then no longer taken, and a finished one reads as a plain delivery, without its parcels or its fifth stamp. No shift is lost.
+
+A rider who's out is saved apart from the trips, under `out`. A tab that's still running the page from before that doesn't show their total, and drops them if it saves in mid-ride, as if they'd been called back.
 
 The page uses Stet's look, data table, tabs, dialogs, popovers, tooltips, toasts, shortcuts, list keys and icons. It leaves out extra/zoomable, since a drag on the map draws a route, and on a phone the map turns upright to fit. It leaves out extra/undo, since Undo only drops a route's last street. The trips aren't a data table, since each is one button with several lines of text, and nor are the itineraries, which read as bills. The begun days aren't a menu, a combobox or a tree view, since 50 of them fit about one phone screen as a grid of links, with nothing to open first. Each district's grid is one stop for Tab, and the arrows, Home and End move within it.

@@ -109,7 +109,7 @@ test "each of two tabs calls back only its own rider, even along the same route"
   expect not second.is_visible("Call back")
   set_off(second, corners)
   first.click("Call back")
-  expect ways(first) == [way] and ways(second).is_empty()
+  expect ways(first).is_empty() and ways(second).is_empty() and second.is_visible("Call back")
 
   are_both_called_back = each(false, true)
   if are_both_called_back { second.click("Call back") }

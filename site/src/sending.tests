@@ -66,13 +66,19 @@ test "two tabs that send riders at once share one shift" {
   expect report(first)[0] == "Trip 2 took 6 min, on time" and report(second) == report(first)
 }
 
-test "a rider's total waits for them, even when another tab has sent a trip since" {
+test "a rider's total waits for them, even when another tab's has come in since" {
   set_time_limit(120s)
   (first, second) = (open_tab("/"), open_tab("/"))
-  set_off(first, "AB*")
+  set_off(first, "AB*".repeat(5))
   set_off(second, "BC*")
-  expect first.texts(css(".way")) == ["Depot › B › C › Depot"]
-  expect second.texts(css(".way")) == ["Depot › A › B › Depot"]
+  wait(3500ms)
+  for tab in [first, second] { expect tab.texts(css(".way")) == ["Depot › B › C › Depot"] }
+
+  // The trip that's listed keeps its number.
+  wait(2s)
+  for tab in [first, second] {
+    expect tab.texts(css(".times")) == ["35 min − 35 usual = on time", "6 min − 6 usual = on time"]
+  }
 }
 
 test "with reduced motion, the total comes at once" {

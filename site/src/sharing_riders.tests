@@ -1,6 +1,6 @@
 import random
 import test_tabs { BrowserTab, css, open_tab, wait }
-import ./playing { report, send, set_off }
+import ./playing { career_with, deliver, pencil, report, send, set_off, take_round }
 
 with test_tabs
 
@@ -43,6 +43,78 @@ test "a tab that's opened in mid-ride shows nothing, until the sending tab is cl
   wait(10s)
   expect report(second) == ["Trip 1 took 7 min, on time", "Inked: 3 clear streets."]
   expect second.count(css(".map .inked")) == 3 and tally(second) == "1 / par 7"
+}
+
+test "a second tab leaves the longest ride its whole time to be called back" {
+  set_time_limit(120s)
+  (first, second) = (open_tab("/"), open_tab("/"))
+  set_off(first, "ADEB*".repeat(2) + "AB*AB*")
+  wait(4200ms)
+  first.click("Call back")
+  wait(10s)
+  expect report(first)[0] == "Called back." and report(second)[1] == "16 of at most 16 streets"
+  expect tells_nothing(first) and tells_nothing(second)
+}
+
+test "a rider whose tab is hidden is brought in, and can't be called back when it's shown" {
+  set_time_limit(120s)
+  (first, second) = (open_tab("/"), open_tab("/"))
+  set_off(first, "AB*")
+  first.hide()
+  wait(10s)
+  expect report(second)[0] == "Trip 1 took 7 min, on time"
+  first.show()
+  first.press("escape")
+  wait(5s)
+  expect tally(first) == "1 / par 7" and tally(second) == "1 / par 7"
+}
+
+test "a rider whose tab was killed is brought in within ten seconds, whatever the clock says" {
+  (year, riders, time) = each((2020, 1, 100ms), (2020, 2, 100ms), (2030, 1, 10s))
+  tab = open_tab("/")
+  ride = `{"route":[0,3,1],"left_at":"` + "{year}" + `-01-01T00:00:00Z"}`
+  out = List.filled(riders, ride).join(",")
+  tab.store(:local, "career", `{"shifts":{"wicket-1":{"out":[` + out + `]}}}`)
+  wait(time)
+  expect report(tab)[0] == "Trip {riders} took 7 min, on time"
+}
+
+test "a tab that has missed the news can't call back a rider whose total has been shown" {
+  tab = open_tab("/")
+  set_off(tab, "AB*")
+  tab.store(:local, "career", career_with("[0,3,1]"), is_heard: false)
+  tab.click("Call back")
+  wait(5s)
+  expect report(tab)[0] == "Trip 1 took 7 min, on time"
+}
+
+test "a rider who's out has begun the day, and counts as soon as their tab leaves the shift" {
+  set_time_limit(120s)
+  (first, second) = (open_tab("/"), open_tab("/"))
+  set_off(first, "AB*")
+  first.click("Little Wicket · day 1")
+  expect first.texts(css(".sent")) == ["Begun, with 1 trip sent"]
+  first.click(css(".district strong", text: "Twin Bridges, day 1"))
+  expect report(second)[0] == "Trip 1 took 7 min, on time"
+}
+
+test "a rider's coming in doesn't change the shift that the home page opens" {
+  set_time_limit(120s)
+  (first, second) = (open_tab("/"), open_tab("/?district=circus"))
+  set_off(first, "AB*")
+  pencil(second, "Wool Gate", "+8")
+  wait(10s)
+  expect tally(first) == "1 / par 7" and open_tab("/").is_visible("Market Circus · day 1")
+}
+
+test "an ending that counts another tab's rider hands in the ink from their trip" {
+  set_time_limit(120s)
+  (first, second) = (open_tab("/"), open_tab("/"))
+  send(first, "BEDGFEB*")
+  set_off(first, "ADGFEDAB*")
+  expect second.texts(css(".tally dd")) == ["1 / par 7", "0 / 2"]
+  if each(false, true) { take_round(second) } else { deliver(second, "ADG", 12) }
+  expect second.texts(css(".tally dd")) == ["2 / par 7", "1 / 2"]
 }
 
 // No two are alike, so a listed way says whose total it is.

@@ -37,7 +37,7 @@ pub view BegunDays(district: District, days: [Day], on.choose) {
         on.click={on.choose()}
       >
         <b>"Day {day} "</b>
-        <small class="muted">{wording.trips(saved.progress(posting).routes.size)}</small>
+        <small class="muted">{wording.trips(saved.progress(posting).riders_sent())}</small>
       </a>
     }
   </div>

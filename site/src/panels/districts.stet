@@ -44,7 +44,7 @@ view Summary(posting: Posting) {
       if saved.most_stamps(district) is some(count) { " · best {count} of {Stamp.all.size} stamps" }
     </small>
     if progress.is_under_way() {
-      <b class="sent">"Begun, with {wording.trips(progress.routes.size)} sent"</b>
+      <b class="sent">"Begun, with {wording.trips(progress.riders_sent())} sent"</b>
     }
   </span>
 }

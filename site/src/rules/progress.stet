@@ -41,8 +41,15 @@ pub fn Outcome.stamps(self) -> List<Stamp> {
   if is_full_round { @verdict.stamps + [Stamp.round] } else { @verdict.stamps }
 }
 
+// A round trip whose rider is out. Two along one route from one moment can stand for each other.
+pub data Ride { route: List<Int>, left_at: Moment }
+pub Ride is Json
+
 pub type Progress {
+  // The trips whose riders are back, in the order that they came. Only these have totals to show.
   pub readonly routes: List<List<Int>> = [],
+  // Only these can be called back.
+  pub readonly out: List<Ride> = [],
   pub readonly marks: List<Mark> = [],
   pub readonly had_hint: Bool = false,
   // Each street's label when the full round was taken. It's none unless that has been.
@@ -52,7 +59,11 @@ pub type Progress {
   keeps_old_par: Bool = true,
 }
   // A trip whose total may have been shown counts for good, and keeps its number.
-  claim every method { old @routes.size <= @routes.size and @routes[..old @routes.size] == old @routes }
+  claim every method {
+    old @routes.size <= @routes.size and @routes[..old @routes.size] == old @routes
+  }
+  // No one is left to call back once the labels are handed in.
+  claim @out.is_empty() or (@handed_in is none and @outcome is none)
   // Once the round is taken, no move changes what it's judged by, even one that's added later.
   claim every method {
     if old @handed_in is not none {
@@ -102,10 +113,12 @@ pub fn Progress.is_detecting(self) -> Bool {
 }
 
 pub fn Progress.is_under_way(self) -> Bool {
-  not @is_over() and (not @routes.is_empty() or not @marks.is_empty() or @had_hint or @has_round())
+  not @is_over() and (@riders_sent() > 0 or not @marks.is_empty() or @had_hint or @has_round())
 }
 
-pub fn Progress.can_send(self) -> Bool { @is_detecting() and @routes.size < max_trips }
+pub fn Progress.riders_sent(self) -> Int { @routes.size + @out.size }
+
+pub fn Progress.can_send(self) -> Bool { @is_detecting() and @riders_sent() < max_trips }
 
 // This is false only for a damaged save, whose times may be too large to work with.
 pub fn Progress.has_possible_times(self) -> Bool {
@@ -119,52 +132,58 @@ pub fn Progress.penciled(self, street: Int) -> Delay? {
   @marks.first_where(mark => mark.street == street)?.delay
 }
 
-// All the trips but the latest one along this route. That needn't be the last, since tabs share a
-// shift.
-pub fn Progress.routes_without(self, route: [Int]) -> List<List<Int>> {
-  trip = @routes.find_last_where(sent => sent == route) else return @routes
-  @routes[..trip] + @routes[trip + 1..]
+// The trips that count once every rider is back.
+pub fn Progress.routes_sent(self) -> List<List<Int>> { @routes + @out.map(ride => ride.route) }
+
+pub fn Progress.send(edit self, town: Town, ride: Ride) {
+  spec is_sent = old @is_detecting()
+    and old @routes.size + old @out.size < 24
+    and is_legal(town, ride.route, depot)
+  claim if is_sent { @out == old @out + [ride] } else { identical(self, old self) }
+  claim identical(self, Progress { ..old self, out: @out })
+
+  if @can_send() and is_round_trip(town, ride.route) { @out.push(ride) }
 }
 
-pub fn Progress.send(edit self, town: Town, route: [Int]) {
-  spec is_sent = old @is_detecting() and old @routes.size < 24 and is_legal(town, route, depot)
-  claim if is_sent { @routes == old @routes + [route] } else { identical(self, old self) }
-  claim identical(self, Progress { ..old self, routes: @routes })
+// Takes back a ride at no cost. Returns false if its rider isn't out.
+pub fn Progress.call_back(edit self, ride: Ride) -> Bool {
+  claim result == old @out.has(ride)
+  claim if result { is_all_but(@out, old @out, ride) } else { identical(self, old self) }
+  claim identical(self, Progress { ..old self, out: @out })
 
-  if @can_send() and is_round_trip(town, route) { @routes.push(route) }
-}
-
-// Once the labels are handed in, the trips that they came from have to count.
-pub fn Progress.can_call_back(self, route: [Int]) -> Bool { @is_detecting() and @routes.has(route) }
-
-// Takes back the trip of a rider who's out on this route. Returns false if it can't be.
-pub fn Progress.call_back(edit self, route: [Int]) -> Bool {
-  claim result == (old @outcome is none and old @handed_in is none and old @routes.has(route))
-  claim if not result { identical(self, old self) }
-  claim identical(self, Progress { ..old self, routes: @routes })
-
-  // Just one trip goes, and the others keep their order.
-  claim if result {
-    any trip, sent in old @routes {
-      sent == route and @routes == (old @routes)[..trip] + (old @routes)[trip + 1..]
-    }
-  }
-
-  if not @can_call_back(route) { return false }
-  @routes = @routes_without(route)
+  at = @out.find_last_where(other => other == ride) else return false
+  @out = @out[..at] + @out[at + 1..]
   true
 }
 
-// Any rider who's sent can be called back, and the shift is then as if they had never gone.
-pub proof fn calling_back_costs_nothing(before: Progress, town: Town, route: [Int]) {
-  require before.can_send() and is_legal(town, route, depot)
-  claim identical(after_calling_back(before, town, route), before)
+// Makes a ride the newest trip. Any tab may ask, since it does nothing unless the rider is out.
+pub fn Progress.bring_in(edit self, ride: Ride) {
+  claim if old @out.has(ride) {
+    @routes == old @routes + [ride.route] and is_all_but(@out, old @out, ride)
+  } else {
+    identical(self, old self)
+  }
+
+  claim identical(self, Progress { ..old self, routes: @routes, out: @out })
+
+  if @call_back(ride) { @routes.push(ride.route) }
 }
 
-fn after_calling_back(before: Progress, town: Town, route: [Int]) -> Progress {
+// Whether just that one ride has gone, and the others have kept their order.
+spec fn is_all_but(rest: [Ride], rides: [Ride], gone: Ride) -> Bool {
+  any at, ride in rides { ride == gone and rest == rides[..at] + rides[at + 1..] }
+}
+
+// Any rider who's sent can be called back, and the shift is then as if they had never gone.
+pub proof fn calling_back_costs_nothing(before: Progress, town: Town, ride: Ride) {
+  require before.can_send() and is_legal(town, ride.route, depot)
+  claim identical(after_calling_back(before, town, ride), before)
+}
+
+fn after_calling_back(before: Progress, town: Town, ride: Ride) -> Progress {
   var progress = before
-  progress.send(town, route)
-  _ = progress.call_back(route)
+  progress.send(town, ride)
+  _ = progress.call_back(ride)
   progress
 }
 
@@ -186,25 +205,34 @@ pub fn Progress.take_hint(edit self) {
   if @is_detecting() { @had_hint = true }
 }
 
-// Hands in the labels as they stand. `subtracts` is whether the player's notebook does.
-pub fn Progress.take_round(edit self, puzzle: Puzzle, subtracts: Bool) {
-  claim if old @is_detecting() { @handed_in is not none } else { identical(self, old self) }
-  claim identical(self, Progress { ..old self, handed_in: @handed_in })
-
+// Either ending counts the riders who are still out, so its labels have the ink from their trips.
+// `subtracts` is whether the player's notebook does.
+pub fn Progress.labels_to_hand_in(self, puzzle: Puzzle, subtracts: Bool) -> List<Int> {
   // Each label is the real delay where there's ink, and otherwise the pencil's, or else 0.
-  claim if old @is_detecting() and @handed_in is some(labels) {
-    labels.size == puzzle.delays.size
-      and every street, inked in write_up(puzzle, @routes, subtracts).entries {
-        labels[street]
-          == if inked is none { @penciled(street) else 0 } else { puzzle.delays[street] }
-      }
+  claim result.size == puzzle.delays.size
+  claim every street, inked in write_up(puzzle, @routes_sent(), subtracts).entries {
+    result[street] == if inked is none { @penciled(street) else 0 } else { puzzle.delays[street] }
   }
 
-  if not @is_detecting() { return }
-  notebook = write_up(puzzle, @routes, subtracts)
-  @handed_in = List.filled_by(puzzle.delays.size, street => {
+  notebook = write_up(puzzle, @routes_sent(), subtracts)
+  List.filled_by(puzzle.delays.size, street => {
     Label(notebook.delay(street), @penciled(street)).delay()
   })
+}
+
+pub fn Progress.take_round(edit self, puzzle: Puzzle, subtracts: Bool) {
+  claim if old @is_detecting() {
+    @handed_in == old @labels_to_hand_in(puzzle, subtracts) and @routes == old @routes_sent()
+  } else {
+    identical(self, old self)
+  }
+
+  claim identical(self, Progress { ..old self, routes: @routes, out: [], handed_in: @handed_in })
+
+  if not @is_detecting() { return }
+  labels = @labels_to_hand_in(puzzle, subtracts)
+  (@routes, @out) = (@routes_sent(), [])
+  @handed_in = labels
 }
 
 // Two of the parcels give jams away, so there are none until the round is taken.
@@ -227,13 +255,15 @@ pub fn Progress.promise(edit self, shift: Shift, promise: Promise) {
     @outcome is some(outcome)
       and outcome.promise == promise
       and outcome.drops.is_empty()
+      and @routes == old @routes_sent()
       and is_fair(outcome.verdict, shift, promise, @routes.size, old @par(shift.puzzle), @had_hint)
   }
 
-  claim identical(self, Progress { ..old self, outcome: @outcome })
+  claim identical(self, Progress { ..old self, routes: @routes, out: @out, outcome: @outcome })
 
   if not @is_detecting() { return }
   if not is_trip_to(shift.puzzle.town, promise.route, shift.customer) { return }
+  (@routes, @out) = (@routes_sent(), [])
   verdict = judge(shift, promise, @routes.size, @par(shift.puzzle), @had_hint)
   @outcome = Outcome { promise, verdict }
 }

@@ -2,33 +2,52 @@ import ../atlas/district { District }
 import ./old_hand { repertoire }
 import ./sample { hamlet, hamlet_shift }
 
-test "only legal round trips are sent, and only 24 of them" {
-  var progress = Progress()
-  progress.send(hamlet, [0, 1])
-  expect progress.routes.is_empty()
-  for _ in 0..30 { progress.send(hamlet, [0, 1, 3]) }
-  expect progress.routes.size == 24 and not progress.can_send()
+fn ride_on(route: [Int]) -> Ride { Ride { route, left_at: Moment.from_ms(0) } }
+
+fn send_and_wait(edit progress: Progress, town: Town, route: [Int]) {
+  progress.send(town, ride_on(route))
+  progress.bring_in(ride_on(route))
 }
 
-test "calling back takes the latest trip along that route, and no other" {
+test "only legal round trips are sent, and only 24 of them, back or not" {
   var progress = Progress()
-  (short, long): (List<Int>, List<Int>) = ([0, 1, 3], [0, 5, 6, 3])
-  for route in [short, long, short, long] { progress.send(hamlet, route) }
-  expect not progress.call_back([3, 1, 0])
+  progress.send(hamlet, ride_on([0, 1]))
+  expect progress.out.is_empty()
+  back = each(0, 23, 24)
+  for _ in 0..back { send_and_wait(edit progress, hamlet, [0, 1, 3]) }
+  for _ in 0..30 { progress.send(hamlet, ride_on([0, 1, 3])) }
+  expect progress.routes.size == back and progress.out.size == 24 - back and not progress.can_send()
+}
+
+test "calling back takes one ride, and no other" {
+  var progress = Progress()
+  (short, long) = (ride_on([0, 1, 3]), ride_on([0, 5, 6, 3]))
+  for ride in [short, long, short, long] { progress.send(hamlet, ride) }
+  expect not progress.call_back(ride_on([3, 1, 0]))
+  expect not progress.call_back(Ride { ..short, left_at: short.left_at + 1s })
   expect progress.call_back(short)
-  expect progress.routes == [short, long, long]
+  expect progress.out == [short, long, long]
+}
+
+test "a rider is brought in once, and can't then be called back" {
+  var progress = Progress()
+  (short, long) = (ride_on([0, 1, 3]), ride_on([0, 5, 6, 3]))
+  for ride in [long, short] { progress.send(hamlet, ride) }
+  for _ in 0..2 { progress.bring_in(short) }
+  expect not progress.call_back(short)
+  expect progress.routes == [short.route] and progress.out == [long]
 }
 
 test "no one is called back once the round is taken, or the shift is over" {
   var progress = Progress()
-  progress.send(hamlet, [0, 1, 3])
+  progress.send(hamlet, ride_on([0, 1, 3]))
   if each(false, true) {
     progress.take_round(hamlet_shift().puzzle, true)
   } else {
     progress.promise(hamlet_shift(), Promise { route: [3], minutes: 4, labels: [] })
   }
 
-  expect not progress.call_back([0, 1, 3])
+  expect not progress.call_back(ride_on([0, 1, 3]))
   expect progress.routes.size == 1
 }
 
@@ -55,8 +74,8 @@ test "taking the round hands in ink, then pencil, then nothing" {
   var progress = Progress()
   progress.pencil(0, 7)
   progress.pencil(1, 3)
-  progress.send(hamlet, [0, 5, 6, 3])
-  progress.send(hamlet, [0, 1, 3])
+  send_and_wait(edit progress, hamlet, [0, 5, 6, 3])
+  send_and_wait(edit progress, hamlet, [0, 1, 3])
   (subtracts, label) = each((true, 4), (false, 3))
   progress.take_round(hamlet_shift().puzzle, subtracts)
   expect progress.handed_in == [0, label, 0, 0, 0, 0, 0]
@@ -64,11 +83,11 @@ test "taking the round hands in ink, then pencil, then nothing" {
 
 test "once the round is taken, there's no trip, hint, mark, plain delivery or second taking" {
   var progress = Progress()
-  progress.send(hamlet, [0, 5, 6, 3])
-  progress.send(hamlet, [0, 1, 3])
+  send_and_wait(edit progress, hamlet, [0, 5, 6, 3])
+  send_and_wait(edit progress, hamlet, [0, 1, 3])
   progress.take_round(hamlet_shift().puzzle, false)
   taken = copy progress
-  progress.send(hamlet, [0, 1, 3])
+  send_and_wait(edit progress, hamlet, [0, 1, 3])
   progress.take_hint()
   progress.pencil(1, 4)
   progress.promise(hamlet_shift(), Promise { route: [3], minutes: 4, labels: [] })
@@ -131,7 +150,7 @@ test "a round makes par with 7 trips, but not with 8 or a hint" {
   (trip_count, has_hint, stamp_count) = each((7, false, 5), (8, false, 4), (7, true, 4))
   var progress = Progress()
   shift = wicket_shift()
-  for _ in 0..trip_count { progress.send(shift.puzzle.town, [0, 3, 1]) }
+  for _ in 0..trip_count { send_and_wait(edit progress, shift.puzzle.town, [0, 3, 1]) }
   if has_hint { progress.take_hint() }
   progress.pencil(6, 6)
   progress.pencil(7, 5)

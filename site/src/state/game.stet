@@ -1,5 +1,6 @@
 import ../rules/label { Label }
 import ../rules/old_hand
+import ../rules/progress { Ride }
 import ../rules/puzzle { Delay }
 import ../rules/round { quickest_round }
 import ../rules/shift { deal, quickest, write_up }
@@ -10,10 +11,16 @@ import ./screen
 
 const ms_to_call_back = 3000.0
 
+// The longest ride takes a little over four seconds.
+const overdue_after = 6s
+
 // One shift as it's being played. A move is saved at once, but what it found out isn't shown until
-// the rider is back.
+// the rider is back. For a round trip, every tab learns that from the save.
 pub helper game(posting: Posting, rider: rider) {
   var picks: List<Int> = []
+
+  // The round trip that this tab has out.
+  var own_ride: Ride? = none
 
   pub live district = posting.district
   pub live day = posting.day
@@ -24,17 +31,9 @@ pub helper game(posting: Posting, rider: rider) {
   live shift = deal(@town, @district.jam_count, @repertoire, posting.seed())
   live progress = saved.progress(posting)
 
-  live is_trip_out = rider.is_out and not @progress.is_over()
-
-  live returned = if @is_trip_out {
-    @progress.routes_without(rider.route)
-  } else {
-    @progress.routes
-  }
-
   pub live par = @progress.par(@shift.puzzle)
   pub live customer = @shift.customer
-  pub live notebook = write_up(@shift.puzzle, @returned, saved.subtracts)
+  pub live notebook = write_up(@shift.puzzle, @progress.routes, saved.subtracts)
   pub live outcome = if rider.is_out { none } else { @progress.outcome }
   pub live had_hint = @progress.had_hint
   pub live has_round = @progress.has_round()
@@ -42,7 +41,7 @@ pub helper game(posting: Posting, rider: rider) {
   pub live is_over = @progress.is_over()
   pub live is_open = not rider.is_out and not @is_over
   pub live can_send = @is_open and @progress.can_send()
-  pub live can_call_back = @is_trip_out and @progress.can_call_back(rider.route)
+  pub live can_call_back = @own_ride is some(ride) and @progress.out.has(ride)
 
   pub live labels = List.filled_by(@town.streets.size, street => {
     if @outcome is none or @notebook.delay(street) is not none {
@@ -69,6 +68,29 @@ pub helper game(posting: Posting, rider: rider) {
   // Up to two trips to show on the map, of which the second is subtracted from the first.
   pub live picked = @picks.filter(trip => trip < @notebook.trips.size)
 
+  // The trip counts when its rider is back, or as soon as this tab leaves the shift or the page.
+  task see_rider_in {
+    run while rider.is_out
+
+    on_exit(() => count_trip())
+    await Window.wait_for(["pagehide"])
+  }
+
+  fn count_trip() {
+    if @own_ride is some(ride) { saved.bring_in(posting, ride) }
+    @own_ride = none
+  }
+
+  // A tab that's hidden, frozen or killed may never see its rider in.
+  task fetch_overdue_rider {
+    run while @progress.out.min_by(ride => ride.left_at) is some(ride)
+    restart on @progress.out
+
+    // The clock may have been put back since they left.
+    await sleep(min(ride.left_at + overdue_after - Clock.now(), overdue_after))
+    saved.bring_in(posting, ride)
+  }
+
   pub fn toggle_trip(trip: Int) {
     if @picks.has(trip) {
       @picks.retain(other => other != trip)
@@ -79,19 +101,23 @@ pub helper game(posting: Posting, rider: rider) {
 
   pub fn send(route: List<Int>) {
     if not @can_send { return }
-    streets = @town
-    saved.change(posting, it => it.send(streets, route))
-    @picks = []
+    (streets, ride) = (@town, Ride { route, left_at: Clock.now() })
+    saved.change(posting, it => it.send(streets, ride))
+    (@picks, @own_ride) = ([], ride)
     rider.ride(route, min_ms: ms_to_call_back)
+
+    // With reduced motion, there's no ride to wait for.
+    if not rider.is_out { count_trip() }
   }
 
   // Returns the rider's route, or none if there's no one to call back.
   pub fn call_back() -> List<Int>? {
     if not @can_call_back { return none }
-    route = rider.route
-    if not saved.change(posting, it => it.call_back(route)) { return none }
+    ride = try @own_ride
+    if not saved.change(posting, it => it.call_back(ride)) { return none }
+    @own_ride = none
     rider.stop()
-    route
+    ride.route
   }
 
   pub fn pencil(street: Int, delay: Delay?) {
@@ -100,7 +126,11 @@ pub helper game(posting: Posting, rider: rider) {
 
   // The old hand always subtracts, even if the player's notebook doesn't.
   pub fn suggestion() -> List<Int>? {
-    old_hand.suggest(write_up(@shift.puzzle, @returned, true), @district.jam_count, @repertoire)
+    old_hand.suggest(
+      write_up(@shift.puzzle, @progress.routes, true),
+      @district.jam_count,
+      @repertoire,
+    )
   }
 
   pub fn take_hint() { saved.change(posting, it => it.take_hint()) }
@@ -114,7 +144,8 @@ pub helper game(posting: Posting, rider: rider) {
 
   pub fn promise(route: List<Int>, minutes: Int) {
     if not @is_open { return }
-    (dealt, given) = (@shift, Promise { route, minutes, labels: @answers })
+    handed_in = @progress.labels_to_hand_in(@shift.puzzle, saved.subtracts)
+    (dealt, given) = (@shift, Promise { route, minutes, labels: handed_in })
     saved.change(posting, it => it.promise(dealt, given))
     @picks = []
     rider.ride(route)

@@ -2,7 +2,7 @@
 import json { Json }
 import storage
 import ../atlas/district { District }
-import ../rules/progress { Progress }
+import ../rules/progress { Progress, Ride }
 
 pub type Day = Int where 1 <= it <= 99_999
 
@@ -38,6 +38,7 @@ fn Career.days_under_way(self, district: District) -> List<Day> {
       == (@shifts.get(Posting { district, day }.key()) is some(shift)
         and shift.outcome is none
         and (shift.routes.size > 0
+          or shift.out.size > 0
           or shift.marks.size > 0
           or shift.had_hint
           or shift.handed_in is not none))
@@ -108,6 +109,13 @@ pub fn change<R: Owned>(posting: Posting, make_change: pure fn(edit Progress) ->
   @career.change(it => {
     it.latest = posting
     make_change(edit it.shifts.get_or_insert(posting.key(), Progress()))
+  })
+}
+
+// This isn't a move of the player's, so the home page goes on opening the same shift.
+pub fn bring_in(posting: Posting, ride: Ride) {
+  @career.change(it => {
+    if edit it.shifts.get(posting.key()) is some(shift) { shift.bring_in(ride) }
   })
 }
 
