@@ -1,5 +1,5 @@
 import test_tabs { css, open_tab }
-import ./playing { draw, report }
+import ./playing { deliver, draw, report, send }
 
 with test_tabs
 
@@ -90,4 +90,54 @@ test "a refusal shows only for as long as the route that it was about" {
   )
   actor.click(button)
   expect report(tab)[0] == heading
+}
+
+test "a corner is reached by another way that's as short, if only that one leaves a way home" {
+  set_time_limit(120s)
+  tab = open_tab("/?district=heights")
+  draw(tab, "IJKGCBAC")
+  expect report(tab)[1] == "11 of at most 16 streets"
+  tab.click("Head home")
+  expect report(tab)[1] == "16 of at most 16 streets"
+  send(tab, "")
+  expect report(tab)[0] == "Trip 1 took 44 min, 9 late"
+  expect tab.texts(css(".way"))[0]
+    .starts_with("Depot › I › J › K › G › C › B › A › E › F › G › C ›")
+
+  tab.visit("/?district=bridges")
+  draw(tab, "CBFHJDCK")
+  tab.click("Head home")
+  expect report(tab)[1] == "16 of at most 16 streets"
+  send(tab, "")
+  way = tab.texts(css(".way"))[0]
+  expect way.contains("D › C › B › F › G › I › K") or way.contains("D › C › B › F › H › I › K")
+}
+
+test "so is a delivery's" {
+  set_time_limit(120s)
+  tab = open_tab("/")
+  tab.click("Delivery")
+  draw(tab, "GEABCE")
+  expect report(tab)[1] == "11 of at most 16 streets"
+  draw(tab, "A")
+  expect tab.texts(css(".itinerary li"))[11..] == ["The Green 3", "Bell Row 2"]
+  tab.click("Head to the customer")
+  expect report(tab)[1] == "15 of at most 16 streets"
+  deliver(tab, "", 58)
+  expect tab.is_visible("To the minute!")
+}
+
+test "a corner is still too far if no way that short leaves a way home" {
+  set_time_limit(120s)
+  tab = open_tab("/")
+  draw(tab, "ADGFEDABCFEDG")
+  expect report(tab)[1] == "13 of at most 16 streets"
+  route = tab.attribute(css(".draft .line"), "d")
+  for corner in ["A", "B", "E"] {
+    draw(tab, corner)
+    expect report(tab)[0] == "That's too far." and tab.attribute(css(".draft .line"), "d") == route
+  }
+
+  draw(tab, "C")
+  expect report(tab)[1] == "15 of at most 16 streets"
 }
