@@ -25,6 +25,7 @@ Each of the five districts has its jams dealt afresh on each numbered day, and a
 
 The brief leaves "legal" open. Here a round trip starts and ends at the depot, never turns straight back, obeys one-way streets and has at most 16 streets. A jam adds 1 to 9 minutes in either direction, and a shift has 24 riders.
 
+- **A corner is reached by the fewest streets, and is refused as too far only if no way that short could be finished within 16.** That goes for a round trip, a plain delivery and the full round.
 - **Par is how many trips ink every jam from a fresh shift, by sending each hint in turn.** Where that's more than the day's *old par*, the old par stays. That's how many trips the old hand took in trying the deal, some of which may tell nothing.
 - **A shift that had a trip sent, or was finished, before the hints set par keeps its old par** and its stamps. A shift has just one par, which is shown, copied with the result, and decides the stamp.
 - **A reload keeps a tab on its shift,** finished or not. The home page opens the shift with the latest move, and then puts that shift's link in the address bar.
@@ -52,7 +53,7 @@ The brief leaves "legal" open. Here a round trip starts and ends at the depot, n
 - **The trips and the notebook can still be read,** and the map goes on drawing the round meanwhile. Turning subtraction on or off still changes the ink that's shown, but not the labels that were handed in, or the count of "Jams labeled".
 - **The parcels aren't shown until the round is taken.** Two are on the day's worst jams, with ties going to the alphabetically first name. The third is on a clear street: alphabetically the first on day 1, the second on day 2, and so on, wrapping around. They're listed alphabetically, and marked alike.
 - **A round starts empty, and has a delivery's rules.** It rides all three streets, in any order and any allowed direction. A parcel arrives at the end of the first ride along its street, and the customer is served at the way's end.
-- **A corner is refused as too far exactly when no round could then be finished within 16 streets.** A corner that's further than the next is reached by the fewest streets. If several ways are that short, it's refused only if none of them would do. "Head to the customer" works once all three streets are on the way.
+- **A corner is too far if the parcels couldn't all be dropped after it,** even if the customer is near. "Head to the customer" works once all three streets are on the way.
 - **The time boxes are in the order that the way reaches their parcels.** Any that it hasn't reached follow alphabetically, and the customer's is last. What's typed stays with its own parcel as the boxes move.
 - **The four times are promised together, and end the shift.** Each is 1 to 300 minutes. "On the dot" goes by the customer's, "Quickest way" by the legal rounds, and "Every jam" and "Made par" by the labels that were handed in.
 
@@ -70,7 +71,7 @@ These are proved of the game's rules, which are in site/src/rules, and the last 
 #### Trips and the notebook
 
 - **A trip's time is exactly the sum of its streets' whole minutes,** jams and repeats included. So is a delivery's. (`total_minutes`, `write_up`, `judge`)
-- **Every legal round trip can be sent, and no other,** until the round is taken, the shift is over or 24 riders have been sent. Whether a corner is "too far" while it's being drawn isn't proved. (`is_legal`, `is_round_trip`, `Progress.send`)
+- **Every legal round trip can be sent, and no other,** until the round is taken, the shift is over or 24 riders have been sent. (`is_legal`, `is_round_trip`, `Progress.send`)
 - **Sending a rider and calling them back leaves the shift exactly as it was.** If other moves came between, just that rider goes, and the trips, the other riders, the pencil marks, the hint and the par stay. Calling back is refused exactly when that rider isn't out. (`calling_back_costs_nothing`, `Progress.call_back`)
 - **A rider who's brought in becomes one trip, and is no longer out.** No move takes back a trip or changes its number, even a move that's added to the game later. Either ending counts every rider who's out, and leaves none. When a rider is brought in, and that the page shows nothing of them until then, are only tested. (`Progress.bring_in`, `Progress`, `Progress.take_round`, `Progress.promise`)
 - **The notebook inks a street only when the recorded totals force its delay,** given that delays are whole minutes and never negative. So ink is never wrong, and inking more never changes it. (`Notebook`, `write_up`)
@@ -88,7 +89,7 @@ These are proved of the game's rules, which are in site/src/rules, and the last 
 
 - **Taking the round hands in each street's ink, or else its pencil mark, or else 0.** After that, no move can change those labels, the trips, the pencil marks or whether a hint was taken, even a move that's added to the game later. There are no parcels until then. (`Progress.labels_to_hand_in`, `Progress.take_round`, `Progress`, `Progress.parcels`)
 - **There are three parcels: two on the worst jams, and one on a clear street.** So every legal round rides at least two jams. How ties are broken, which clear street it is, and the order of the list are only tested. (`choose_parcels`, `Progress.promise_round`)
-- **The game knows exactly whether a half-drawn round can still be finished.** Using that to choose a way to a corner, or to refuse the corner, is only tested. (`can_finish_round`)
+- **The game knows exactly whether a half-drawn round can still be finished,** and a round trip or a plain delivery too. Using that to choose a way to a corner, or to refuse the corner, is only tested. (`can_finish_round`)
 - **The time boxes are in the order that the way first rides their streets,** with one for each parcel. Those that it hasn't reached follow as they're listed, and the customer's is last. That what's typed moves with its box is only tested. (`order_stops`)
 - **The four promises are taken exactly when the way is a legal round,** the round is taken, and the shift isn't over. (`is_legal_round`, `Progress.promise_round`)
 - **Each real time is exactly the sum of the streets ridden so far,** jams and repeats included. A parcel arrives at the end of the first ride along its street, and the customer is served at the way's end. The result has the parcels in order of arrival, each with its own promise. (`are_true_drops`, `Progress.promise_round`)
@@ -113,6 +114,7 @@ These are proved of the game's rules, which are in site/src/rules, and the last 
 - That a plain delivery's quickest way is found, and has at most 16 streets. Its time is also compared with a separate plain search.
 - That a rider's total stays hidden in every tab until they're back, that the ride lasts three seconds or more, and that one who isn't called back counts once. Three tabs send, call back, reload, close and leave at random. Double clicks and double taps are tried at nine sizes of window.
 - That any legal round trip can be drawn by picking its corners.
+- That a corner is refused only if none of the most direct ways to it could be finished. For round trips and plain deliveries, every corner is tried after every size and ending of route, in each district. For the full round, it's the next corners along random ways.
 - That no two streets on a map join the same corners. The proofs take "turning straight back" to mean riding one street twice running.
 - All that the page shows and does: the drawing, the figures, the labels that a plain delivery hands in, the question before the round, the quickest way that's shown, saving, reloading, two tabs, keys and touch.
 - That a damaged shift or setting in a save is left out, and the rest is kept. The player isn't told. What can be read is taken on trust, so a save that's edited by hand can have any stamps, and a saved route that doesn't fit the map isn't shown but has used up a rider.
@@ -121,7 +123,7 @@ These are proved of the game's rules, which are in site/src/rules, and the last 
 
 | In site/src | What it has |
 |-|-|
-| rules/ | Routes, equations, the notebook, the old hand, dealing, the round and judging, with no vars or views. The lemmas about the quickest way and the quickest round are in its proofs/ |
+| rules/ | Routes, steering, equations, the notebook, the old hand, dealing, the round and judging, with no vars or views. The lemmas about the quickest way and the quickest round are in its proofs/ |
 | atlas/ | The five districts, and their geometry and scenery |
 | state/ | The shift that's being played, the route that's being drawn, and what's saved |
 | map/, panels/ | The views, each with its own style sheet |

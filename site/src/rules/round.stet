@@ -3,7 +3,7 @@ import ./route {
   Track, corners_of, is_legal, is_trip_to, leads, max_streets, never_turns_back, passes, reaches,
 }
 import ./town { Town }
-import ./wayfinding { end_of, goes_on, has_just_left, most_direct }
+import ./wayfinding { goes_on }
 
 part proofs/round
 
@@ -62,38 +62,6 @@ pub fn quickest_round(town: Town, delays: [Int], parcels: [Int], customer: Int) 
 
   costs = List.filled_by(delays.size, street => town.streets[street].minutes + delays[street])
   cheapest_round(town, [], parcels, customer, costs) else panic("every day has a legal round")
-}
-
-// What picking a corner does to a round that's being drawn. As with any route, it takes a street
-// back, or else goes there by the fewest streets. It's none if no round could then be finished.
-pub fn steer_round(
-  town: Town,
-  route: [Int],
-  corner: Int,
-  parcels: [Int],
-  customer: Int,
-) -> List<Int>? {
-  if has_just_left(town, route, corner) { return route[..route.size - 1] }
-  usual = try most_direct(town, route, corner)
-  if can_finish_round(town, usual, parcels, customer) { return usual }
-
-  // Another way that's just as short may drop a parcel, or leave the rider facing the right way.
-  ways_on(town, route, usual.size).first_where(way => {
-    is_trip_to(town, way, corner) and can_finish_round(town, way, parcels, customer)
-  })
-}
-
-// Every way to go on from `route` until it has `size` streets.
-fn ways_on(town: Town, route: [Int], size: Int) -> List<List<Int>> {
-  if route.size >= size { return [route] }
-  corner = end_of(town, route)
-  var ways = List<List<Int>>()
-  for id, street in town.streets {
-    if street.exit(corner) is none or route.last() == id { continue }
-    ways += ways_on(town, route + [id], size)
-  }
-
-  ways
 }
 
 // Whether some legal round begins with the route.

@@ -4,8 +4,8 @@ import ./models { turns }
 import ./route { total_minutes }
 import ./sample { hamlet }
 import ./shift { across_town }
+import ./steering { steer }
 import ./town { Street }
-import ./wayfinding { steer }
 
 test "a round rides each parcel's street in either direction, and ends at the customer" {
   expect is_round(hamlet, [0, 1], [1, 0], 2) and is_round(hamlet, [3, 1, 0, 3], [1, 0], 2)
@@ -98,19 +98,19 @@ const ten_streets: List<Int> = [0, 3, 1, 0, 3, 1, 0, 3, 1, 0]
 
 test "a corner is too far if the parcels can't be dropped after it, though the customer is near" {
   town = District.wicket.plan().town
-  expect steer(town, ten_streets, 2, 7) == ten_streets + [3]
-  expect steer_round(town, ten_streets, 2, [3, 7, 6], 7) is none
+  expect steer(town, ten_streets, 2, [], 7) == ten_streets + [3]
+  expect steer(town, ten_streets, 2, [3, 7, 6], 7) is none
 }
 
 test "of two ways to a corner that are as short, the one that leaves a round is taken" {
   town = District.wicket.plan().town
-  expect steer(town, ten_streets, 5, 7) == ten_streets + [3, 6]
-  expect steer_round(town, ten_streets, 5, [3, 7, 6], 7) == ten_streets + [5, 8]
+  expect steer(town, ten_streets, 5, [], 7) == ten_streets + [3, 6]
+  expect steer(town, ten_streets, 5, [3, 7, 6], 7) == ten_streets + [5, 8]
 }
 
 test "picking a round's last corner but one takes a street back, and the last changes nothing" {
-  expect steer_round(hamlet, [0, 1], 1, [5], 2) == [0]
-  expect steer_round(hamlet, [0, 1], 2, [5], 2) == [0, 1]
+  expect steer(hamlet, [0, 1], 1, [5], 2) == [0]
+  expect steer(hamlet, [0, 1], 2, [5], 2) == [0, 1]
 }
 
 test "the next corner is refused exactly when no round could be finished, until the way is one" {
@@ -119,7 +119,7 @@ test "the next corner is refused exactly when no round could be finished, until 
   loop {
     var open = List<(Int, Int)>()
     for (id, next) in turns(errand.town, route.last(), corner) {
-      drawn = steer_round(errand.town, route, next, errand.parcels, errand.customer)
+      drawn = steer(errand.town, route, next, errand.parcels, errand.customer)
       if has_round_under(errand, route + [id], next, 999) {
         expect drawn == route + [id]
         open.push((id, next))

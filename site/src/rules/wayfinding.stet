@@ -1,5 +1,5 @@
 // Finding legal ways through a town, for the player's pen and for the old hand's.
-import ./route { Track, corners_of, leads, max_streets, never_turns_back, passes, reaches }
+import ./route { Track, corners_of, leads, never_turns_back, passes, reaches }
 import ./town { Town, depot }
 
 part proofs/wayfinding
@@ -92,23 +92,4 @@ fn is_cheaper(a: Walk, b: Walk) -> Bool { a.cost < b.cost }
 // Goes on from `route` to `goal` by the fewest streets.
 pub fn most_direct(town: Town, route: [Int], goal: Int) -> List<Int>? {
   cheapest(town, route, goal, town.streets.map(_ => 1))
-}
-
-// What picking a corner does to a route that's being drawn. The corner that the rider has just left
-// takes that street back. It's none if the rider would have too few streets left to reach `finish`.
-pub fn steer(town: Town, route: [Int], corner: Int, finish: Int) -> List<Int>? {
-  if has_just_left(town, route, corner) { return route[..route.size - 1] }
-  longer = try most_direct(town, route, corner)
-  if can_finish(town, longer, finish) { longer } else { none }
-}
-
-pub fn has_just_left(town: Town, route: [Int], corner: Int) -> Bool {
-  not route.is_empty() and end_of(town, route[..route.size - 1]) == corner
-}
-
-// Whether a rider could follow the route, and have enough streets left to reach `finish`.
-pub fn can_finish(town: Town, route: [Int], finish: Int) -> Bool {
-  if corners_of(town, route) is none { return false }
-  finished = most_direct(town, route, finish) else return false
-  finished.size <= max_streets
 }

@@ -1,8 +1,9 @@
 import ../rules/parcels { order_stops }
-import ../rules/round { can_finish_round, is_round, steer_round }
+import ../rules/round { can_finish_round, is_round }
+import ../rules/steering { steer }
 import ../rules/town { Town, depot }
 import ../rules/verdict { Minutes }
-import ../rules/wayfinding { can_finish, end_of, most_direct, steer }
+import ../rules/wayfinding { end_of, most_direct }
 import ./drafts
 import ./saved { Posting }
 
@@ -27,11 +28,7 @@ pub helper pen(posting: Posting, town: Town, finish: Int, parcels: List<Int>) {
   }
 
   // A draft that's damaged, or from another map, may not be one that a rider can follow.
-  live is_sound = if @is_full_round {
-    can_finish_round(town, @kept, parcels, finish)
-  } else {
-    can_finish(town, @kept, finish)
-  }
+  live is_sound = can_finish_round(town, @kept, parcels, finish)
 
   pub live route: List<Int> = if @is_sound { @kept } else { [] }
 
@@ -75,10 +72,7 @@ pub helper pen(posting: Posting, town: Town, finish: Int, parcels: List<Int>) {
     drafts.change(posting, it => it.stop_minutes[stop] = typed)
   }
 
-  pub fn after_picking(corner: Int) -> List<Int>? {
-    if @is_full_round { return steer_round(town, @route, corner, parcels, finish) }
-    steer(town, @route, corner, finish)
-  }
+  pub fn after_picking(corner: Int) -> List<Int>? { steer(town, @route, corner, parcels, finish) }
 
   pub fn pick(corner: Int) {
     if after_picking(corner) is some(streets) { set(streets) } else { @refusal = (finish, @route) }
