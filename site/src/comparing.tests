@@ -1,5 +1,5 @@
-import test_tabs { BrowserTab, css, open_tab }
-import ./playing { pencil, send }
+import test_tabs { BrowserTab, css, open_blank_tab, open_tab, wait }
+import ./playing { career_with, pencil, send }
 
 with test_tabs
 
@@ -42,4 +42,41 @@ test "pencil marks are checked against each trip, counting repeats" {
   pencil(tab, "Kiln Row", "+2")
   expect tab.texts(css(".fit")) == ["Your labels fit this trip."]
   expect tab.texts(css(".tally dd"))[1] == "2 / 2"
+}
+
+fn open_phone(width: Int, height: Int) -> BrowserTab {
+  tab = open_blank_tab()
+  tab.add_touch_screen()
+  tab.resize(width, height)
+  tab.visit("/")
+  tab
+}
+
+// The page would take a second tap in the same place, straight away, for a double tap.
+fn tap(tab: BrowserTab, number: Int) {
+  tab.tap(css(".trip strong", text: "Trip {number}"))
+  wait(600ms)
+}
+
+fn is_answer_in_view(tab: BrowserTab, height: Int) -> Bool {
+  lines = tab.bounding_boxes(css(".subtraction > *"))
+  lines.size == 2 and lines.all(line => line.y >= 0.0 and line.y + line.height <= F64(height))
+}
+
+test "on a phone, the answer for the newest two of five trips is on the screen" {
+  set_time_limit(120s)
+  tab = open_phone(390, 664)
+  for corners in ["ADEB*", "ADEFC*", "BEFC*", "CFGDA*", "ADGFEB*"] { send(tab, corners) }
+  for number in [5, 4] { tap(tab, number) }
+  expect tab.texts(css(".subtraction .equation"))
+    == ["High Street + The Green − Duck Walk − Orchard Way = 1"]
+  expect is_answer_in_view(tab, 664)
+}
+
+test "so is the answer for the newest two of 24, or the oldest" {
+  set_time_limit(120s)
+  tab = open_phone(360, 640)
+  tab.store(:local, "career", career_with(List.filled(12, "[0,5,8,6,1],[2,7,11,10,5,0]").join(",")))
+  for number in each([24, 23], [2, 1]) { tap(tab, number) }
+  expect is_answer_in_view(tab, 640)
 }
