@@ -1,5 +1,9 @@
+import json
+import random
 import test_tabs { BrowserTab, css, open_blank_tab, open_tab, wait }
+import ./atlas/district { District }
 import ./playing { career_with, pencil, send }
+import ./rules/models { ramble }
 
 with test_tabs
 
@@ -79,4 +83,47 @@ test "so is the answer for the newest two of 24, or the oldest" {
   tab.store(:local, "career", career_with(List.filled(12, "[0,5,8,6,1],[2,7,11,10,5,0]").join(",")))
   for number in each([24, 23], [2, 1]) { tap(tab, number) }
   expect is_answer_in_view(tab, 640)
+}
+
+test "in any window, each trip can be read clear of the answer, which shows wherever it's picked" {
+  set_time_limit(240s)
+  (width, height) = each((320, 568), (390, 664), (667, 320), (768, 1024), (960, 560), (1280, 800))
+  count = each(2, 24)
+  var rng = random.new(width)
+  routes =
+    List.filled_by(count, _ => ramble(District.port.plan().town, edit rng).map(step => step.0))
+  tab = open_phone(width, height)
+  tab.visit("/?district=port")
+  tab.store(:local, "career", json.fill(`{"shifts":{"port-1":{"routes":?}}}`, routes))
+
+  // The first pick stays, and each of the others takes the second's place.
+  first = rng.between(1, count)
+  tap(tab, first)
+  for number in Set.of([1, count, rng.between(1, count)]) {
+    if number == first { continue }
+    tap(tab, number)
+    expect tab.texts(css(".subtraction strong")) == ["Trip {first} − trip {number}"]
+    expect is_answer_in_view(tab, height)
+  }
+
+  // Even the last trip in the list can be scrolled out from under it.
+  tab.scroll_by(css(".subtraction"), 0, 9999)
+  wait(1s)
+  oldest = tab.bounding_box(css(".trips li:last-child"))
+  expect not oldest.overlaps(tab.bounding_box(css(".subtraction")))
+  expect is_answer_in_view(tab, height) and not tab.overflows_horizontally(css("html, .page"))
+}
+
+test "the whole answer shows even if the list has only just come onto the screen" {
+  set_time_limit(120s)
+  tab = open_phone(320, 568)
+  tab.store(:local, "career", career_with("[0,5,10,11,7,2],[1,6,9,7,4,3,0]"))
+  tap(tab, 1)
+  newest = css(".trips li:first-child")
+  tab.scroll_by(css(".subtraction"), 0, tab.bounding_box(newest).y - 480.0)
+  wait(1s)
+  expect (tab.bounding_box(newest).y - 480.0).abs() < 1.0
+  tab.fire_event(css(".trips li:first-child .trip"), "click")
+  wait(1s)
+  expect is_answer_in_view(tab, 568)
 }
