@@ -28,6 +28,7 @@ The brief leaves "legal" open. Here a round trip starts and ends at the depot, n
 - **A corner is reached by the fewest streets, and is refused as too far only if no way that short could be finished within 16.** That goes for a round trip, a plain delivery and the full round.
 - **Par is how many trips ink every jam from a fresh shift, by sending each hint in turn.** Where that's more than the day's *old par*, the old par stays. That's how many trips the old hand took in trying the deal, some of which may tell nothing.
 - **A shift that had a trip sent, or was finished, before the hints set par keeps its old par** and its stamps. A shift has just one par, which is shown, copied with the result, and decides the stamp.
+- **A subtraction's answer is in view as soon as the second trip is picked.** It stays at the foot of the window while the trips scroll behind it.
 - **A reload keeps a tab on its shift,** finished or not. The home page opens the shift with the latest move, and then puts that shift's link in the address bar.
 - **"Where to next?" offers every day that's begun and not finished,** under its district, lowest first, with its number of trips sent. A day is begun while it has a trip, a pencil mark, a hint taken or its round taken, so a half-drawn route or a mark that's rubbed out doesn't count. Each district's first unfinished day is offered whether or not it's begun, and only once.
 - **A day may repeat an earlier day's jams by chance.** Little Wicket's day 17 has those of its day 3.

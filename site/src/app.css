@@ -6,6 +6,7 @@ main { display: grid; grid-template-columns: minmax(0, 1fr); gap: inherit; }
 /* With room to spare, everything fits the window, and the map is as large as that allows. */
 @media (min-width: 960px) and (min-height: 560px) {
   .desk {
+    --section-overflow: hidden auto;
     grid-template: auto minmax(0, 1fr) / minmax(0, 1fr) clamp(21rem, 28vw, 26rem);
     gap: 0.8rem;
     height: 100dvh;

@@ -13,6 +13,7 @@
   text-align: start;
   white-space: normal;
   cursor: pointer;
+  scroll-margin-bottom: 6rem;
 }
 
 .trip:hover { background: var(--shade); }
@@ -26,13 +27,17 @@ strong { font: 700 1.1rem var(--font-heading); }
 .fit { font-weight: 600; }
 .fit:not(.on-time) { color: var(--subtracted); }
 
+/* However large the text is, it leaves some room to pick a trip. */
 .subtraction {
   position: sticky;
   bottom: 0;
   display: grid;
+  flex: none;
+  max-height: 75dvh;
   margin: 0;
   padding: 0.6rem 0.75rem;
   border-radius: 8px;
   background: var(--shade);
   box-shadow: 0 0.5rem 0 0.8rem var(--paper);
+  overflow-y: auto;
 }

@@ -6,6 +6,13 @@ import ../state/game { game }
 import ../wording
 
 pub view Trips(game: game) {
+  fn toggle(number: Int) {
+    game.toggle_trip(number)
+
+    // The answer sticks to the window's foot, but can't rise above the top of the list.
+    if game.picked.size == 2 { Window.scroll_into_view("subtraction") }
+  }
+
   trips = game.notebook.trips
 
   <ol class="trips">
@@ -15,7 +22,7 @@ pub view Trips(game: game) {
           class="plain trip"
           class.subtracted={game.picked.get(1) == number}
           aria-pressed={game.picked.has(number)}
-          on.click={game.toggle_trip(number)}
+          on.click={toggle(number)}
         >
           <Ticket game={game} number={number} trip={trips[number]}/>
         </button>
@@ -46,7 +53,7 @@ view Ticket(game: game, number: Int, trip: Trip) {
 }
 
 view Subtraction(game: game) {
-  <p class="subtraction" role="status">
+  <p id="subtraction" class="subtraction" role="status">
     match game.picked {
       [added, subtracted] => {
         <strong>"Trip {added + 1} − trip {subtracted + 1}"</strong>
