@@ -61,6 +61,11 @@ await inChromium(async (tab) => {
     .flatMap((width) => [560, 588, 616, 644, 672, 720, 900].map((height) => [width, height]));
   await tab.open("port", [[4, 14, 17, 13], [4, 14, 22, 21, 13], [8, 0, 9, 4], [8, 0, 1, 10, 5, 4]]);
   await expectPlayable(tab, "after four trips", [18, 20, 22, 24], windows);
+  await tab.click("[aria-label='Ride to corner Q']");
+  await tab.click(".tools > button:not([class])");
+  await tab.click(".tools > .primary");
+  expect(`${await tab.texts(".call-back")}` === "Call back", "the rider wasn't sent");
+  await expectPlayable(tab, "with a rider out", [24], [[1152, 672], [1200, 672], ...tightWindows]);
   await tab.click("[role=tab]:last-child");
   await expectPlayable(tab, "in Delivery", [20, 24], windows);
 

@@ -1,3 +1,6 @@
+/* A click goes through to the sign or corner that the rider is passing. */
+.passing { pointer-events: none; }
+
 .bicycle {
   display: grid;
   place-items: center;

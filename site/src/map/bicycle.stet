@@ -8,8 +8,10 @@ pub view Bicycle(plan: Plan, rider: rider) {
   live points = lane_points(plan, rider.route)
 
   if rider.is_out {
-    <Pin plan={plan} at={place_along(@points, rider.fraction)}>
-      <span class="bicycle"><Icon name={icons.bike}/></span>
-    </Pin>
+    <div class="passing">
+      <Pin plan={plan} at={place_along(@points, rider.fraction)}>
+        <span class="bicycle"><Icon name={icons.bike}/></span>
+      </Pin>
+    </div>
   }
 }
