@@ -40,19 +40,51 @@ async function expectReadable(tab, what, selector) {
   return found;
 }
 
+// The browser leaves whatever is picked, selected or current in the page's own colors. This reads
+// each of those, and each trip, with the pointer off it and on it.
+async function expectControlsReadable(tab, what) {
+  const count = await tab.run(() => {
+    document.querySelectorAll("[data-checking]").forEach((control) => delete control.dataset.checking);
+    const controls = [...document.querySelectorAll(":is(button, a):not(:disabled)")].filter((control) =>
+      control.textContent.trim() && (control.matches(".trip") || getComputedStyle(control).forcedColorAdjust === "none"));
+    controls.forEach((control, i) => control.dataset.checking = i);
+    return controls.length;
+  });
+
+  const tripGrounds = { true: [], false: [] };
+  for (let i = 0; i < count; i++) {
+    const control = `[data-checking='${i}']`;
+    const picked = await tab.run((it) => document.querySelector(`.trip${it}`)?.ariaPressed, control);
+    for (const [pointer, place] of [["off", "h1"], ["on", control]]) {
+      await tab.hover(place);
+      const [{ ground }] = await expectReadable(tab, `${what}, pointer ${pointer}`, control);
+      tripGrounds[picked]?.push(ground);
+    }
+  }
+
+  const standsOut = (a) => tripGrounds.false.every((b) => Math.max(a / b, b / a) >= 3);
+  expect(tripGrounds.true.every(standsOut), `${what}: a picked trip looks like one that isn't`);
+}
+
 const trip = (number) => `.trips li:nth-last-child(${number}) .trip`;
 
 await inChromium(async (tab) => {
-  await tab.resize(960, 720, 2);
+  await tab.resize(960, 900, 2);
   for (const theme of ["dark", "light"]) {
     const features = [{ name: "forced-colors", value: "active" }, { name: "prefers-color-scheme", value: theme }];
     await tab.call("Emulation.setEmulatedMedia", { features });
     await tab.open("wicket", [[0, 3, 1], [0, 5, 8, 6, 1]]);
     for (const number of [2, 1]) {
       await tab.click(trip(number));
-      await expectReadable(tab, `${theme}, trip ${number} under the pointer`, trip(number));
-      await tab.hover("h1");
-      await expectReadable(tab, `${theme}, trip ${number}`, trip(number));
+      await expectControlsReadable(tab, `${theme}, once trip ${number} is picked`);
     }
+
+    // A pencil mark adds a line to trip 2, and is picked on its pad. A route makes a corner current.
+    await tab.click("[aria-label='Ride to corner A']");
+    await tab.click("[aria-label^='Kiln Row,']");
+    await tab.click(".pad button:nth-of-type(5)");
+    await tab.click("[aria-label^='Kiln Row,']");
+    expect((await tab.texts(".fit, .pad [aria-pressed=true]")).length === 2, `${theme}: there's no pencil mark`);
+    await expectControlsReadable(tab, `${theme}, with a pencil mark`);
   }
 });
