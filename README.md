@@ -30,6 +30,7 @@ The brief leaves "legal" open. Here a round trip starts and ends at the depot, n
 - **A shift that had a trip sent, or was finished, before the hints set par keeps its old par** and its stamps. A shift has just one par, which is shown, copied with the result, and decides the stamp.
 - **A subtraction's answer is in view as soon as the second trip is picked.** It stays at the foot of the window while the trips scroll behind it.
 - **With text of up to 24 pixels, the map can be played in any window of 960 × 560 or more.** Where large text leaves too little room beside the map, the desk goes under it, and the page scrolls.
+- **With forced colors, a picked trip is filled with the theme's highlight,** and all of its text is in the color that goes with that.
 - **A reload keeps a tab on its shift,** finished or not. The home page opens the shift with the latest move, and then puts that shift's link in the address bar.
 - **"Where to next?" offers every day that's begun and not finished,** under its district, lowest first, with its number of trips sent. A day is begun while it has a trip, a pencil mark, a hint taken or its round taken, so a half-drawn route or a mark that's rubbed out doesn't count. Each district's first unfinished day is offered whether or not it's begun, and only once.
 - **A day may repeat an earlier day's jams by chance.** Little Wicket's day 17 has those of its day 3.
@@ -119,6 +120,7 @@ These are proved of the game's rules, which are in site/src/rules, and the last 
 - That a corner is refused only if none of the most direct ways to it could be finished. For round trips and plain deliveries, every corner is tried after every size and ending of route, in each district. For the full round, it's the next corners along random ways.
 - That no two streets on a map join the same corners. The proofs take "turning straight back" to mean riding one street twice running.
 - That the map can be played with large text. A page test can't set the browser's font size, so test/large_text.mjs sets it in Chromium, from 9 to 24 pixels. It checks every sign, corner and street, in Port Snarl at 56 sizes of window and in the other districts at five.
+- That trips can be read with forced colors. A page test can't set those either, so test/high_contrast.mjs emulates both themes in Chromium, and measures the contrast of what's painted. It hasn't been tried on Windows itself.
 - All that the page shows and does: the drawing, the figures, the labels that a plain delivery hands in, the question before the round, the quickest way that's shown, saving, reloading, two tabs, keys and touch.
 - That a damaged shift or setting in a save is left out, and the rest is kept. The player isn't told. What can be read is taken on trust, so a save that's edited by hand can have any stamps, and a saved route that doesn't fit the map isn't shown but has used up a rider.
 

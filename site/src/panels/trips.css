@@ -41,3 +41,10 @@ strong { font: 700 1.1rem var(--font-heading); }
   box-shadow: 0 0.5rem 0 0.8rem var(--paper);
   overflow-y: auto;
 }
+
+/* The browser leaves a picked trip's colors to us, so all of it has to keep to the theme's pair. */
+@media (forced-colors: active) {
+  .trip[aria-pressed="true"] { background: Highlight; color: HighlightText; }
+  .trip[aria-pressed="true"] * { color: inherit; }
+  .subtraction { border: 1px solid; }
+}
