@@ -45,8 +45,8 @@ The brief leaves "legal" open. Here a round trip starts and ends at the depot, n
 - **The route is on the map again,** in place of any round trip that was drawn meanwhile, and the bar says "Called back." until it's changed. If Delivery is open, the desk turns to Trips to show it, and the delivery keeps its own way and minutes.
 - **A round trip's ride lasts at least three seconds.** With reduced motion the total comes at once, so there's no one to call back.
 - **"Call back" has a place of its own in the bar,** so a double click on "Send rider" only sends, and one on "Call back" only calls back.
-- **While a rider can be called back, no tab shows their total,** or ink or anything else that comes from it. Once any tab has shown it, the trip counts for good. Another tab doesn't prevent calling back, even if it's opened in mid-ride. A private window is beyond this rule, as another browser is, since it has a save of its own.
-- **Only the tab that shows the rider can call them back.** If it's closed or reloaded, or visits another shift, the trip counts at once. If it's hidden, frozen or killed, the trip counts six seconds after it was sent.
+- **While a rider can be called back, no tab shows their total,** or ink or anything else that comes from it. Once any tab has shown it, the trip counts for good. Another tab doesn't prevent calling back, even if it's opened in mid-ride. A private window is beyond this rule, as another browser is, since it has a save of its own. So is a tab that can't save, which says so.
+- **Only the tab that shows the rider can call them back.** If it's closed or reloaded, or visits another shift, the trip counts at once. If it's hidden, frozen or killed, any tab on that shift shows the trip six seconds after it was sent.
 - **Another tab's taking the round or making the delivery counts the trip,** and the labels that it hands in have that trip's ink.
 - **Trips are numbered as their riders come back,** so one that's listed keeps its number when two tabs have riders out.
 
@@ -57,7 +57,7 @@ The brief leaves "legal" open. Here a round trip starts and ends at the depot, n
 - **The parcels aren't shown until the round is taken.** Two are on the day's worst jams, with ties going to the alphabetically first name. The third is on a clear street: alphabetically the first on day 1, the second on day 2, and so on, wrapping around. They're listed alphabetically, and marked alike.
 - **A round starts empty, and has a delivery's rules.** It rides all three streets, in any order and any allowed direction. A parcel arrives at the end of the first ride along its street, and the customer is served at the way's end.
 - **A corner is too far if the parcels couldn't all be dropped after it,** even if the customer is near. "Head to the customer" works once all three streets are on the way.
-- **The time boxes are in the order that the way reaches their parcels.** Any that it hasn't reached follow alphabetically, and the customer's is last. What's typed stays with its own parcel as the boxes move.
+- **The time boxes are in the order that the way reaches their parcels.** Any that it hasn't reached follow alphabetically, and the customer's is last. A time that's typed stays with its own parcel as the boxes move, but a mistyped one, such as 5:29 or 305, is wiped when the way changes.
 - **The four times are promised together, and end the shift.** Each is 1 to 300 minutes. "On the dot" goes by the customer's, "Quickest way" by the legal rounds, and "Every jam" and "Made par" by the labels that were handed in.
 
 ### Proved
@@ -93,7 +93,7 @@ These are proved of the game's rules, which are in site/src/rules, and the last 
 - **Taking the round hands in each street's ink, or else its pencil mark, or else 0.** After that, no move can change those labels, the trips, the pencil marks or whether a hint was taken, even a move that's added to the game later. There are no parcels until then. (`Progress.labels_to_hand_in`, `Progress.take_round`, `Progress`, `Progress.parcels`)
 - **There are three parcels: two on the worst jams, and one on a clear street.** So every legal round rides at least two jams. How ties are broken, which clear street it is, and the order of the list are only tested. (`choose_parcels`, `Progress.promise_round`)
 - **The game knows exactly whether a half-drawn round can still be finished,** and a round trip or a plain delivery too. Using that to choose a way to a corner, or to refuse the corner, is only tested. (`can_finish_round`)
-- **The time boxes are in the order that the way first rides their streets,** with one for each parcel. Those that it hasn't reached follow as they're listed, and the customer's is last. That what's typed moves with its box is only tested. (`order_stops`)
+- **The time boxes are in the order that the way first rides their streets,** with one for each parcel. Those that it hasn't reached follow as they're listed, and the customer's is last. That a typed time moves with its box is only tested. (`order_stops`)
 - **The four promises are taken exactly when the way is a legal round,** the round is taken, and the shift isn't over. (`is_legal_round`, `Progress.promise_round`)
 - **Each real time is exactly the sum of the streets ridden so far,** jams and repeats included. A parcel arrives at the end of the first ride along its street, and the customer is served at the way's end. The result has the parcels in order of arrival, each with its own promise. (`are_true_drops`, `Progress.promise_round`)
 - **Each stamp is given exactly when it's earned,** going by the labels that were handed in. The quickest time is that of the best legal round, and "Full round" needs all four times right. (`is_stamped_fairly`, `is_least_round_time`, `Progress.promise_round`, `Outcome.stamps`)
@@ -139,6 +139,6 @@ A saved shift is known to be old by its lack of `keeps_old_par`. A tab that's st
 
 A tab that's still running the page from before the full round knows nothing of it, and drops its fields when it saves, as a rollback would. A round that's under way is then no longer taken, and a finished one reads as a plain delivery, without its parcels or its fifth stamp. No shift is lost.
 
-A rider who's out is saved apart from the trips, under `out`. A tab that's still running the page from before that doesn't show their total, and drops them if it saves in mid-ride, as if they'd been called back.
+A rider who's out is saved apart from the trips, under `out`. A tab that's still running the page from before that doesn't show their total, and drops them if it saves in mid-ride, as if they'd been called back. A browser has no lock on the save, so if two tabs write within a few milliseconds, one's change can be lost.
 
 The page uses Stet's look, data table, tabs, dialogs, popovers, tooltips, toasts, shortcuts, list keys and icons. It leaves out extra/zoomable, since a drag on the map draws a route, and on a phone the map turns upright to fit. It leaves out extra/undo, since Undo only drops a route's last street. The trips aren't a data table, since each is one button with several lines of text, and nor are the itineraries, which read as bills. The begun days aren't a menu, a combobox or a tree view, since 50 of them fit about one phone screen as a grid of links, with nothing to open first. Each district's grid is one stop for Tab, and the arrows, Home and End move within it.
