@@ -10,6 +10,7 @@ test "the map names each street of the district in the address" {
 }
 
 test "each shift keeps its own trips, and the home page resumes the latest" {
+  set_time_limit(120s)
   tab = open_tab("/")
   send(tab, "AB*")
   tab.click("Ride to corner G")

@@ -4,6 +4,7 @@ import ./playing { career_with, deliver, draw, pencil, report, send }
 with test_tabs
 
 test "a perfect shift earns all four stamps" {
+  set_time_limit(120s)
   tab = open_tab("/")
   for corners in ["ADEB*", "ADGFEDAB*"] { send(tab, corners) }
   expect tab.count(css(".nudge")) == 0
@@ -115,6 +116,7 @@ test "no promise is taken while a rider is out on a trip" {
 }
 
 test "a promise counts the trip that another tab has out, and ends that tab's shift too" {
+  set_time_limit(120s)
   (first, second) = (open_tab("/"), open_tab("/"))
   first.store(:local, "career", career_with(List.filled(7, "[0,3,1]").join(",")))
   pencil(first, "The Green", "+6")

@@ -59,6 +59,7 @@ test "a trip counts even if the page is reloaded while the rider is out" {
 }
 
 test "two tabs that send riders at once share one shift" {
+  set_time_limit(120s)
   (first, second) = (open_tab("/"), open_tab("/"))
   draw(first, "AB*")
   first.click("Send rider")

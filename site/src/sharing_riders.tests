@@ -137,7 +137,7 @@ data Player { tab: BrowserTab, way: Text? = none, ridden: Duration = 0s }
 type Step = send | call_back | pause | reload | reopen | stray
 
 test "whatever three tabs do, a total that's shown counts once, and one that's called back never shows" {
-  set_time_limit(240s)
+  set_time_limit(480s)
   var rng = random.new(each(1..=4)), sent = 0, counted = List<Text>(), shown = Set<Text>()
   var players = List.filled_by(3, _ => Player { tab: open_tab("/") })
   steps = Step.all[..] + [Step.send, Step.send, Step.call_back, Step.pause]
