@@ -2,7 +2,7 @@
 
 A detective game for a dispatcher with a map and a stopwatch. A few streets are jammed, and your riders never say which. Send them on round trips, subtract one total from another, label the jams, and then promise a customer the exact minute that their parcel will arrive.
 
-It's a web page written in Stet, whose pages are experimental. It has only been tried in Chromium. Running and testing it need Node 22.15 or later.
+It's a web page written in Stet, whose pages are experimental. It has only been tried in Chromium, and never with a screen reader. Running and testing it need Node 22.15 or later.
 
     stet run --watch    # serves the page, and prints its address
     stet test           # runs the tests, many of them in Chromium. --scripts adds those in test/
@@ -36,6 +36,7 @@ The brief leaves "legal" open. Here a round trip starts and ends at the depot, n
 - **A day may repeat an earlier day's jams by chance.** Little Wicket's day 17 has those of its day 3.
 - **The notebook needn't ink everything that's forced,** since that's what the pencil is for. From 2 × one street + 3 × another = 3, it inks neither.
 - **After either ending, a player who missed the quickest way is shown one,** corner by corner and on the map. That goes for old results too.
+- **A mistyped time, such as 5:29 or 305, is wiped when the way changes,** in a plain delivery and in the full round.
 - **A round's result shows and copies five stamps, and a plain delivery's four.** The copy names no street. A district's best is out of five.
 
 ### Calling a rider back
@@ -57,7 +58,7 @@ The brief leaves "legal" open. Here a round trip starts and ends at the depot, n
 - **The parcels aren't shown until the round is taken.** Two are on the day's worst jams, with ties going to the alphabetically first name. The third is on a clear street: alphabetically the first on day 1, the second on day 2, and so on, wrapping around. They're listed alphabetically, and marked alike.
 - **A round starts empty, and has a delivery's rules.** It rides all three streets, in any order and any allowed direction. A parcel arrives at the end of the first ride along its street, and the customer is served at the way's end.
 - **A corner is too far if the parcels couldn't all be dropped after it,** even if the customer is near. "Head to the customer" works once all three streets are on the way.
-- **The time boxes are in the order that the way reaches their parcels.** Any that it hasn't reached follow alphabetically, and the customer's is last. A time that's typed stays with its own parcel as the boxes move, but a mistyped one, such as 5:29 or 305, is wiped when the way changes.
+- **The time boxes are in the order that the way reaches their parcels.** Any that it hasn't reached follow alphabetically, and the customer's is last. A time that's typed stays with its own parcel as the boxes move.
 - **The four times are promised together, and end the shift.** Each is 1 to 300 minutes. "On the dot" goes by the customer's, "Quickest way" by the legal rounds, and "Every jam" and "Made par" by the labels that were handed in.
 
 ### Proved
@@ -122,7 +123,7 @@ These are proved of the game's rules, which are in site/src/rules, and the last 
 - That the map can be played with large text. A page test can't set the browser's font size, so test/large_text.mjs sets it in Chromium, from 9 to 24 pixels. It checks every sign, corner and street, in Port Snarl at 56 sizes of window and in the other districts at five.
 - That trips can be read with forced colors. A page test can't set those either, so test/high_contrast.mjs emulates both themes in Chromium, and measures the contrast of what's painted. It hasn't been tried on Windows itself.
 - All that the page shows and does: the drawing, the figures, the labels that a plain delivery hands in, the question before the round, the quickest way that's shown, saving, reloading, two tabs, keys and touch.
-- That a damaged shift or setting in a save is left out, and the rest is kept. The player isn't told. What can be read is taken on trust, so a save that's edited by hand can have any stamps, and a saved route that doesn't fit the map isn't shown but has used up a rider.
+- That a damaged shift or setting in a save is left out, and the rest is kept. One unreadable pencil mark costs its whole shift, and a save that's cut short costs every shift. The player isn't told. What can be read is taken on trust, so a save that's edited by hand can have any stamps, and a saved route that doesn't fit the map isn't shown but has used up a rider.
 
 ## The code
 
