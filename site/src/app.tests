@@ -1,5 +1,6 @@
 import test_tabs { css, open_tab }
-import ./playing { deliver, report, send }
+import ./playing { deliver, send }
+import ./reading { report }
 
 with test_tabs
 

@@ -1,11 +1,8 @@
 import test_tabs { BrowserTab, css, open_tab, wait }
-import ./playing { career_with, draw, pencil, report, send, set_off, signs, take_round, type_times }
+import ./playing { career_with, draw, pencil, send, set_off, take_round, type_times }
+import ./reading { copied_score, drawn, itinerary, report, signs, tally, ways }
 
 with test_tabs
-
-fn ways(tab: BrowserTab) -> List<Text> { tab.texts(css(".way")) }
-
-fn drawn(tab: BrowserTab) -> Text? { tab.attribute(css(".draft .line"), "d") }
 
 test "a rider who's called back leaves at once, and their route can be mended and sent" {
   set_time_limit(120s)
@@ -16,7 +13,7 @@ test "a rider who's called back leaves at once, and their route can be mended an
   set_off(tab, "")
   wait(1s)
   tab.click("Call back")
-  expect report(tab)[0] == "Called back." and tab.texts(css(".tally dd"))[0] == "0 / par 7"
+  expect report(tab)[0] == "Called back." and tally(tab)[0] == "0 / par 7"
   expect drawn(tab) == route and tab.count(css(".bicycle")) == 0
   tab.click("Undo")
   expect report(tab) == ["Usually 12 min", "4 of at most 16 streets"]
@@ -97,7 +94,7 @@ test "calling back from Delivery shows the round trip, and keeps the delivery's 
   tab.click("Call back")
   expect report(tab)[0] == "Called back." and drawn(tab) == route and tab.is_enabled("Send rider")
   tab.click("Delivery")
-  expect tab.texts(css(".itinerary li")) == ["Duck Walk 3"] and report(tab)[0] == "Usually 3 min"
+  expect itinerary(tab) == ["Duck Walk 3"] and report(tab)[0] == "Usually 3 min"
   expect tab.value("Minutes after 5:00 pm") == "12"
 }
 
@@ -235,8 +232,7 @@ test "riders who were called back don't count toward par, and a delivery can't b
   tab.type("Minutes after 5:00 pm", "12")
   tab.click("Promise 5:12 pm")
   expect try_to_call_back(tab) == 4
-  tab.click("Copy result")
-  expect (tab.copied() else "").lines()[1] == "🟩🟩🟩🟩 in 7 trips (par 7)"
+  expect copied_score(tab) == "🟩🟩🟩🟩 in 7 trips (par 7)"
 }
 
 test "nor can a full round" {

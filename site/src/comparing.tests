@@ -3,6 +3,7 @@ import random
 import test_tabs { BrowserTab, css, open_blank_tab, open_tab, wait }
 import ./atlas/district { District }
 import ./playing { career_with, pencil, send }
+import ./reading { tally, ways }
 import ./rules/models { ramble }
 
 with test_tabs
@@ -16,9 +17,9 @@ test "each trip lists its times, its corners and what's still unexplained, newes
     == ["2 × High Street + Well Yard + The Green + Orchard Way + Plum Alley = 11"]
   send(tab, "BC*")
   expect tab.texts(css(".times")) == ["6 min − 6 usual = on time", "25 min − 14 usual = 11 late"]
-  expect tab.texts(css(".way")) == ["Depot › B › C › Depot", "Depot › B › E › F › C › B › Depot"]
+  expect ways(tab) == ["Depot › B › C › Depot", "Depot › B › E › F › C › B › Depot"]
   expect tab.texts(css(".trip .equation")) == ["The Green + Orchard Way + Plum Alley = 11"]
-  expect tab.texts(css(".tally dd")) == ["2 / par 7", "0 / 2"]
+  expect tally(tab) == ["2 / par 7", "0 / 2"]
 }
 
 test "the second trip that's picked is subtracted from the first" {
@@ -45,7 +46,7 @@ test "pencil marks are checked against each trip, counting repeats" {
   expect tab.texts(css(".fit")) == ["Your labels add 1 min too many."]
   pencil(tab, "Kiln Row", "+2")
   expect tab.texts(css(".fit")) == ["Your labels fit this trip."]
-  expect tab.texts(css(".tally dd"))[1] == "2 / 2"
+  expect tally(tab)[1] == "2 / 2"
 }
 
 fn open_phone(width: Int, height: Int) -> BrowserTab {

@@ -1,6 +1,7 @@
 import test_tabs { BrowserTab, css, open_tab, wait }
 import ./atlas/district { District }
-import ./playing { deliver, report, send }
+import ./playing { deliver, send }
+import ./reading { answers, report }
 
 with test_tabs
 
@@ -12,7 +13,7 @@ fn reveal_jams(tab: BrowserTab) -> List<Text> {
   tab.type("Minutes after 5:00 pm", "1")
   tab.click("Promise 5:01 pm")
   wait(5s)
-  tab.texts(css(".answers li")).filter_map(line => line.strip_suffix(" you missed it"))
+  answers(tab).filter_map(line => line.strip_suffix(" you missed it"))
 }
 
 // state/saved.tests pins these in native code, and the page deals them again in JavaScript.

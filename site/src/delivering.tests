@@ -1,5 +1,6 @@
 import test_tabs { css, open_tab, wait }
-import ./playing { career_with, deliver, draw, pencil, report, send }
+import ./playing { career_with, deliver, draw, pencil, send }
+import ./reading { answers, drawn, itinerary, report, tally }
 
 with test_tabs
 
@@ -15,7 +16,7 @@ test "a perfect shift earns all four stamps" {
   expect tab.texts(css(".headline > *"))
     == ["To the minute!", "You promised 5:12 pm, and the bell rang at 5:12 pm."]
   expect tab.count(css(".stamps .earned")) == 4
-  expect tab.texts(css(".answers li"))[0] == "The Green was +6 as you said"
+  expect answers(tab)[0] == "The Green was +6 as you said"
 }
 
 test "par's stamp is earned after 7 trips, and not after 8" {
@@ -26,7 +27,7 @@ test "par's stamp is earned after 7 trips, and not after 8" {
   pencil(tab, "The Green", "+6")
   pencil(tab, "Orchard Way", "+5")
   deliver(tab, "ADG", 12)
-  expect tab.texts(css(".tally dd"))[0] == "{trip_count} / par 7"
+  expect tally(tab)[0] == "{trip_count} / par 7"
   expect tab.count(css(".stamps .earned")) == stamp_count
 }
 
@@ -37,11 +38,11 @@ test "a broken promise shows the truth on the map, and leaves the notebook alone
   tab.reload()
   expect tab.texts(css(".headline > *"))
     == ["6 minutes late.", "You promised 5:11 pm, and the bell rang at 5:17 pm."]
-  expect tab.texts(css(".answers li")) == [
+  expect answers(tab) == [
     "Mill Lane was clear you said +2", "The Green was +6 you missed it",
     "Orchard Way was +5 you missed it", "The quickest way took 12 min",
   ]
-  expect tab.count(css(".stamps .earned")) == 0 and tab.texts(css(".tally dd"))[1] == "1 / 2"
+  expect tab.count(css(".stamps .earned")) == 0 and tally(tab)[1] == "1 / 2"
   expect tab.texts(css(".map .sign.jam")) == ["3+6", "4+5"]
   expect report(tab)[0] == "The delivery took 17 min." and tab.is_disabled("Ride to corner A")
   tab.click("Notebook")
@@ -61,7 +62,7 @@ test "a promise needs a time, and a route that reaches the customer" {
   tab.click("Delivery")
   expect tab.texts(css(".caution b")) == ["You've labeled 1 jam, and there are 2."]
   draw(tab, "BE")
-  expect tab.texts(css(".itinerary li")) == ["High Street 2", "The Green 3+4"]
+  expect itinerary(tab) == ["High Street 2", "The Green 3+4"]
   tab.type("Minutes after 5:00 pm", "65")
   tab.press("enter")
   expect tab.is_disabled("Promise 6:05 pm") and tab.is_visible("The route has to end at corner G.")
@@ -88,7 +89,7 @@ test "the truth waits for the rider, and a second promise meanwhile is ignored" 
   tab.set_frame_rate(4)
   tab.click("Delivery")
   draw(tab, "CFG")
-  drawn = tab.attribute(css(".draft .line"), "d")
+  route = drawn(tab)
   for minutes in ["11", "16"] {
     tab.type("Minutes after 5:00 pm", minutes)
     tab.press("enter")
@@ -97,7 +98,7 @@ test "the truth waits for the rider, and a second promise meanwhile is ignored" 
   expect tab.count(css(".headline, .cars")) == 0
   wait(5s)
   expect tab.is_visible("5 minutes late.") and tab.count(css(".headline, .cars")) == 3
-  expect tab.attribute(css(".draft .line"), "d") == drawn
+  expect drawn(tab) == route
   tab.click("On to Market Circus")
   expect tab.is_visible("Market Circus · day 1") and report(tab)[0] == "Draw a round trip."
 }

@@ -1,5 +1,6 @@
 import test_tabs { BrowserTab, css, open_tab }
-import ./playing { draw, pencil, report, send }
+import ./playing { draw, pencil, send }
+import ./reading { itinerary, report, ways }
 
 with test_tabs
 
@@ -67,10 +68,10 @@ test "all that a player has made is there when they come back, however they left
 
   tab = come_back_from(each(Absence.all), before)
   tab.click("Trips")
-  expect tab.texts(css(".way")) == ["Depot › A › B › Depot"]
+  expect ways(tab) == ["Depot › A › B › Depot"]
   expect report(tab) == ["Usually 7 min", "2 of at most 16 streets"]
   tab.click("Delivery")
-  expect tab.texts(css(".itinerary li")) == ["High Street 2✓", "The Green 3+4"]
+  expect itinerary(tab) == ["High Street 2✓", "The Green 3+4"]
   expect tab.value(time_field) == "17"
 }
 

@@ -1,5 +1,6 @@
 import test_tabs { css, open_tab }
-import ./playing { deliver, draw, report, send }
+import ./playing { deliver, draw, send }
+import ./reading { drawn, itinerary, report, ways }
 
 with test_tabs
 
@@ -29,7 +30,7 @@ test "the trail runs along the right-hand side of its street" {
   draw(tab, "B")
 
   // High Street runs from (100, 350) to (370, 345).
-  expect tab.attribute(css(".draft .line"), "d") == "M114.1 355.7L356.1 351.3"
+  expect drawn(tab) == "M114.1 355.7L356.1 351.3"
 }
 
 test "a corner that leaves no way home is refused" {
@@ -101,15 +102,14 @@ test "a corner is reached by another way that's as short, if only that one leave
   expect report(tab)[1] == "16 of at most 16 streets"
   send(tab, "")
   expect report(tab)[0] == "Trip 1 took 44 min, 9 late"
-  expect tab.texts(css(".way"))[0]
-    .starts_with("Depot › I › J › K › G › C › B › A › E › F › G › C ›")
+  expect ways(tab)[0].starts_with("Depot › I › J › K › G › C › B › A › E › F › G › C ›")
 
   tab.visit("/?district=bridges")
   draw(tab, "CBFHJDCK")
   tab.click("Head home")
   expect report(tab)[1] == "16 of at most 16 streets"
   send(tab, "")
-  way = tab.texts(css(".way"))[0]
+  way = ways(tab)[0]
   expect way.contains("D › C › B › F › G › I › K") or way.contains("D › C › B › F › H › I › K")
 }
 
@@ -120,7 +120,7 @@ test "so is a delivery's" {
   draw(tab, "GEABCE")
   expect report(tab)[1] == "11 of at most 16 streets"
   draw(tab, "A")
-  expect tab.texts(css(".itinerary li"))[11..] == ["The Green 3", "Bell Row 2"]
+  expect itinerary(tab)[11..] == ["The Green 3", "Bell Row 2"]
   tab.click("Head to the customer")
   expect report(tab)[1] == "15 of at most 16 streets"
   deliver(tab, "", 58)
@@ -132,10 +132,10 @@ test "a corner is still too far if no way that short leaves a way home" {
   tab = open_tab("/")
   draw(tab, "ADGFEDABCFEDG")
   expect report(tab)[1] == "13 of at most 16 streets"
-  route = tab.attribute(css(".draft .line"), "d")
+  route = drawn(tab)
   for corner in ["A", "B", "E"] {
     draw(tab, corner)
-    expect report(tab)[0] == "That's too far." and tab.attribute(css(".draft .line"), "d") == route
+    expect report(tab)[0] == "That's too far." and drawn(tab) == route
   }
 
   draw(tab, "C")

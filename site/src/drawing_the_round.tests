@@ -1,9 +1,8 @@
-import test_tabs { BrowserTab, css, open_tab }
-import ./playing { draw, report, take_round, type_times }
+import test_tabs { css, open_tab }
+import ./playing { draw, take_round, type_times }
+import ./reading { itinerary, missing, report }
 
 with test_tabs
-
-fn missing(tab: BrowserTab) -> List<Text> { tab.texts(css(".missing p")) }
 
 test "a round starts empty, whatever else was drawn" {
   tab = open_tab("/")
@@ -49,7 +48,7 @@ test "a parcel is due after the first ride along its street, and the customer at
   tab = open_tab("/")
   take_round(tab)
   draw(tab, "ABEDGFC*BEDG")
-  expect tab.texts(css(".itinerary li")) == [
+  expect itinerary(tab) == [
     "Mill Lane 3", "Bell Row 2 Parcel due", "The Green 3 Parcel due", "Kiln Row 2", "Manor Drive 5",
     "Hay Lane 4", "Orchard Way 4 Parcel due", "Duck Walk 3", "High Street 2", "The Green 3",
     "Kiln Row 2", "Manor Drive 5 Customer due",

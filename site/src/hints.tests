@@ -1,5 +1,6 @@
 import test_tabs { BrowserTab, css, open_tab }
-import ./playing { deliver, pencil, report, send }
+import ./playing { deliver, pencil, send }
+import ./reading { report, tally, ways }
 
 with test_tabs
 
@@ -26,8 +27,8 @@ test "following the old hand finds both jams in par, but not par's stamp" {
   set_time_limit(120s)
   tab = open_tab("/")
   follow_hints(tab)
-  expect tab.texts(css(".way")).reversed() == par_trips
-  expect tab.texts(css(".tally dd")) == ["7 / par 7", "2 / 2"]
+  expect ways(tab).reversed() == par_trips
+  expect tally(tab) == ["7 / par 7", "2 / 2"]
   expect tab.texts(css(".map .inked.jam")) == ["3+6", "4+5"]
   tab.click("Hint")
   expect tab.has_text(css(".toast"), "no more trips") and tab.is_disabled("Send rider")
@@ -41,10 +42,10 @@ test "the old hand subtracts even when the player's notebook doesn't" {
   tab = open_tab("/")
   for target in ["Notebook", "Do the subtraction for me", "Trips"] { tab.click(target) }
   follow_hints(tab)
-  expect tab.texts(css(".way")).reversed() == par_trips
+  expect ways(tab).reversed() == par_trips
 
   // The player's notebook has inked no jam, but the old hand has both.
-  expect tab.texts(css(".tally dd")) == ["7 / par 7", "0 / 2"]
+  expect tally(tab) == ["7 / par 7", "0 / 2"]
   tab.click("Hint")
   expect tab.has_text(css(".toast"), "no more trips") and tab.is_disabled("Send rider")
 }
@@ -53,7 +54,7 @@ test "in a district with three jams, the hints go on until the third is inked" {
   set_time_limit(120s)
   tab = open_tab("/?district=bridges")
   follow_hints(tab)
-  expect tab.texts(css(".tally dd")) == ["7 / par 7", "3 / 3"]
+  expect tally(tab) == ["7 / par 7", "3 / 3"]
 }
 
 test "a hint costs par's stamp even if it's never sent, and the page is reloaded" {

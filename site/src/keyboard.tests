@@ -1,5 +1,5 @@
 import test_tabs { BrowserTab, css, open_tab, wait }
-import ./playing { report }
+import ./reading { report }
 
 with test_tabs
 

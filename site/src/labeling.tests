@@ -1,5 +1,6 @@
 import test_tabs { css, open_tab }
-import ./playing { pencil, send, signs }
+import ./playing { pencil, send }
+import ./reading { signs }
 
 with test_tabs
 

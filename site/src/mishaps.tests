@@ -1,6 +1,7 @@
 import json
 import test_tabs { css, open_blank_tab, open_tab }
-import ./playing { career_with, deliver, draw, report, send, take_round }
+import ./playing { career_with, deliver, draw, send, take_round }
+import ./reading { answers, report, ways }
 
 with test_tabs
 
@@ -29,7 +30,7 @@ test "a saved delivery that doesn't fit the map still shows its result" {
   tab.store(:local, "career", `{"shifts":{"wicket-1":{"outcome":` + outcome + `}}}`)
   tab.reload()
   expect tab.is_visible("To the minute!") and tab.count(css(".draft")) == 0
-  expect tab.texts(css(".answers li")) == [
+  expect answers(tab) == [
     "The Green was +6 as you said",
     "Orchard Way was +5 you missed it",
     "The quickest way took 12 min",
@@ -71,7 +72,7 @@ test "one damaged shift doesn't erase the others" {
   tab.reload()
   send(tab, "BC*")
   tab.reload()
-  expect tab.texts(css(".way")) == ["Depot › B › C › Depot", "Depot › A › B › Depot"]
+  expect ways(tab) == ["Depot › B › C › Depot", "Depot › A › B › Depot"]
   expect tab.stored(:local, "career.replaced") == damaged
 }
 

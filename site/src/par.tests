@@ -1,9 +1,8 @@
 import test_tabs { BrowserTab, css, open_blank_tab, open_tab }
-import ./playing { deliver, pencil, report, send }
+import ./playing { deliver, pencil, send }
+import ./reading { copied_score, report, tally }
 
 with test_tabs
-
-fn tally(tab: BrowserTab) -> Text { tab.texts(css(".tally dd"))[0] }
 
 // Ends Market Circus's day 2 with both jams labeled, by the quickest way and on the dot.
 fn finish(tab: BrowserTab) {
@@ -12,19 +11,14 @@ fn finish(tab: BrowserTab) {
   deliver(tab, "ABC", 11)
 }
 
-fn copied_score(tab: BrowserTab) -> Text {
-  tab.click("Copy result")
-  (tab.copied() else "").lines()[1]
-}
-
 test "par is the trips that the hints take, where that's fewer than it was" {
   (query, par) = each(("port&day=6", 17), ("port&day=7", 13), ("circus&day=5", 10), ("wicket", 7))
   tab = open_tab("/?district={query}")
-  expect tally(tab) == "0 / par {par}"
+  expect tally(tab)[0] == "0 / par {par}"
 }
 
 test "par stays at 13 on Gridlock Heights's day 15, though its hints take 16 trips" {
-  expect tally(open_tab("/?district=heights&day=15")) == "0 / par 13"
+  expect tally(open_tab("/?district=heights&day=15"))[0] == "0 / par 13"
 }
 
 test "on Market Circus's day 2, par's stamp is earned after 6 trips, and not after 7" {
@@ -39,7 +33,7 @@ test "on Market Circus's day 2, par's stamp is earned after 6 trips, and not aft
   tab.reload()
   finish(tab)
   tab.reload()
-  expect tally(tab) == "{trip_count} / par 6" and tab.count(css(".earned")) == stamp_count
+  expect tally(tab)[0] == "{trip_count} / par 6" and tab.count(css(".earned")) == stamp_count
   expect copied_score(tab) == "{marks} in {trip_count} trips (par 6)"
 }
 
@@ -66,18 +60,18 @@ fn open_saved(shift: Str) -> BrowserTab {
 test "an old shift with a trip keeps its par through more trips and a reload, and is judged by it" {
   set_time_limit(120s)
   tab = open_saved(old_trip)
-  expect tally(tab) == "1 / par 7"
+  expect tally(tab)[0] == "1 / par 7"
   for _ in 0..6 { send(tab, "GHA*") }
   tab.reload()
   finish(tab)
-  expect tally(tab) == "7 / par 7" and tab.count(css(".earned")) == 4
+  expect tally(tab)[0] == "7 / par 7" and tab.count(css(".earned")) == 4
   expect copied_score(tab) == "🟩🟩🟩🟩 in 7 trips (par 7)"
 }
 
 test "an old shift that was finished keeps its par and its stamps, even with no trips" {
   trip_count: Size = each(7, 0)
   tab = open_saved(old_result(trip_count))
-  expect tally(tab) == "{trip_count} / par 7" and tab.count(css(".earned")) == 4
+  expect tally(tab)[0] == "{trip_count} / par 7" and tab.count(css(".earned")) == 4
   expect copied_score(tab) == "🟩🟩🟩🟩 in {trip_count} trips (par 7)"
 }
 
@@ -85,11 +79,11 @@ test "an old shift with only a mark or a hint has the new par, before its first 
   (shift, mark_count) = each((old_mark, 1), (old_hint, 0))
   tab = open_saved(shift)
   other = open_tab("/?district=circus&day=2")
-  expect tally(tab) == "0 / par 6" and tab.count(css(".map .penciled")) == mark_count
+  expect tally(tab)[0] == "0 / par 6" and tab.count(css(".map .penciled")) == mark_count
   send(tab, "GHA*")
   tab.reload()
-  expect tally(tab) == "1 / par 6" and tab.count(css(".map .penciled")) == mark_count
-  expect tally(other) == "1 / par 6"
+  expect tally(tab)[0] == "1 / par 6" and tab.count(css(".map .penciled")) == mark_count
+  expect tally(other)[0] == "1 / par 6"
 }
 
 test "an old shift's par outlasts damage to the save, and a move in another shift" {
@@ -97,7 +91,7 @@ test "an old shift's par outlasts damage to the save, and a move in another shif
   tab = open_saved(shift + `,"port-1":"?"`)
   tab.visit("/?district=circus&day=5")
   send(tab, "GHA*")
-  expect tally(tab) == "1 / par 10"
+  expect tally(tab)[0] == "1 / par 10"
   tab.visit("/?district=circus&day=2")
-  expect tally(tab) == expected
+  expect tally(tab)[0] == expected
 }

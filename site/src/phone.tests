@@ -1,5 +1,6 @@
 import test_tabs { css, open_blank_tab, wait }
-import ./playing { draw, report, type_times }
+import ./playing { draw, type_times }
+import ./reading { answers, parcels, report }
 
 with test_tabs
 
@@ -30,8 +31,7 @@ test "a round can be played by touch on the smallest phone, and all of it fits" 
   tab.visit("/?district=port&day=99999")
   tab.set_frame_rate(4)
   for target in ["Delivery", "Take the full round", "Hand in my labels"] { tab.tap(target) }
-  expect tab.texts(css(".parcels li"))
-    == ["Crab Way L to G only", "Eel Way F to K only", "The Slip L to O, or back"]
+  expect parcels(tab) == ["Crab Way L to G only", "Eel Way F to K only", "The Slip L to O, or back"]
   for letter in "FKNOLGHM".chars {
     tab.tap("Ride to corner {letter}")
     wait(1s)
@@ -42,7 +42,7 @@ test "a round can be played by touch on the smallest phone, and all of it fits" 
   expect not tab.overflows_horizontally(css("html, .page"))
   tab.tap("Promise all four")
   wait(5s)
-  expect tab.texts(css(".answers li")).last() == "The quickest way took 29 min"
+  expect answers(tab).last() == "The quickest way took 29 min"
   expect not tab.overflows_horizontally(css("html, .arrivals"))
 }
 

@@ -1,4 +1,4 @@
-// Steps and questions that the page's tests share. Most of them play day 1 in Little Wicket, where
+// Steps that the page's tests share. Most of them play day 1 in Little Wicket, where
 // The Green (B to E) has a jam of 6 minutes and Orchard Way (C to F) has one of 5.
 //
 //       .--3-- A --4-- D --5--.
@@ -14,8 +14,6 @@ pub fn draw(tab: BrowserTab, corners: Str) {
     tab.click(if letter == '*' { "Ride to the depot" } else { "Ride to corner {letter}" })
   }
 }
-
-pub fn report(tab: BrowserTab) -> List<Text> { tab.texts(css(".report > *")) }
 
 // Leaves the rider out.
 pub fn set_off(tab: BrowserTab, corners: Str) {
@@ -33,8 +31,6 @@ pub fn pencil(tab: BrowserTab, street: Str, choice: Str) {
   tab.click(css("button[aria-label^='{street},']"))
   tab.click(choice)
 }
-
-pub fn signs(tab: BrowserTab) -> Text { tab.texts(css(".map .sign")).join(" ") }
 
 pub fn deliver(tab: BrowserTab, corners: Str, minutes: Int) {
   tab.set_frame_rate(4)

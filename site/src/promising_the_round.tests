@@ -1,10 +1,9 @@
 import json
 import test_tabs { BrowserTab, css, open_tab, wait }
-import ./playing { draw, pencil, report, ride_round, send, take_round, type_times }
+import ./playing { draw, pencil, ride_round, send, take_round, type_times }
+import ./reading { answers, arrivals, copied_score, itinerary, missing, report, tally }
 
 with test_tabs
-
-fn arrivals(tab: BrowserTab) -> List<Text> { tab.texts(css(".arrivals tbody tr")) }
 
 fn earned(tab: BrowserTab) -> List<Text> {
   tab.texts(css(".earned strong")).map(title => title.lower_ascii())
@@ -40,8 +39,7 @@ test "a parcel that's a minute early loses only the fifth stamp" {
   ride_round(tab, "BADEBCFG", [4, 29, 20, 33])
   expect arrivals(tab)[1] == "The Green 5:20 pm 5:19 pm 1 minute early"
   expect earned(tab) == ["on the dot", "every jam", "quickest way", "made par"]
-  tab.click("Copy result")
-  expect (tab.copied() else "").lines()[1] == "🟩🟩🟩🟩⬜ in 0 trips (par 7)"
+  expect copied_score(tab) == "🟩🟩🟩🟩⬜ in 0 trips (par 7)"
 }
 
 test "the usual times are late from the first jam on" {
@@ -63,7 +61,7 @@ test "a long round counts a jam each time, and serves the customer only at its e
   tab = take_with_both_jams()
   ride_round(tab, "ABEDGFC*BEDG", [5, 34, 14, 55])
   expect earned(tab) == ["on the dot", "every jam", "made par", "full round"]
-  expect tab.texts(css(".answers li")).last() == "The quickest way took 33 min"
+  expect answers(tab).last() == "The quickest way took 33 min"
 }
 
 test "ink that comes after the round is taken isn't handed in" {
@@ -75,11 +73,10 @@ test "ink that comes after the round is taken isn't handed in" {
   take_round(tab)
   for target in ["Notebook", "Do the subtraction for me", "Delivery"] { tab.click(target) }
   expect tab.texts(css(".map .inked.jam")) == ["3+6", "4+5"]
-  expect tab.texts(css(".tally dd")) == ["5 / par 7", "0 / 2"]
+  expect tally(tab) == ["5 / par 7", "0 / 2"]
   ride_round(tab, "BADEBCFG", [4, 29, 19, 33])
   expect earned(tab) == ["on the dot", "quickest way", "full round"]
-  expect tab.texts(css(".answers li"))[..2]
-    == ["The Green was +6 you missed it", "Orchard Way was +5 you missed it"]
+  expect answers(tab)[..2] == ["The Green was +6 you missed it", "Orchard Way was +5 you missed it"]
 }
 
 test "the customer comes last, even when a parcel arrives in the same minute" {
@@ -87,7 +84,7 @@ test "the customer comes last, even when a parcel arrives in the same minute" {
   tab = open_tab("/?district=circus&day=2")
   take_round(tab)
   draw(tab, "FKGHIC")
-  expect tab.texts(css(".itinerary li")).last() == "Wool Gate 3 Parcel and customer due"
+  expect itinerary(tab).last() == "Wool Gate 3 Parcel and customer due"
   ride_round(tab, "", [3, 12, 27, 27])
   expect arrivals(tab) == [
     "Cart Lane 5:03 pm 5:03 pm on time",
@@ -103,11 +100,10 @@ test "the promises need every street and four times from 1 to 300, and say what'
   tab = open_tab("/")
   take_round(tab)
   draw(tab, "ABEFG")
-  expect tab.texts(css(".missing p")).last()
-    == "Give a time for Bell Row, Orchard Way, The Green and the customer."
+  expect missing(tab).last() == "Give a time for Bell Row, Orchard Way, The Green and the customer."
   type_times(tab, [1, 300, 14, 20])
   tab.press("enter")
-  expect tab.texts(css(".missing p")) == ["Orchard Way is missing from the way."]
+  expect missing(tab) == ["Orchard Way is missing from the way."]
   expect tab.is_disabled("Promise all four")
   draw(tab, "DA*CFG")
   expect not tab.is_disabled("Promise all four")
@@ -116,7 +112,7 @@ test "the promises need every street and four times from 1 to 300, and say what'
     tab.type(field, mistake)
     tab.press("enter")
     expect tab.value(field) == mistake and tab.is_disabled("Promise all four")
-    expect tab.texts(css(".missing p")) == ["Give a time for {name}."]
+    expect missing(tab) == ["Give a time for {name}."]
   }
 }
 
@@ -150,7 +146,7 @@ test "a half-drawn round and its minutes are shared between tabs, and last throu
   expect second.value("The Green") == ""
   for tab in [first, second] {
     tab.reload()
-    expect tab.texts(css(".itinerary li")) == ["High Street 2", "Bell Row 2 Parcel due"]
+    expect itinerary(tab) == ["High Street 2", "Bell Row 2 Parcel due"]
     expect ["Bell Row", "Orchard Way", "The Green", "Customer"].map(field => tab.value(field))
       == ["4", "", "", ""]
   }

@@ -1,12 +1,13 @@
 import test_tabs { BrowserTab, css, open_tab, wait }
-import ./playing { deliver, draw, report, ride_round, take_round }
+import ./playing { deliver, draw, ride_round, take_round }
+import ./reading { answers, copied_score, drawn, report }
 
 with test_tabs
 
 // The line that these corners make on the map.
 fn line_of(tab: BrowserTab, corners: Str) -> Text {
   draw(tab, corners)
-  line = tab.attribute(css(".draft .line"), "d") else panic("it's drawn")
+  line = drawn(tab) else panic("it's drawn")
   tab.click("Clear route")
   line
 }
@@ -29,12 +30,11 @@ test "a slow plain delivery, old or new, has four stamps and is shown the quicke
 
   expect tab.count(css(".stamps li")) == 4 and tab.count(css(".arrivals, .parcel, .offer")) == 0
   expect tab.texts(css(".earned small")) == ["Arrive at the very minute that you promised."]
-  expect tab.texts(css(".answers li")).last() == "The quickest way took 12 min"
+  expect answers(tab).last() == "The quickest way took 12 min"
   expect tab.texts(css(".missed-way b")) == ["Depot › A › D › G"]
   expect tab.attribute(css(".quickest .line"), "d") == line
   expect report(tab)[1].ends_with("The quickest way is in pink.")
-  tab.click("Copy result")
-  expect (tab.copied() else "").lines()[1] == "🟩⬜⬜⬜ in 0 trips (par 7)"
+  expect copied_score(tab) == "🟩⬜⬜⬜ in 0 trips (par 7)"
   tab.click("Little Wicket · day 1")
   expect tab.texts(css(".district small"))[0] == "12 streets · 2 jams · best 1 of 5 stamps"
 }

@@ -1,5 +1,6 @@
 import test_tabs { BrowserTab, css, open_tab }
-import ./playing { deliver, pencil, report, send }
+import ./playing { deliver, pencil, send }
+import ./reading { report }
 
 with test_tabs
 

@@ -1,7 +1,8 @@
 import random
 import test_tabs { BrowserTab, css, open_blank_tab, open_tab }
 import ./atlas/district { District }
-import ./playing { deliver, draw, pencil, report, send }
+import ./playing { deliver, draw, pencil, send }
+import ./reading { report }
 
 with test_tabs
 

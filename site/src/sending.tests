@@ -1,5 +1,6 @@
 import test_tabs { css, open_tab, wait }
-import ./playing { draw, report, send, set_off }
+import ./playing { draw, send, set_off }
+import ./reading { report, ways }
 
 with test_tabs
 
@@ -73,7 +74,7 @@ test "a rider's total waits for them, even when another tab's has come in since"
   set_off(first, "AB*".repeat(5))
   set_off(second, "BC*")
   wait(3500ms)
-  for tab in [first, second] { expect tab.texts(css(".way")) == ["Depot › B › C › Depot"] }
+  for tab in [first, second] { expect ways(tab) == ["Depot › B › C › Depot"] }
 
   // The trip that's listed keeps its number.
   wait(2s)

@@ -1,10 +1,9 @@
 import random
 import test_tabs { BrowserTab, css, open_tab, wait }
-import ./playing { career_with, deliver, pencil, report, send, set_off, take_round }
+import ./playing { career_with, deliver, pencil, send, set_off, take_round }
+import ./reading { report, tally, ways }
 
 with test_tabs
-
-fn tally(tab: BrowserTab) -> Text { tab.texts(css(".tally dd"))[0] }
 
 // Whether the tab shows no total, no lateness, no equation and no ink.
 fn tells_nothing(tab: BrowserTab) -> Bool {
@@ -24,10 +23,11 @@ test "a second tab shows nothing of a rider who's called back, and lists one who
     },
   )
 
-  expect tabs.map(tally) == ["0 / par 7", "0 / par 7"]
+  expect tabs.map(tab => tally(tab)[0]) == ["0 / par 7", "0 / par 7"]
   send(tabs[0], "")
   for tab in tabs {
-    expect tab.texts(css(".times")) == ["20 min − 14 usual = 6 late"] and tally(tab) == "1 / par 7"
+    expect tab.texts(css(".times")) == ["20 min − 14 usual = 6 late"]
+      and tally(tab)[0] == "1 / par 7"
     expect not tells_nothing(tab)
   }
 }
@@ -42,7 +42,7 @@ test "a tab that's opened in mid-ride shows nothing, until the sending tab is cl
   first.close()
   wait(10s)
   expect report(second) == ["Trip 1 took 7 min, on time", "Inked: 3 clear streets."]
-  expect second.count(css(".map .inked")) == 3 and tally(second) == "1 / par 7"
+  expect second.count(css(".map .inked")) == 3 and tally(second)[0] == "1 / par 7"
 }
 
 test "a second tab leaves the longest ride its whole time to be called back" {
@@ -66,7 +66,7 @@ test "a rider whose tab is hidden is brought in, and can't be called back when i
   first.show()
   first.press("escape")
   wait(5s)
-  expect tally(first) == "1 / par 7" and tally(second) == "1 / par 7"
+  expect tally(first)[0] == "1 / par 7" and tally(second)[0] == "1 / par 7"
 }
 
 test "a rider whose tab was killed is brought in within ten seconds, whatever the clock says" {
@@ -104,7 +104,7 @@ test "a rider's coming in doesn't change the shift that the home page opens" {
   set_off(first, "AB*")
   pencil(second, "Wool Gate", "+8")
   wait(10s)
-  expect tally(first) == "1 / par 7" and open_tab("/").is_visible("Market Circus · day 1")
+  expect tally(first)[0] == "1 / par 7" and open_tab("/").is_visible("Market Circus · day 1")
 }
 
 test "an ending that counts another tab's rider hands in the ink from their trip" {
@@ -112,9 +112,9 @@ test "an ending that counts another tab's rider hands in the ink from their trip
   (first, second) = (open_tab("/"), open_tab("/"))
   send(first, "BEDGFEB*")
   set_off(first, "ADGFEDAB*")
-  expect second.texts(css(".tally dd")) == ["1 / par 7", "0 / 2"]
+  expect tally(second) == ["1 / par 7", "0 / 2"]
   if each(false, true) { take_round(second) } else { deliver(second, "ADG", 12) }
-  expect second.texts(css(".tally dd")) == ["2 / par 7", "1 / 2"]
+  expect tally(second) == ["2 / par 7", "1 / 2"]
 }
 
 // No two are alike, so a listed way says whose total it is.
@@ -178,9 +178,9 @@ test "whatever three tabs do, a total that's shown counts once, and one that's c
     }
 
     for player in players {
-      ways = player.tab.texts(css(".way"))
-      expect not ways.is_empty() or tells_nothing(player.tab)
-      for way in ways { shown.add(way) }
+      listed = ways(player.tab)
+      expect not listed.is_empty() or tells_nothing(player.tab)
+      for way in listed { shown.add(way) }
     }
 
     for player in players {
@@ -193,7 +193,7 @@ test "whatever three tabs do, a total that's shown counts once, and one that's c
   wait(10s)
   for way in shown { expect counted.has(way) }
   for player in players {
-    expect player.tab.texts(css(".way")).sorted() == counted.sorted()
-    expect tally(player.tab) == "{counted.size} / par 7"
+    expect ways(player.tab).sorted() == counted.sorted()
+    expect tally(player.tab)[0] == "{counted.size} / par 7"
   }
 }

@@ -1,9 +1,8 @@
 import test_tabs { BrowserTab, css, open_tab, wait }
-import ./playing { deliver, draw, pencil, report, send, signs, take_round }
+import ./playing { deliver, draw, pencil, send, take_round }
+import ./reading { parcels, report, signs, tally, ways }
 
 with test_tabs
-
-fn parcels(tab: BrowserTab) -> List<Text> { tab.texts(css(".parcels li")) }
 
 fn begun(tab: BrowserTab) -> List<Text> {
   tab.click(css("header [aria-haspopup=dialog]"))
@@ -57,7 +56,7 @@ test "after that, no tab can send, hint, pencil or deliver, and each opens on th
     tab.click("Trips")
     tab.press("shift+enter")
     tab.reload()
-    expect parcels(tab).size == 3 and tab.texts(css(".tally dd"))[0] == "0 / par 7"
+    expect parcels(tab).size == 3 and tally(tab)[0] == "0 / par 7"
     expect moves_offered(tab) == [false, false, false, false]
   }
 }
@@ -93,7 +92,7 @@ test "the trips, the notebook and the labels can still be read" {
   tab.click("Notebook")
   expect tab.texts(css(".ledger tbody tr")).has("Bell Row clear trip 1")
   tab.click("Trips")
-  expect tab.texts(css(".way")) == ["Depot › A › B › Depot"]
+  expect ways(tab) == ["Depot › A › B › Depot"]
   tab.click("Back to the full round")
   expect parcels(tab).size == 3
 }

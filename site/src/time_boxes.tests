@@ -1,5 +1,6 @@
 import test_tabs { BrowserTab, css, open_tab, wait }
 import ./playing { draw, take_round }
+import ./reading { arrivals, parcels }
 
 with test_tabs
 
@@ -12,7 +13,7 @@ test "the boxes follow the way, on the screen and by Tab, and each keeps its own
   tab = open_tab("/")
   tab.set_frame_rate(4)
   take_round(tab)
-  listed = tab.texts(css(".parcels li"))
+  listed = parcels(tab)
   expect boxes(tab) == ["Bell Row: ", "Orchard Way: ", "The Green: ", "Customer: "]
 
   draw(tab, "BADEBCFG")
@@ -25,12 +26,12 @@ test "the boxes follow the way, on the screen and by Tab, and each keeps its own
   tab.click("Clear route")
   draw(tab, "BE")
   expect boxes(tab) == ["The Green: 19", "Bell Row: 4", "Orchard Way: 29", "Customer: 33"]
-  expect tab.texts(css(".parcels li")) == listed
+  expect parcels(tab) == listed
 
   draw(tab, "DABCFG")
   tab.click("Promise all four")
   wait(5s)
-  expect tab.texts(css(".arrivals tbody tr")) == [
+  expect arrivals(tab) == [
     "The Green 5:19 pm 5:11 pm 8 minutes early",
     "Bell Row 5:04 pm 5:19 pm 15 minutes late",
     "Orchard Way 5:29 pm 5:29 pm on time",
