@@ -1,5 +1,8 @@
 import test_tabs { BrowserTab, css, open_tab, wait }
-import ./playing { career_with, draw, pencil, send, set_off, take_round, type_times }
+import ./playing {
+  career_with, draw, fill_in_delivery, pencil, promise_delivery, promise_round, send, set_off,
+  take_round, time_field,
+}
 import ./reading { copied_score, drawn, itinerary, report, signs, tally, ways }
 
 with test_tabs
@@ -88,14 +91,12 @@ test "calling back from Delivery shows the round trip, and keeps the delivery's 
   draw(tab, "AB*")
   route = drawn(tab)
   set_off(tab, "")
-  tab.click("Delivery")
-  draw(tab, "C")
-  tab.type("Minutes after 5:00 pm", "12")
+  fill_in_delivery(tab, "C", 12)
   tab.click("Call back")
   expect report(tab)[0] == "Called back." and drawn(tab) == route and tab.is_enabled("Send rider")
   tab.click("Delivery")
   expect itinerary(tab) == ["Duck Walk 3"] and report(tab)[0] == "Usually 3 min"
-  expect tab.value("Minutes after 5:00 pm") == "12"
+  expect tab.value(time_field) == "12"
 }
 
 test "each of two tabs calls back only its own rider, even along the same route" {
@@ -124,8 +125,7 @@ test "a trip counts once another tab has taken the round, or made the delivery" 
   if each(false, true) {
     take_round(second)
   } else {
-    for target in ["Delivery", "Head to the customer"] { second.click(target) }
-    second.type("Minutes after 5:00 pm", "12")
+    fill_in_delivery(second, ">", 12)
     second.press("enter")
   }
 
@@ -196,7 +196,7 @@ test "a tooltip doesn't take the Escape" {
 }
 
 test "nor does the notebook, or the delivery's time field" {
-  (section, field) = each(("Notebook", "Street"), ("Delivery", "Minutes after 5:00 pm"))
+  (section, field) = each(("Notebook", "Street"), ("Delivery", time_field))
   tab = open_tab("/")
   set_off(tab, "AB*")
   tab.click(section)
@@ -227,10 +227,7 @@ test "riders who were called back don't count toward par, and a delivery can't b
   }
 
   for corners in ["", "BC*", "ADGFEDA*", "ADEB*", "CFEDA*"] { send(tab, corners) }
-  tab.click("Delivery")
-  draw(tab, "ADG")
-  tab.type("Minutes after 5:00 pm", "12")
-  tab.click("Promise 5:12 pm")
+  promise_delivery(tab, "ADG", 12)
   expect try_to_call_back(tab) == 4
   expect copied_score(tab) == "🟩🟩🟩🟩 in 7 trips (par 7)"
 }
@@ -238,10 +235,7 @@ test "riders who were called back don't count toward par, and a delivery can't b
 test "nor can a full round" {
   set_time_limit(120s)
   tab = open_tab("/")
-  tab.set_frame_rate(4)
   take_round(tab)
-  draw(tab, "BADEBCFG")
-  type_times(tab, [4, 29, 19, 33])
-  tab.click("Promise all four")
+  promise_round(tab, "BADEBCFG", [4, 29, 19, 33])
   expect try_to_call_back(tab) == 3
 }

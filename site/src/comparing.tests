@@ -1,8 +1,8 @@
 import json
 import random
-import test_tabs { BrowserTab, css, open_blank_tab, open_tab, wait }
+import test_tabs { BrowserTab, css, open_tab, wait }
 import ./atlas/district { District }
-import ./playing { career_with, pencil, send }
+import ./playing { career_with, open_phone, pencil, send }
 import ./reading { tally, ways }
 import ./rules/models { ramble }
 
@@ -49,14 +49,6 @@ test "pencil marks are checked against each trip, counting repeats" {
   expect tally(tab)[1] == "2 / 2"
 }
 
-fn open_phone(width: Int, height: Int) -> BrowserTab {
-  tab = open_blank_tab()
-  tab.add_touch_screen()
-  tab.resize(width, height)
-  tab.visit("/")
-  tab
-}
-
 // The page would take a second tap in the same place, straight away, for a double tap.
 fn tap(tab: BrowserTab, number: Int) {
   tab.tap(css(".trip strong", text: "Trip {number}"))
@@ -93,8 +85,7 @@ test "in any window, each trip can be read clear of the answer, which shows wher
   var rng = random.new(width)
   routes =
     List.filled_by(count, _ => ramble(District.port.plan().town, edit rng).map(step => step.0))
-  tab = open_phone(width, height)
-  tab.visit("/?district=port")
+  tab = open_phone(width, height, "/?district=port")
   tab.store(:local, "career", json.fill(`{"shifts":{"port-1":{"routes":?}}}`, routes))
 
   // The first pick stays, and each of the others takes the second's place.

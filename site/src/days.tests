@@ -1,4 +1,4 @@
-import test_tabs { BrowserTab, css, open_tab, wait }
+import test_tabs { BrowserTab, css, open_tab }
 import ./atlas/district { District }
 import ./playing { deliver, send }
 import ./reading { answers, report }
@@ -7,12 +7,7 @@ with test_tabs
 
 // Ends the shift with nothing labeled, so that the page lists every jam.
 fn reveal_jams(tab: BrowserTab) -> List<Text> {
-  tab.set_frame_rate(4)
-  tab.click("Delivery")
-  tab.click("Head to the customer")
-  tab.type("Minutes after 5:00 pm", "1")
-  tab.click("Promise 5:01 pm")
-  wait(5s)
+  deliver(tab, ">", 1)
   answers(tab).filter_map(line => line.strip_suffix(" you missed it"))
 }
 

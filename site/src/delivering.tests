@@ -1,5 +1,5 @@
 import test_tabs { css, open_tab, wait }
-import ./playing { career_with, deliver, draw, pencil, send }
+import ./playing { career_with, deliver, draw, fill_in_delivery, pencil, send, set_off, time_field }
 import ./reading { answers, drawn, itinerary, report, tally }
 
 with test_tabs
@@ -63,13 +63,13 @@ test "a promise needs a time, and a route that reaches the customer" {
   expect tab.texts(css(".caution b")) == ["You've labeled 1 jam, and there are 2."]
   draw(tab, "BE")
   expect itinerary(tab) == ["High Street 2", "The Green 3+4"]
-  tab.type("Minutes after 5:00 pm", "65")
+  tab.type(time_field, "65")
   tab.press("enter")
   expect tab.is_disabled("Promise 6:05 pm") and tab.is_visible("The route has to end at corner G.")
   tab.click("Head to the customer")
   expect not tab.is_disabled("Promise 6:05 pm")
   for mistake in ["soon", "0", "12.5", ""] {
-    tab.type("Minutes after 5:00 pm", mistake)
+    tab.type(time_field, mistake)
     expect tab.is_disabled("Promise a time")
   }
 }
@@ -86,15 +86,11 @@ test "a half-drawn trip and a half-drawn delivery are kept apart" {
 
 test "the truth waits for the rider, and a second promise meanwhile is ignored" {
   tab = open_tab("/")
-  tab.set_frame_rate(4)
-  tab.click("Delivery")
-  draw(tab, "CFG")
+  fill_in_delivery(tab, "CFG", 11)
   route = drawn(tab)
-  for minutes in ["11", "16"] {
-    tab.type("Minutes after 5:00 pm", minutes)
-    tab.press("enter")
-  }
-
+  tab.press("enter")
+  tab.type(time_field, "16")
+  tab.press("enter")
   expect tab.count(css(".headline, .cars")) == 0
   wait(5s)
   expect tab.is_visible("5 minutes late.") and tab.count(css(".headline, .cars")) == 3
@@ -105,12 +101,8 @@ test "the truth waits for the rider, and a second promise meanwhile is ignored" 
 
 test "no promise is taken while a rider is out on a trip" {
   tab = open_tab("/")
-  tab.set_frame_rate(4)
-  draw(tab, "AB*")
-  tab.click("Send rider")
-  tab.click("Delivery")
-  draw(tab, "ADG")
-  tab.type("Minutes after 5:00 pm", "12")
+  set_off(tab, "AB*")
+  fill_in_delivery(tab, "ADG", 12)
   tab.press("enter")
   wait(5s)
   expect tab.count(css(".headline")) == 0 and not tab.is_disabled("Promise 5:12 pm")

@@ -1,10 +1,8 @@
 import test_tabs { BrowserTab, css, open_tab }
-import ./playing { draw, pencil, send }
+import ./playing { draw, fill_in_delivery, pencil, send, time_field }
 import ./reading { itinerary, report, ways }
 
 with test_tabs
-
-const time_field = "Minutes after 5:00 pm"
 
 test "the minutes that were typed are still there after a look at the notebook" {
   tab = open_tab("/")
@@ -62,9 +60,7 @@ test "all that a player has made is there when they come back, however they left
   send(before, "AB*")
   pencil(before, "The Green", "+4")
   draw(before, "AD")
-  before.click("Delivery")
-  draw(before, "BE")
-  before.type(time_field, "17")
+  fill_in_delivery(before, "BE", 17)
 
   tab = come_back_from(each(Absence.all), before)
   tab.click("Trips")

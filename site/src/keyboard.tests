@@ -1,4 +1,5 @@
 import test_tabs { BrowserTab, css, open_tab, wait }
+import ./playing { time_field }
 import ./reading { report }
 
 with test_tabs
@@ -19,7 +20,7 @@ test "keys in the time field don't draw, and a delivery can't be sent as a trip"
   tab = open_tab("/")
   tab.click("Delivery")
   for key in ["a", "g", "shift+enter"] { tab.press(key) }
-  for key in ["backspace", "b", "shift+b"] { tab.press_in("Minutes after 5:00 pm", key) }
+  for key in ["backspace", "b", "shift+b"] { tab.press_in(time_field, key) }
   expect report(tab) == ["Usually 12 min", "3 of at most 16 streets"]
 }
 

@@ -1,14 +1,11 @@
-import test_tabs { css, open_blank_tab, wait }
-import ./playing { draw, type_times }
+import test_tabs { css, wait }
+import ./playing { draw, open_phone, type_times }
 import ./reading { answers, parcels, report }
 
 with test_tabs
 
 test "on a phone, the map stands upright and fits, and a finger draws on it" {
-  tab = open_blank_tab()
-  tab.add_touch_screen()
-  tab.resize(390, 800)
-  tab.visit("/")
+  tab = open_phone(390, 800)
   expect tab.attribute(css(".traffic"), "viewBox") == "0 0 680.0 1000.0"
   expect not tab.overflows_horizontally(css("html"))
   tab.finger_down("Ride to corner A", 10, 10)
@@ -25,10 +22,7 @@ test "on a phone, the map stands upright and fits, and a finger draws on it" {
 
 test "a round can be played by touch on the smallest phone, and all of it fits" {
   set_time_limit(120s)
-  tab = open_blank_tab()
-  tab.add_touch_screen()
-  tab.resize(320, 568)
-  tab.visit("/?district=port&day=99999")
+  tab = open_phone(320, 568, "/?district=port&day=99999")
   tab.set_frame_rate(4)
   for target in ["Delivery", "Take the full round", "Hand in my labels"] { tab.tap(target) }
   expect parcels(tab) == ["Crab Way L to G only", "Eel Way F to K only", "The Slip L to O, or back"]
@@ -49,10 +43,7 @@ test "a round can be played by touch on the smallest phone, and all of it fits" 
 test "a finger calls a rider back, and a second tap in the same place finds no other button" {
   set_time_limit(120s)
   (width, height) = each((320, 568), (390, 800), (480, 800), (800, 390), (1180, 820))
-  tab = open_blank_tab()
-  tab.add_touch_screen()
-  tab.resize(width, height)
-  tab.visit("/")
+  tab = open_phone(width, height)
   tab.set_frame_rate(4)
   draw(tab, "AB*")
   for section in ["Trips", "Delivery"] {

@@ -1,6 +1,6 @@
 import json
 import test_tabs { BrowserTab, css, open_tab, wait }
-import ./playing { draw, pencil, ride_round, send, take_round, type_times }
+import ./playing { draw, pencil, ride_round, send, take_round, time_field, type_times }
 import ./reading { answers, arrivals, copied_score, itinerary, missing, report, tally }
 
 with test_tabs
@@ -136,7 +136,7 @@ test "a half-drawn round and its minutes are shared between tabs, and last throu
   set_time_limit(120s)
   (first, second) = (open_tab("/"), open_tab("/"))
   second.click("Delivery")
-  second.type("Minutes after 5:00 pm", "12")
+  second.type(time_field, "12")
   take_round(first)
   draw(first, "BA")
   first.type("Bell Row", "4")

@@ -1,5 +1,5 @@
 import test_tabs { BrowserTab, css, open_tab, wait }
-import ./playing { deliver, draw, ride_round, take_round }
+import ./playing { deliver, draw, fill_in_delivery, ride_round, take_round }
 import ./reading { answers, copied_score, drawn, report }
 
 with test_tabs
@@ -64,10 +64,7 @@ test "either of the quickest rounds earns the stamp, and is shown no other" {
 test "the quickest way waits for the rider, and only shows if it was missed" {
   (corners, count) = each(("CFG", 2), ("ADG", 0))
   tab = open_tab("/")
-  tab.set_frame_rate(4)
-  tab.click("Delivery")
-  draw(tab, corners)
-  tab.type("Minutes after 5:00 pm", "12")
+  fill_in_delivery(tab, corners, 12)
   tab.press("enter")
   expect tab.count(css(".missed-way, .quickest")) == 0
   wait(5s)

@@ -1,12 +1,10 @@
 import random
 import test_tabs { BrowserTab, css, open_blank_tab, open_tab }
 import ./atlas/district { District }
-import ./playing { deliver, draw, pencil, send }
+import ./playing { deliver, draw, open_list, open_phone, pencil, send }
 import ./reading { report }
 
 with test_tabs
-
-fn open_list(tab: BrowserTab) { tab.click(css("header [aria-haspopup=dialog]")) }
 
 // Each day that "Where to next?" offers, and what it says of their trips.
 fn offers(tab: BrowserTab) -> List<Text> { tab.texts(css(".district strong, .sent, .begun a")) }
@@ -125,9 +123,7 @@ test "50 days are one stop for Tab, and the arrows reach any of them" {
 }
 
 test "50 days fit a phone's width, each large enough for a finger" {
-  tab = open_blank_tab()
-  tab.add_touch_screen()
-  tab.resize(each(320, 390), 700)
+  tab = open_phone(each(320, 390), 700)
   open_with_50_days(tab)
   expect not tab.overflows_horizontally(css("html, dialog, .begun a"))
   boxes = tab.bounding_boxes(css(".begun a"))

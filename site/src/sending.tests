@@ -1,5 +1,5 @@
 import test_tabs { css, open_tab, wait }
-import ./playing { draw, send, set_off }
+import ./playing { draw, fill_in_delivery, send, set_off }
 import ./reading { report, ways }
 
 with test_tabs
@@ -44,8 +44,8 @@ test "the shortest round trip is out for three seconds, and a delivery as short 
   wait(400ms)
   expect tab.count(css(".bicycle")) == 0
 
-  for target in ["Delivery", "Head to the customer"] { tab.click(target) }
-  tab.type("Minutes after 5:00 pm", "12")
+  fill_in_delivery(tab, ">", 12)
+  tab.set_frame_rate(10)
   tab.press("enter")
   wait(1600ms)
   expect tab.is_visible(css(".headline"))

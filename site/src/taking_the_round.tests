@@ -1,11 +1,11 @@
 import test_tabs { BrowserTab, css, open_tab, wait }
-import ./playing { deliver, draw, pencil, send, take_round }
+import ./playing { deliver, draw, open_list, pencil, send, set_off, take_round, time_field }
 import ./reading { parcels, report, signs, tally, ways }
 
 with test_tabs
 
 fn begun(tab: BrowserTab) -> List<Text> {
-  tab.click(css("header [aria-haspopup=dialog]"))
+  open_list(tab)
   found = tab.texts(css(".sent, .begun a"))
   tab.click("Close")
   found
@@ -42,7 +42,7 @@ fn moves_offered(tab: BrowserTab) -> List<Bool> {
     tab.count(css(".sign-button")) > 0,
   ]
   tab.click("Delivery")
-  on_map + [tab.is_visible("Minutes after 5:00 pm")]
+  on_map + [tab.is_visible(time_field)]
 }
 
 test "after that, no tab can send, hint, pencil or deliver, and each opens on the round" {
@@ -99,9 +99,8 @@ test "the trips, the notebook and the labels can still be read" {
 
 test "the round can't be taken while a rider is out, or once the shift is over" {
   tab = open_tab("/")
-  tab.set_frame_rate(4)
-  draw(tab, "AB*")
-  for target in ["Send rider", "Delivery"] { tab.click(target) }
+  set_off(tab, "AB*")
+  tab.click("Delivery")
   expect tab.is_disabled("Take the full round")
   wait(5s)
   expect not tab.is_disabled("Take the full round")
