@@ -1,9 +1,10 @@
 import test_tabs { BrowserTab, css, open_tab, wait }
 import ./playing {
-  career_with, draw, fill_in_delivery, pencil, promise_delivery, promise_round, send, set_off,
-  take_round, time_field,
+  draw, fill_in_delivery, pencil, promise_delivery, promise_round, send, set_off, take_round,
+  time_field,
 }
 import ./reading { copied_score, drawn, itinerary, report, signs, tally, ways }
+import ./saves { lap, store_trips }
 
 with test_tabs
 
@@ -62,7 +63,7 @@ test "a double click only sends, or only calls back, and the map keeps still" {
 test "the 24th rider can be called back and sent again, and is then the last" {
   set_time_limit(120s)
   tab = open_tab("/")
-  tab.store(:local, "career", career_with(List.filled(23, "[0,3,1]").join(",")))
+  store_trips(tab, List.filled(23, lap))
   set_off(tab, "BC*")
   tab.click("Call back")
   expect report(tab)[0] == "Called back."

@@ -1,10 +1,10 @@
-import json
 import random
 import test_tabs { BrowserTab, css, open_tab, wait }
 import ./atlas/district { District }
-import ./playing { career_with, open_phone, pencil, send }
+import ./playing { open_phone, pencil, send }
 import ./reading { tally, ways }
 import ./rules/models { ramble }
+import ./saves { store_trips }
 
 with test_tabs
 
@@ -73,7 +73,8 @@ test "on a phone, the answer for the newest two of five trips is on the screen" 
 test "so is the answer for the newest two of 24, or the oldest" {
   set_time_limit(120s)
   tab = open_phone(360, 640)
-  tab.store(:local, "career", career_with(List.filled(12, "[0,5,8,6,1],[2,7,11,10,5,0]").join(",")))
+  pair: List<List<Int>> = [[0, 5, 8, 6, 1], [2, 7, 11, 10, 5, 0]]
+  store_trips(tab, List.filled_by(24, trip => pair[trip % 2]))
   for number in each([24, 23], [2, 1]) { tap(tab, number) }
   expect is_answer_in_view(tab, 640)
 }
@@ -86,7 +87,7 @@ test "in any window, each trip can be read clear of the answer, which shows wher
   routes =
     List.filled_by(count, _ => ramble(District.port.plan().town, edit rng).map(step => step.0))
   tab = open_phone(width, height, "/?district=port")
-  tab.store(:local, "career", json.fill(`{"shifts":{"port-1":{"routes":?}}}`, routes))
+  store_trips(tab, routes, key: "port-1")
 
   // The first pick stays, and each of the others takes the second's place.
   first = rng.between(1, count)
@@ -109,7 +110,7 @@ test "in any window, each trip can be read clear of the answer, which shows wher
 test "the whole answer shows even if the list has only just come onto the screen" {
   set_time_limit(120s)
   tab = open_phone(320, 568)
-  tab.store(:local, "career", career_with("[0,5,10,11,7,2],[1,6,9,7,4,3,0]"))
+  store_trips(tab, [[0, 5, 10, 11, 7, 2], [1, 6, 9, 7, 4, 3, 0]])
   tap(tab, 1)
   newest = css(".trips li:first-child")
   tab.scroll_by(css(".subtraction"), 0, tab.bounding_box(newest).y - 480.0)

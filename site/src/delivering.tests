@@ -1,6 +1,7 @@
 import test_tabs { css, open_tab, wait }
-import ./playing { career_with, deliver, draw, fill_in_delivery, pencil, send, set_off, time_field }
+import ./playing { deliver, draw, fill_in_delivery, pencil, send, set_off, time_field }
 import ./reading { answers, drawn, itinerary, report, tally }
+import ./saves { lap, store_trips }
 
 with test_tabs
 
@@ -22,7 +23,7 @@ test "a perfect shift earns all four stamps" {
 test "par's stamp is earned after 7 trips, and not after 8" {
   (trip_count, stamp_count) = each((7, 4), (8, 3))
   tab = open_tab("/")
-  tab.store(:local, "career", career_with(List.filled(trip_count - 1, "[0,3,1]").join(",")))
+  store_trips(tab, List.filled(trip_count - 1, lap))
   send(tab, "BC*")
   pencil(tab, "The Green", "+6")
   pencil(tab, "Orchard Way", "+5")
@@ -111,7 +112,7 @@ test "no promise is taken while a rider is out on a trip" {
 test "a promise counts the trip that another tab has out, and ends that tab's shift too" {
   set_time_limit(120s)
   (first, second) = (open_tab("/"), open_tab("/"))
-  first.store(:local, "career", career_with(List.filled(7, "[0,3,1]").join(",")))
+  store_trips(first, List.filled(7, lap))
   pencil(first, "The Green", "+6")
   pencil(second, "Orchard Way", "+5")
   draw(second, "BC*")

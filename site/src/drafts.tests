@@ -1,6 +1,7 @@
 import test_tabs { BrowserTab, css, open_tab }
 import ./playing { draw, fill_in_delivery, pencil, send, time_field }
 import ./reading { itinerary, report, ways }
+import ./saves { SavedDraft, laps, store_draft }
 
 with test_tabs
 
@@ -91,9 +92,9 @@ test "two tabs on one shift draw one route, which is sent once" {
 }
 
 test "a saved draft that no rider could finish is left out" {
-  route = each("99", "0,0", "5", List.filled(6, "0,3,1").join(","))
+  trip: List<Int> = each([99], [0, 0], [5], laps(6))
   tab = open_tab("/")
-  tab.store(:local, "drafts", `{"shifts":{"wicket-1":{"trip":[` + route + `]}}}`)
+  store_draft(tab, SavedDraft { trip })
   expect report(tab)[0] == "Draw a round trip."
   draw(tab, "B")
   expect report(tab) == ["Usually 2 min", "1 of at most 16 streets"]

@@ -1,6 +1,7 @@
 import test_tabs { css, open_tab }
 import ./playing { deliver, draw, send }
 import ./reading { drawn, itinerary, report, ways }
+import ./saves { SavedDraft, laps, store_draft }
 
 with test_tabs
 
@@ -79,8 +80,7 @@ test "a refusal on a round trip isn't held against the delivery" {
 
 test "a refusal shows only for as long as the route that it was about" {
   (tab, other) = (open_tab("/"), open_tab("/"))
-  laps = List.filled(5, "0,3,1").join(",")
-  tab.store(:local, "drafts", `{"shifts":{"wicket-1":{"trip":[` + laps + `],"delivery":[1]}}}`)
+  store_draft(tab, SavedDraft { trip: laps(5), delivery: [1] })
   draw(tab, "A")
   expect report(tab)[0] == "That's too far."
   (actor, button, heading) = each(

@@ -1,6 +1,7 @@
 import test_tabs { css, open_tab }
 import ./playing { draw, take_round, type_times }
 import ./reading { itinerary, missing, report }
+import ./saves { SavedDraft, laps, store_draft }
 
 with test_tabs
 
@@ -57,10 +58,10 @@ test "a parcel is due after the first ride along its street, and the customer at
 
 test "a saved round that no rider could finish is left out" {
   set_time_limit(120s)
-  route = each("99", "0,0", "0,3,1,0,3,1,0,3,1,0,3", List.filled(6, "0,3,1").join(","))
+  round: List<Int> = each([99], [0, 0], laps(3) + [0, 3], laps(6))
   tab = open_tab("/")
   take_round(tab)
   draw(tab, "B")
-  tab.store(:local, "drafts", `{"shifts":{"wicket-1":{"round":[` + route + `]}}}`)
+  store_draft(tab, SavedDraft { round })
   expect report(tab)[0] == "Draw the round."
 }

@@ -1,6 +1,7 @@
 import test_tabs { BrowserTab, css, open_tab }
 import ./playing { deliver, pencil, send }
 import ./reading { report, tally, ways }
+import ./saves { store_trips }
 
 with test_tabs
 
@@ -83,10 +84,15 @@ test "a hint that's declined draws nothing and costs nothing" {
 // Trip 1 leaves Tanner Row + Wool Gate = 8, trip 2 Tanner Row + Hop Gate = 7, and trip 5 Fish Gate
 // + Hop Gate = 7. So Fish Gate + Wool Gate is 8, and no rider need go and see.
 test "a hint isn't a trip whose total follows from three earlier ones" {
-  routes = "[6,5,4,3,9,15,16,17,7],[0,1,2,3,4,5,12,17,7],[7,13,14,15,10,3,2,1,0],"
-    + "[6,5,11,16,17,7],[6,12,17,13,8,0]"
+  routes: List<List<Int>> = [
+    [6, 5, 4, 3, 9, 15, 16, 17, 7],
+    [0, 1, 2, 3, 4, 5, 12, 17, 7],
+    [7, 13, 14, 15, 10, 3, 2, 1, 0],
+    [6, 5, 11, 16, 17, 7],
+    [6, 12, 17, 13, 8, 0],
+  ]
   tab = open_tab("/?district=circus&day=2")
-  tab.store(:local, "career", `{"shifts":{"circus-2":{"routes":[` + routes + `]}}}`)
+  store_trips(tab, routes, key: "circus-2")
   tab.click("Hint")
   tab.click("Draw me a trip")
   send(tab, "")

@@ -1,6 +1,7 @@
 import test_tabs { css, open_blank_tab, open_tab }
 import ./atlas/district { District }
 import ./playing { take_round }
+import ./saves { SavedMark, SavedShift, store_shift }
 
 with test_tabs
 
@@ -26,10 +27,10 @@ test "the map marks the three streets alike, once the round is taken" {
 test "parcels touch no sign or corner, even when every sign is at its widest" {
   set_time_limit(120s)
   district = each(District.all)
-  marks = List.filled_by(district.plan().town.streets.size, id => `{"delay":8,"street":` + "{id}\}")
-  shift = `{"handed_in":[],"marks":[` + marks.join(",") + `]}`
+  marks =
+    List.filled_by(district.plan().town.streets.size, street => SavedMark { street, delay: 8 })
   tab = open_blank_tab()
-  tab.store(:local, "career", `{"shifts":{"` + "{district.name}-1" + `":` + shift + `}}`)
+  store_shift(tab, SavedShift { marks, handed_in: [] }, key: "{district.name}-1")
   tab.visit("/?district={district.name}")
   for (width, height) in [(320, 700), (390, 800), (568, 320), (960, 560), (1440, 900)] {
     tab.resize(width, height)

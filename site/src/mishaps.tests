@@ -1,13 +1,16 @@
 import json
 import test_tabs { css, open_blank_tab, open_tab }
-import ./playing { career_with, deliver, draw, send, take_round }
+import ./playing { deliver, draw, send, take_round }
 import ./reading { answers, report, ways }
+import ./saves {
+  SavedOutcome, SavedPromise, SavedShift, SavedVerdict, lap, store_shift, store_trips,
+}
 
 with test_tabs
 
 test "when the riders run out, the page says so, and the delivery can still be made" {
   tab = open_tab("/")
-  tab.store(:local, "career", career_with(List.filled(23, "[0,3,1]").join(",")))
+  store_trips(tab, List.filled(23, lap))
   send(tab, "BC*")
   draw(tab, "BC*")
   expect report(tab)[0] == "All 24 riders have been out." and tab.is_disabled("Send rider")
@@ -17,17 +20,27 @@ test "when the riders run out, the page says so, and the delivery can still be m
 
 test "a save that's damaged doesn't stop the game" {
   tab = open_tab("/")
-  tab.store(:local, "career", each("not json", career_with("[99,-1]")))
+  if each(true, false) {
+    tab.store(:local, "career", "not json")
+  } else {
+    store_trips(tab, [[99, -1]])
+  }
+
   tab.reload()
   send(tab, "AB*")
   expect report(tab)[0] == "Trip 1 took 7 min, on time"
 }
 
 test "a saved delivery that doesn't fit the map still shows its result" {
-  promise = `{"route":[99],"minutes":12,"labels":[0,0,0,0,0,0,6,0,0,0,0,0,4]}`
-  outcome = `{"promise":` + promise + `,"verdict":{"minutes":12,"best_minutes":12,"stamps":[]}}`
+  promise = SavedPromise {
+    route: [99],
+    minutes: 12,
+    labels: [0, 0, 0, 0, 0, 0, 6, 0, 0, 0, 0, 0, 4],
+  }
+
+  outcome = SavedOutcome { promise, verdict: SavedVerdict { minutes: 12, best_minutes: 12 } }
   tab = open_tab("/")
-  tab.store(:local, "career", `{"shifts":{"wicket-1":{"outcome":` + outcome + `}}}`)
+  store_shift(tab, SavedShift { outcome })
   tab.reload()
   expect tab.is_visible("To the minute!") and tab.count(css(".draft")) == 0
   expect answers(tab) == [
@@ -49,7 +62,7 @@ test "a picked trip may be erased from another tab" {
   send(tab, "AB*")
   tab.click(css(".trip"))
   expect tab.count(css(".trail.added")) == 1
-  tab.store(:local, "career", career_with(""))
+  store_trips(tab, [])
   expect tab.count(css(".trail.added")) == 0 and tab.count(css(".road")) == 12
 }
 
@@ -105,17 +118,15 @@ test "whichever part of a save can't be read, all the others are kept" {
 }
 
 // Day 1 in Little Wicket, delivered by way of A and D.
-fn career_with_times(promised: Int, taken: Int, best: Int) -> Text {
-  json.fill(
-    `{"shifts":{"wicket-1":{"outcome":{"promise":?,"verdict":?}}}}`,
-    json.fill_raw(`{"route":[0,5,10],"minutes":?,"labels":[]}`, promised),
-    json.fill_raw(`{"minutes":?,"best_minutes":?,"stamps":[]}`, taken, best),
-  )
+fn delivered_in(promised: Int, taken: Int, best: Int) -> SavedShift {
+  promise = SavedPromise { route: [0, 5, 10], minutes: promised }
+  verdict = SavedVerdict { minutes: taken, best_minutes: best }
+  SavedShift { outcome: SavedOutcome { promise, verdict } }
 }
 
 test "a saved delivery of enormous length doesn't break the stopwatch" {
   tab = open_tab("/")
-  tab.store(:local, "career", career_with_times(12, Int.max_value(), 12))
+  store_shift(tab, delivered_in(12, Int.max_value(), 12))
   expect tab.count(css(".stopwatch")) == 1
 }
 
@@ -127,7 +138,7 @@ test "a saved result is shown exactly when each of its times is from 1 to 300 mi
     for minutes in [Int.min_value(), 0, 1, 300, 301, Int.max_value()] {
       var times = [12, 12, 12]
       times[place] = minutes
-      tab.store(:local, "career", career_with_times(times[0], times[1], times[2]))
+      store_shift(tab, delivered_in(times[0], times[1], times[2]))
       expect tab.is_visible(css(".headline")) == (1 <= minutes <= 300)
     }
   }

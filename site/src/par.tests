@@ -1,6 +1,8 @@
+import json
 import test_tabs { BrowserTab, css, open_blank_tab, open_tab }
 import ./playing { deliver, pencil, send }
 import ./reading { copied_score, report, tally }
+import ./saves { SavedMark, SavedOutcome, SavedPromise, SavedShift, SavedVerdict, store_shift }
 
 with test_tabs
 
@@ -37,22 +39,29 @@ test "on Market Circus's day 2, par's stamp is earned after 6 trips, and not aft
   expect copied_score(tab) == "{marks} in {trip_count} trips (par 6)"
 }
 
-// Market Circus's day 2, in the words that the page saved before the hints set par.
-const old_trip = `{"routes":[[7,13,8,0]],"marks":[],"had_hint":false}`
-const old_mark = `{"routes":[],"marks":[{"street":9,"delay":8}],"had_hint":false}`
-const old_hint = `{"routes":[],"marks":[],"had_hint":true}`
+// Market Circus's day 2, with just the fields that the page saved before the hints set par.
+const old_shift = SavedShift { routes: [], marks: [], had_hint: false }
+const old_trip = SavedShift { ..old_shift, routes: [[7, 13, 8, 0]] }
+const old_mark = SavedShift { ..old_shift, marks: [SavedMark { street: 9, delay: 8 }] }
+const old_hint = SavedShift { ..old_shift, had_hint: true }
 
-fn old_result(trip_count: Size) -> Text {
-  `{"routes":[`
-    + List.filled(trip_count, "[7,13,8,0]").join(",")
-    + `],"marks":[{"street":9,"delay":8},{"street":12,"delay":7}],"had_hint":false,"outcome":`
-    + `{"promise":{"route":[0,1,2],"minutes":11,"labels":[0,0,0,0,0,0,0,0,0,8,0,0,7,0,0,0,0,0]},`
-    + `"verdict":{"minutes":11,"best_minutes":11,"stamps":["kept","jams","quickest","par"]}}}`
+fn old_result(trip_count: Size) -> SavedShift {
+  labels: List<Int> = [0, 0, 0, 0, 0, 0, 0, 0, 0, 8, 0, 0, 7, 0, 0, 0, 0, 0]
+  stamps: List<Text> = ["kept", "jams", "quickest", "par"]
+  SavedShift {
+    ..old_shift,
+    routes: List.filled(trip_count, [7, 13, 8, 0]),
+    marks: [SavedMark { street: 9, delay: 8 }, SavedMark { street: 12, delay: 7 }],
+    outcome: SavedOutcome {
+      promise: SavedPromise { route: [0, 1, 2], minutes: 11, labels },
+      verdict: SavedVerdict { minutes: 11, best_minutes: 11, stamps },
+    },
+  }
 }
 
-fn open_saved(shift: Str) -> BrowserTab {
+fn open_saved(shift: SavedShift) -> BrowserTab {
   tab = open_blank_tab()
-  tab.store(:local, "career", `{"shifts":{"circus-2":` + shift + `}}`)
+  store_shift(tab, shift, key: "circus-2")
   tab.visit("/?district=circus&day=2")
   tab
 }
@@ -88,7 +97,9 @@ test "an old shift with only a mark or a hint has the new par, before its first 
 
 test "an old shift's par outlasts damage to the save, and a move in another shift" {
   (shift, expected) = each((old_trip, "1 / par 7"), (old_mark, "0 / par 6"))
-  tab = open_saved(shift + `,"port-1":"?"`)
+  tab = open_blank_tab()
+  tab.store(:local, "career", json.fill(`{"shifts":{"circus-2":?,"port-1":"damaged"}}`, shift))
+  tab.visit("/?district=circus&day=2")
   tab.visit("/?district=circus&day=5")
   send(tab, "GHA*")
   expect tally(tab)[0] == "1 / par 10"

@@ -92,6 +92,3 @@ pub fn ride_round(tab: BrowserTab, corners: Str, times: [Int]) {
   promise_round(tab, corners, times)
   wait(5s)
 }
-
-// What's saved once these routes have been sent.
-pub fn career_with(routes: Str) -> Text { `{"shifts":{"wicket-1":{"routes":[` + routes + `]}}}` }

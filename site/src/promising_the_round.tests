@@ -1,7 +1,7 @@
-import json
 import test_tabs { BrowserTab, css, open_tab, wait }
 import ./playing { draw, pencil, ride_round, send, take_round, time_field, type_times }
 import ./reading { answers, arrivals, copied_score, itinerary, missing, report, tally }
+import ./saves { SavedDrop, SavedOutcome, SavedPromise, SavedShift, SavedVerdict, store_shift }
 
 with test_tabs
 
@@ -155,14 +155,14 @@ test "a half-drawn round and its minutes are shared between tabs, and last throu
 test "a saved round is shown without a street that's off the map, but not with an impossible time" {
   set_time_limit(120s)
   (street, minutes, row_count) = each((3, 4, 2), (99, 4, 1), (3, Int.min_value(), 0), (3, 301, 0))
-  career = json.fill(
-    `{"shifts":{"wicket-1":{"handed_in":[],"outcome":{"promise":?,"verdict":?,"drops":[?]}}}}`,
-    json.fill_raw(`{"route":[99],"minutes":?,"labels":[]}`, 33),
-    json.fill_raw(`{"minutes":?,"best_minutes":33,"stamps":[]}`, 33),
-    json.fill_raw(`{"street":?,"promised":4,"minutes":?}`, street, minutes),
-  )
+  outcome = SavedOutcome {
+    promise: SavedPromise { route: [99], minutes: 33 },
+    verdict: SavedVerdict { minutes: 33, best_minutes: 33 },
+    drops: [SavedDrop { street, promised: 4, minutes }],
+  }
+
   tab = open_tab("/")
-  tab.store(:local, "career", career)
+  store_shift(tab, SavedShift { handed_in: [], outcome })
   tab.click("Delivery")
   expect arrivals(tab).size == row_count
 }

@@ -1,6 +1,7 @@
 import test_tabs { BrowserTab, css, open_tab, wait }
 import ./playing { deliver, draw, fill_in_delivery, ride_round, take_round }
 import ./reading { answers, copied_score, drawn, report }
+import ./saves { SavedOutcome, SavedPromise, SavedShift, SavedVerdict, store_shift }
 
 with test_tabs
 
@@ -12,10 +13,17 @@ fn line_of(tab: BrowserTab, corners: Str) -> Text {
   line
 }
 
-// By way of B, E and F, in the words that the page saved before there were rounds.
-const old_career = `{"shifts":{"wicket-1":{"routes":[],"marks":[],"had_hint":false,"outcome":`
-  + `{"promise":{"route":[1,6,9,11],"minutes":17,"labels":[0,0,0,0,0,0,0,0,0,0,0,0]},`
-  + `"verdict":{"minutes":17,"best_minutes":12,"stamps":["kept"]}},"keeps_old_par":false}}}`
+// By way of B, E and F, with just the fields that the page saved before there were rounds.
+const old_delivery = SavedShift {
+  routes: [],
+  marks: [],
+  had_hint: false,
+  outcome: SavedOutcome {
+    promise: SavedPromise { route: [1, 6, 9, 11], minutes: 17, labels: List.filled(12, 0) },
+    verdict: SavedVerdict { minutes: 17, best_minutes: 12, stamps: ["kept"] },
+  },
+  keeps_old_par: false,
+}
 
 test "a slow plain delivery, old or new, has four stamps and is shown the quickest way" {
   set_time_limit(120s)
@@ -24,7 +32,7 @@ test "a slow plain delivery, old or new, has four stamps and is shown the quicke
   if each(true, false) {
     deliver(tab, "BEFG", 17)
   } else {
-    tab.store(:local, "career", old_career)
+    store_shift(tab, old_delivery)
     tab.reload()
   }
 

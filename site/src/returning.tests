@@ -3,6 +3,9 @@ import test_tabs { BrowserTab, css, open_blank_tab, open_tab }
 import ./atlas/district { District }
 import ./playing { deliver, draw, open_list, open_phone, pencil, send }
 import ./reading { report }
+import ./saves {
+  SavedMark, SavedOutcome, SavedPromise, SavedShift, SavedVerdict, lap, store_shifts,
+}
 
 with test_tabs
 
@@ -50,32 +53,35 @@ test "a day is begun while it has a mark or a hint, and the list follows another
   expect tab.texts(css(".begun a")) == ["Day 9 no trips"]
 }
 
-const ending = `"outcome":{"promise":{"route":[],"minutes":9,"labels":[]},`
-  + `"verdict":{"minutes":9,"best_minutes":9,"stamps":[]}}`
+const ending = SavedOutcome {
+  promise: SavedPromise { route: [], minutes: 9 },
+  verdict: SavedVerdict { minutes: 9, best_minutes: 9 },
+}
 
 // What a saved day may have, and the trips that it's listed with until it's finished.
-table Moves | fields: Str                        | listed: Str? {
-  untouched | `"routes":[]`                      | none
-  marked    | `"marks":[{"street":1,"delay":0}]` | "no trips"
-  hinted    | `"had_hint":true`                  | "no trips"
-  one_trip  | `"routes":[[0,3,1]]`               | "1 trip"
-  two_trips | `"routes":[[0,3,1],[0,3,1]]`       | "2 trips"
-}
+const beginnings: List<(SavedShift, Text?)> = [
+  (SavedShift { routes: [] }, none),
+  (SavedShift { marks: [SavedMark { street: 1, delay: 0 }] }, "no trips"),
+  (SavedShift { had_hint: true }, "no trips"),
+  (SavedShift { routes: [lap] }, "1 trip"),
+  (SavedShift { routes: [lap, lap] }, "2 trips"),
+]
 
 // As text, these would sort in another order.
 const days: List<Int> = [1, 2, 3, 9, 10, 40, 99_999]
 
 test "whatever is saved, each day that's begun and not finished is offered once, lowest first" {
-  var rng = random.new(each(1..=20)), members = List<Text>(), expected = List<Text>()
+  var rng = random.new(each(1..=20)), shifts = List<(Text, SavedShift)>(), expected = List<Text>()
   for district in District.all {
     var first_unfinished = 1, first = List<Text>(), others = List<Text>()
     for day in days {
-      (moves, is_over) = (Moves.all[rng.below(Moves.all.size)], rng.below(3) == 0)
-      fields = if is_over { "{moves.fields},{ending}" } else { moves.fields }
-      members.push("\"{district.name}-{day}\":\{{fields}\}")
+      (begun, listed) = beginnings[rng.below(beginnings.size)]
+      is_over = rng.below(3) == 0
+      shift = if is_over { SavedShift { ..begun, outcome: ending } } else { begun }
+      shifts.push(("{district.name}-{day}", shift))
       if is_over and day == first_unfinished { first_unfinished += 1 }
       if is_over { continue }
-      trips = moves.listed else continue
+      trips = listed else continue
       if day == first_unfinished {
         first.push("Begun, with {trips} sent")
       } else {
@@ -87,9 +93,9 @@ test "whatever is saved, each day that's begun and not finished is offered once,
     expected += first + others
   }
 
-  rng.shuffle(edit members)
+  rng.shuffle(edit shifts)
   tab = open_tab("/")
-  tab.store(:local, "career", `{"shifts":{` + members.join(",") + `}}`)
+  store_shifts(tab, Map.of(shifts, entry => entry))
   open_list(tab)
   expect offers(tab) == expected
 }
@@ -97,8 +103,7 @@ test "whatever is saved, each day that's begun and not finished is offered once,
 // Little Wicket's days 2 to 50, and its last, each with one trip.
 fn open_with_50_days(tab: BrowserTab) {
   begun = List.filled_by(49, i => i + 2) + [99_999]
-  members = begun.map(day => "\"wicket-{day}\":" + `{"routes":[[0,3,1]]}`)
-  tab.store(:local, "career", `{"shifts":{` + members.join(",") + `}}`)
+  store_shifts(tab, Map.of(begun, day => ("wicket-{day}", SavedShift { routes: [lap] })))
   tab.visit("/")
   open_list(tab)
 }

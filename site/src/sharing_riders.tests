@@ -1,7 +1,8 @@
 import random
 import test_tabs { BrowserTab, css, open_tab, wait }
-import ./playing { career_with, deliver, pencil, send, set_off, take_round }
+import ./playing { deliver, pencil, send, set_off, take_round }
 import ./reading { report, tally, ways }
+import ./saves { SavedRide, SavedShift, lap, store_shift }
 
 with test_tabs
 
@@ -72,9 +73,8 @@ test "a rider whose tab is hidden is brought in, and can't be called back when i
 test "a rider whose tab was killed is brought in within ten seconds, whatever the clock says" {
   (year, riders, time) = each((2020, 1, 100ms), (2020, 2, 100ms), (2030, 1, 10s))
   tab = open_tab("/")
-  ride = `{"route":[0,3,1],"left_at":"` + "{year}" + `-01-01T00:00:00Z"}`
-  out = List.filled(riders, ride).join(",")
-  tab.store(:local, "career", `{"shifts":{"wicket-1":{"out":[` + out + `]}}}`)
+  ride = SavedRide { route: lap, left_at: "{year}-01-01T00:00:00Z" }
+  store_shift(tab, SavedShift { out: List.filled(riders, ride) })
   wait(time)
   expect report(tab)[0] == "Trip {riders} took 7 min, on time"
 }
@@ -82,7 +82,7 @@ test "a rider whose tab was killed is brought in within ten seconds, whatever th
 test "a tab that has missed the news can't call back a rider whose total has been shown" {
   tab = open_tab("/")
   set_off(tab, "AB*")
-  tab.store(:local, "career", career_with("[0,3,1]"), is_heard: false)
+  store_shift(tab, SavedShift { routes: [lap] }, is_heard: false)
   tab.click("Call back")
   wait(5s)
   expect report(tab)[0] == "Trip 1 took 7 min, on time"
