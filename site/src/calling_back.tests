@@ -100,42 +100,6 @@ test "calling back from Delivery shows the round trip, and keeps the delivery's 
   expect tab.value(time_field) == "12"
 }
 
-test "each of two tabs calls back only its own rider, even along the same route" {
-  set_time_limit(120s)
-  (corners, way) = each(("BC*", "Depot › B › C › Depot"), ("AB*", "Depot › A › B › Depot"))
-  (first, second) = (open_tab("/"), open_tab("/"))
-  set_off(first, "AB*")
-  expect not second.is_visible("Call back")
-  set_off(second, corners)
-  first.click("Call back")
-  expect ways(first).is_empty() and ways(second).is_empty() and second.is_visible("Call back")
-
-  are_both_called_back = each(false, true)
-  if are_both_called_back { second.click("Call back") }
-  wait(5s)
-  for tab in [first, second] {
-    expect ways(tab).join("") == if are_both_called_back { "" } else { way }
-  }
-}
-
-test "a trip counts once another tab has taken the round, or made the delivery" {
-  set_time_limit(120s)
-  (first, second) = (open_tab("/"), open_tab("/"))
-  second.set_frame_rate(4)
-  set_off(first, "AB*")
-  if each(false, true) {
-    take_round(second)
-  } else {
-    fill_in_delivery(second, ">", 12)
-    second.press("enter")
-  }
-
-  expect first.count(css(".bicycle")) == 1 and not first.is_visible("Call back")
-  first.press("escape")
-  wait(5s)
-  expect ways(first) == ["Depot › A › B › Depot"]
-}
-
 test "Escape calls back late in the ride, and leaves no trip, no ink and no day begun" {
   set_time_limit(120s)
   tab = open_tab("/")

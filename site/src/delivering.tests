@@ -108,17 +108,3 @@ test "no promise is taken while a rider is out on a trip" {
   wait(5s)
   expect tab.count(css(".headline")) == 0 and not tab.is_disabled("Promise 5:12 pm")
 }
-
-test "a promise counts the trip that another tab has out, and ends that tab's shift too" {
-  set_time_limit(120s)
-  (first, second) = (open_tab("/"), open_tab("/"))
-  store_trips(first, List.filled(7, lap))
-  pencil(first, "The Green", "+6")
-  pencil(second, "Orchard Way", "+5")
-  draw(second, "BC*")
-  second.click("Send rider")
-  deliver(first, "ADG", 12)
-  expect first.texts(css(".stamps li:not(.earned) small"))
-    == ["Label every jam within par, with no hints."]
-  expect report(second)[0] == "The delivery took 12 min." and second.is_disabled("Ride to corner A")
-}

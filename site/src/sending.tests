@@ -1,6 +1,6 @@
 import test_tabs { css, open_tab, wait }
-import ./playing { draw, fill_in_delivery, send, set_off }
-import ./reading { report, ways }
+import ./playing { draw, fill_in_delivery, send }
+import ./reading { report }
 
 with test_tabs
 
@@ -57,30 +57,6 @@ test "a trip counts even if the page is reloaded while the rider is out" {
   tab.click("Send rider")
   tab.reload()
   expect report(tab)[0] == "Trip 1 took 7 min, on time"
-}
-
-test "two tabs that send riders at once share one shift" {
-  set_time_limit(120s)
-  (first, second) = (open_tab("/"), open_tab("/"))
-  draw(first, "AB*")
-  first.click("Send rider")
-  send(second, "BC*")
-  expect report(first)[0] == "Trip 2 took 6 min, on time" and report(second) == report(first)
-}
-
-test "a rider's total waits for them, even when another tab's has come in since" {
-  set_time_limit(120s)
-  (first, second) = (open_tab("/"), open_tab("/"))
-  set_off(first, "AB*".repeat(5))
-  set_off(second, "BC*")
-  wait(3500ms)
-  for tab in [first, second] { expect ways(tab) == ["Depot › B › C › Depot"] }
-
-  // The trip that's listed keeps its number.
-  wait(2s)
-  for tab in [first, second] {
-    expect tab.texts(css(".times")) == ["35 min − 35 usual = on time", "6 min − 6 usual = on time"]
-  }
 }
 
 test "with reduced motion, the total comes at once" {

@@ -1,14 +1,57 @@
+// What happens to a rider when more than one tab is on their shift.
 import random
 import test_tabs { BrowserTab, css, open_tab, wait }
-import ./playing { deliver, pencil, send, set_off, take_round }
+import ./playing { deliver, draw, fill_in_delivery, pencil, send, set_off, take_round }
 import ./reading { report, tally, ways }
-import ./saves { SavedRide, SavedShift, lap, store_shift }
+import ./saves { SavedRide, SavedShift, lap, store_shift, store_trips }
 
 with test_tabs
 
 // Whether the tab shows no total, no lateness, no equation and no ink.
 fn tells_nothing(tab: BrowserTab) -> Bool {
   tab.count(css(".trip, .report b, .equation, .inked, .hand:not([transform='rotate(0)'])")) == 0
+}
+
+test "two tabs that send riders at once share one shift" {
+  set_time_limit(120s)
+  (first, second) = (open_tab("/"), open_tab("/"))
+  draw(first, "AB*")
+  first.click("Send rider")
+  send(second, "BC*")
+  expect report(first)[0] == "Trip 2 took 6 min, on time" and report(second) == report(first)
+}
+
+test "a rider's total waits for them, even when another tab's has come in since" {
+  set_time_limit(120s)
+  (first, second) = (open_tab("/"), open_tab("/"))
+  set_off(first, "AB*".repeat(5))
+  set_off(second, "BC*")
+  wait(3500ms)
+  for tab in [first, second] { expect ways(tab) == ["Depot › B › C › Depot"] }
+
+  // The trip that's listed keeps its number.
+  wait(2s)
+  for tab in [first, second] {
+    expect tab.texts(css(".times")) == ["35 min − 35 usual = on time", "6 min − 6 usual = on time"]
+  }
+}
+
+test "each of two tabs calls back only its own rider, even along the same route" {
+  set_time_limit(120s)
+  (corners, way) = each(("BC*", "Depot › B › C › Depot"), ("AB*", "Depot › A › B › Depot"))
+  (first, second) = (open_tab("/"), open_tab("/"))
+  set_off(first, "AB*")
+  expect not second.is_visible("Call back")
+  set_off(second, corners)
+  first.click("Call back")
+  expect ways(first).is_empty() and ways(second).is_empty() and second.is_visible("Call back")
+
+  are_both_called_back = each(false, true)
+  if are_both_called_back { second.click("Call back") }
+  wait(5s)
+  for tab in [first, second] {
+    expect ways(tab).join("") == if are_both_called_back { "" } else { way }
+  }
 }
 
 test "a second tab shows nothing of a rider who's called back, and lists one who isn't" {
@@ -105,6 +148,38 @@ test "a rider's coming in doesn't change the shift that the home page opens" {
   pencil(second, "Wool Gate", "+8")
   wait(10s)
   expect tally(first)[0] == "1 / par 7" and open_tab("/").is_visible("Market Circus · day 1")
+}
+
+test "a trip counts once another tab has taken the round, or made the delivery" {
+  set_time_limit(120s)
+  (first, second) = (open_tab("/"), open_tab("/"))
+  second.set_frame_rate(4)
+  set_off(first, "AB*")
+  if each(false, true) {
+    take_round(second)
+  } else {
+    fill_in_delivery(second, ">", 12)
+    second.press("enter")
+  }
+
+  expect first.count(css(".bicycle")) == 1 and not first.is_visible("Call back")
+  first.press("escape")
+  wait(5s)
+  expect ways(first) == ["Depot › A › B › Depot"]
+}
+
+test "a promise counts the trip that another tab has out, and ends that tab's shift too" {
+  set_time_limit(120s)
+  (first, second) = (open_tab("/"), open_tab("/"))
+  store_trips(first, List.filled(7, lap))
+  pencil(first, "The Green", "+6")
+  pencil(second, "Orchard Way", "+5")
+  draw(second, "BC*")
+  second.click("Send rider")
+  deliver(first, "ADG", 12)
+  expect first.texts(css(".stamps li:not(.earned) small"))
+    == ["Label every jam within par, with no hints."]
+  expect report(second)[0] == "The delivery took 12 min." and second.is_disabled("Ride to corner A")
 }
 
 test "an ending that counts another tab's rider hands in the ink from their trip" {

@@ -1,6 +1,8 @@
 // Slow, plain stand-ins for a player, which the rules' tests share.
 import random
+import ../atlas/district { District }
 import ./notebook { Notebook }
+import ./shift { across_town }
 import ./town { Town }
 
 // Sums are done modulo this prime, which keeps them exact and small.
@@ -49,5 +51,30 @@ pub fn ramble(town: Town, edit rng: random.Rng) -> List<(Int, Int)> {
     }
 
     if corner == 0 { return steps }
+  }
+}
+
+// Tries every way on from `route`, which ends at `corner`, for a round that adds under `minutes`.
+// It shares nothing with the search that it checks.
+pub fn has_round_under(errand: Errand, route: [Int], corner: Int, minutes: Int) -> Bool {
+  if route.size > 16 or minutes <= 0 { return false }
+  if corner == errand.customer and errand.parcels.all(id => route.has(id)) { return true }
+  turns(errand.town, route.last(), corner).any(((id, next)) => {
+    spent = errand.town.streets[id].minutes + errand.delays[id]
+    has_round_under(errand, route + [id], next, minutes - spent)
+  })
+}
+
+pub data Errand { town: Town, delays: List<Int>, parcels: List<Int>, customer: Int }
+
+pub fn any_errand(district: District, edit rng: random.Rng) -> Errand {
+  town = district.plan().town
+  streets = List.filled_by(town.streets.size, id => id)
+  customers = across_town(town)
+  Errand {
+    town,
+    delays: streets.map(_ => if rng.chance(0.2) { rng.between(1, 9) } else { 0 }),
+    parcels: rng.sample(streets, 3),
+    customer: customers[rng.below(customers.size)],
   }
 }

@@ -1,6 +1,7 @@
 import random
 import ../atlas/district { District }
-import ./models { ramble, turns }
+import ./models { any_errand, has_round_under, ramble, turns }
+import ./round { is_round }
 import ./route { is_round_trip }
 import ./sample { hamlet }
 import ./shift { across_town }
@@ -80,4 +81,48 @@ test "from any route, a corner is refused exactly when no most direct way to it 
       routes.push(way)
     }
   }
+}
+
+// Little Wicket's day 1, after three laps of A, B and the depot, and then A.
+const ten_streets: List<Int> = [0, 3, 1, 0, 3, 1, 0, 3, 1, 0]
+
+test "a corner is too far if the parcels can't be dropped after it, though the customer is near" {
+  town = District.wicket.plan().town
+  expect steer(town, ten_streets, 2, [], 7) == ten_streets + [3]
+  expect steer(town, ten_streets, 2, [3, 7, 6], 7) is none
+}
+
+test "of two ways to a corner that are as short, the one that leaves a round is taken" {
+  town = District.wicket.plan().town
+  expect steer(town, ten_streets, 5, [], 7) == ten_streets + [3, 6]
+  expect steer(town, ten_streets, 5, [3, 7, 6], 7) == ten_streets + [5, 8]
+}
+
+test "picking a round's last corner but one takes a street back, and the last changes nothing" {
+  expect steer(hamlet, [0, 1], 1, [5], 2) == [0]
+  expect steer(hamlet, [0, 1], 2, [5], 2) == [0, 1]
+}
+
+test "the next corner is refused exactly when no round could be finished, until the way is one" {
+  var rng = random.new(each(1..=6)), route = List<Int>(), corner = 0
+  errand = any_errand(each(District.all), edit rng)
+  loop {
+    var open = List<(Int, Int)>()
+    for (id, next) in turns(errand.town, route.last(), corner) {
+      drawn = steer(errand.town, route, next, errand.parcels, errand.customer)
+      if has_round_under(errand, route + [id], next, 999) {
+        expect drawn == route + [id]
+        open.push((id, next))
+      } else {
+        expect drawn is none
+      }
+    }
+
+    if open.is_empty() { break }
+    turn = open[rng.below(open.size)]
+    route.push(turn.0)
+    corner = turn.1
+  }
+
+  expect is_round(errand.town, route, errand.parcels, errand.customer)
 }
