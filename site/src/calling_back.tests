@@ -135,7 +135,7 @@ test "an Escape that closes a dialog or a pencil pad does only that, even if it'
   expect report(tab)[0] == "Trip 1 took 7 min, on time"
 }
 
-test "the next Escape calls the rider back" {
+test "once an Escape has closed a dialog or a pencil pad, the next calls the rider back" {
   set_time_limit(120s)
   tab = open_tab("/")
   set_off(tab, "AB*")
@@ -148,7 +148,7 @@ test "the next Escape calls the rider back" {
   expect report(tab)[0] == "Called back."
 }
 
-test "a tooltip doesn't take the Escape" {
+test "a tooltip doesn't take the Escape that calls a rider back" {
   tab = open_tab("/")
   set_off(tab, "AB*")
   tab.hover("How to play")
@@ -160,7 +160,7 @@ test "a tooltip doesn't take the Escape" {
   expect tab.is_visible("Take back a street")
 }
 
-test "nor does the notebook, or the delivery's time field" {
+test "Escape calls a rider back from the notebook, and from the delivery's time field" {
   (section, field) = each(("Notebook", "Street"), ("Delivery", time_field))
   tab = open_tab("/")
   set_off(tab, "AB*")
@@ -197,7 +197,7 @@ test "riders who were called back don't count toward par, and a delivery can't b
   expect copied_score(tab) == "🟩🟩🟩🟩 in 7 trips (par 7)"
 }
 
-test "nor can a full round" {
+test "a full round can't be called back" {
   set_time_limit(120s)
   tab = open_tab("/")
   take_round(tab)

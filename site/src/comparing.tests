@@ -70,7 +70,7 @@ test "on a phone, the answer for the newest two of five trips is on the screen" 
   expect is_answer_in_view(tab, 664)
 }
 
-test "so is the answer for the newest two of 24, or the oldest" {
+test "on a phone, the answer for the newest two of 24 trips, or the oldest, is on the screen" {
   set_time_limit(120s)
   tab = open_phone(360, 640)
   pair: List<List<Int>> = [[0, 5, 8, 6, 1], [2, 7, 11, 10, 5, 0]]

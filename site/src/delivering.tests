@@ -50,7 +50,7 @@ test "a broken promise shows the truth on the map, and leaves the notebook alone
   expect tab.texts(css(".ledger tbody tr")).has("The Green ?")
 }
 
-test "arriving early breaks a promise too" {
+test "arriving early breaks a promise" {
   tab = open_tab("/")
   deliver(tab, "ADG", 13)
   expect tab.is_visible("1 minute early.")

@@ -113,7 +113,7 @@ test "a corner is reached by another way that's as short, if only that one leave
   expect way.contains("D › C › B › F › G › I › K") or way.contains("D › C › B › F › H › I › K")
 }
 
-test "so is a delivery's" {
+test "a delivery's corner is reached by another way that's as short, if only that can be finished" {
   set_time_limit(120s)
   tab = open_tab("/")
   tab.click("Delivery")
@@ -127,7 +127,7 @@ test "so is a delivery's" {
   expect tab.is_visible("To the minute!")
 }
 
-test "a corner is still too far if no way that short leaves a way home" {
+test "a corner is too far if none of the shortest ways to it leaves a way home" {
   set_time_limit(120s)
   tab = open_tab("/")
   draw(tab, "ADGFEDABCFEDG")

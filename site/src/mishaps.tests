@@ -71,7 +71,7 @@ test "clicking at random breaks nothing" {
   open_tab(each("/", "/?district=circus")).run_random_steps(60)
 }
 
-test "nor does it once the round is taken" {
+test "clicking at random breaks nothing once the full round is taken" {
   set_time_limit(120s)
   tab = open_tab("/?district=heights&day=10")
   take_round(tab)

@@ -45,7 +45,7 @@ fn moves_offered(tab: BrowserTab) -> List<Bool> {
   on_map + [tab.is_visible(time_field)]
 }
 
-test "after that, no tab can send, hint, pencil or deliver, and each opens on the round" {
+test "once the round is taken, no tab can send, hint, pencil or deliver, and each opens on it" {
   set_time_limit(120s)
   (first, second) = (open_tab("/"), open_tab("/"))
   draw(second, "AB*")
@@ -83,7 +83,7 @@ test "a yes to a question that was asked before another tab took the round chang
   expect report(second)[1] == "2 of at most 16 streets" and second.stored(:local, "career") == saved
 }
 
-test "the trips, the notebook and the labels can still be read" {
+test "the trips, the notebook and the labels can still be read once the round is taken" {
   tab = open_tab("/")
   send(tab, "AB*")
   pencil(tab, "The Green", "+4")

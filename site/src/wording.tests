@@ -78,7 +78,7 @@ test "each working, as it's written, gives its street's delay" (district: Distri
   for street in 0..notebook.entries.size { check_by_hand(notebook, street) }
 }
 
-test "so do the workings that multiply, subtract and divide" {
+test "workings that multiply, subtract and divide give their streets' delays" {
   var texts = List<Text>()
   for seed in 1..=10 {
     notebook = random_notebook(:port, seed)

@@ -29,7 +29,7 @@ test "each hint tells something new, until every jam is inked" (
   follow_hints(district, seed, own_trips)
 }
 
-test "so do the hints on Port Snarl's day 6, where 7 of the old par's 24 trips tell nothing" {
+test "each hint tells something new on Port Snarl's day 6, where 7 of the old par's 24 don't" {
   follow_hints(:port, 6004, 0)
 }
 

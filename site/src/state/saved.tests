@@ -28,7 +28,7 @@ test "a district's first day has the jams, the customer and the old par that it 
   ]
 }
 
-test "its second day and its last have theirs too" {
+test "a district's second and last days have the jams, customers and old pars that they had" {
   expect dealt_on(2) == [
     ("020000020000", 7, 6), ("000000000800700000", 3, 7), ("080000000000003004", 8, 7),
     ("050000000000600000000100", 3, 12), ("00000070000000002900000500000", 9, 11),
@@ -42,7 +42,7 @@ test "its second day and its last have theirs too" {
   ]
 }
 
-test "so do its first 120 days" {
+test "a district's first 120 days have the jams, customers and old pars that they had" {
   set_time_limit(120s)
   (district, digest) = each(
     (District.wicket, "f7c005c253f953ca"),
