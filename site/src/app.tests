@@ -1,6 +1,6 @@
 import test_tabs { css, open_tab }
 import ./playing { deliver, send }
-import ./reading { report }
+import ./reading { copied_score, report }
 
 with test_tabs
 
@@ -49,4 +49,19 @@ test "an unknown path has a way back" {
   tab = open_tab("/nowhere")
   tab.click("Back to the depot")
   expect tab.is_visible("Little Wicket · day 1")
+}
+
+test "the shift that README.md walks through earns four stamps in four trips" {
+  set_time_limit(120s)
+  tab = open_tab("/")
+  send(tab, "ADEB*")
+  expect report(tab) == ["Trip 1 took 20 min, 6 late", "Nothing new is inked."]
+  send(tab, "ADGFEDAB*")
+  expect report(tab) == ["Trip 2 took 28 min, on time", "Inked: The Green +6, 8 clear streets."]
+  send(tab, "ADEFC*")
+  expect report(tab) == ["Trip 3 took 23 min, 5 late", "Nothing new is inked."]
+  send(tab, "BC*")
+  expect report(tab) == ["Trip 4 took 6 min, on time", "Inked: Orchard Way +5, 2 clear streets."]
+  deliver(tab, "ADG", 12)
+  expect tab.is_visible("To the minute!") and copied_score(tab) == "🟩🟩🟩🟩 in 4 trips (par 7)"
 }

@@ -1,8 +1,8 @@
 import random
 import test_tabs { BrowserTab, css, open_tab, wait }
 import ./atlas/district { District }
-import ./playing { open_phone, pencil, send }
-import ./reading { tally, ways }
+import ./playing { open_phone, pencil, send, set_off }
+import ./reading { report, tally, ways }
 import ./rules/models { ramble }
 import ./saves { store_trips }
 
@@ -35,6 +35,20 @@ test "the second trip that's picked is subtracted from the first" {
   pick(tab, 2)
   expect tab.is_visible("Now pick a trip to subtract from it.")
     and tab.count(css(".trail.subtracted")) == 0
+}
+
+test "sending a rider unpicks both trips at once, and calling back doesn't pick them again" {
+  set_time_limit(120s)
+  tab = open_tab("/")
+  for corners in ["ADEB*", "BEDA*"] { send(tab, corners) }
+  for number in [2, 1] { pick(tab, number) }
+  expect tab.texts(css(".subtraction > *")) == ["Trip 2 − trip 1", "No unknown street is left."]
+  picked = css(".trip[aria-pressed=true], .trail.added, .trail.subtracted")
+  expect tab.count(picked) == 4
+  set_off(tab, "BC*")
+  expect tab.count(picked) == 0
+  tab.click("Call back")
+  expect report(tab)[0] == "Called back." and tab.count(picked) == 0
 }
 
 test "pencil marks are checked against each trip, counting repeats" {

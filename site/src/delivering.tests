@@ -1,6 +1,6 @@
 import test_tabs { css, open_tab, wait }
 import ./playing { deliver, draw, fill_in_delivery, pencil, send, set_off, time_field }
-import ./reading { answers, drawn, itinerary, report, tally }
+import ./reading { answers, drawn, earned, itinerary, report, tally }
 import ./saves { lap, store_trips }
 
 with test_tabs
@@ -73,6 +73,22 @@ test "a promise needs a time, and a route that reaches the customer" {
     tab.type(time_field, mistake)
     expect tab.is_disabled("Promise a time")
   }
+}
+
+test "a delivery's mistyped time is wiped as its way changes, 300 stays, and nothing is marked due" {
+  set_time_limit(120s)
+  tab = open_tab("/")
+  fill_in_delivery(tab, "", 305)
+  expect tab.value(time_field) == "305" and tab.is_disabled("Promise a time")
+  draw(tab, "A")
+  expect tab.value(time_field) == ""
+  tab.type(time_field, "300")
+  draw(tab, "DG")
+  expect tab.value(time_field) == "300"
+  expect itinerary(tab) == ["Mill Lane 3", "Church Road 4", "Manor Drive 5"]
+  tab.click("Promise 10:00 pm")
+  wait(5s)
+  expect tab.is_visible("288 minutes early.") and earned(tab) == ["quickest way"]
 }
 
 test "a half-drawn trip and a half-drawn delivery are kept apart" {

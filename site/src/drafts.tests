@@ -91,6 +91,19 @@ test "two tabs on one shift draw one route, which is sent once" {
   expect report(second)[0] == "Trip 1 took 7 min, on time" and second.is_disabled("Send rider")
 }
 
+test "a delivery's box takes the minutes from another tab when it's opened, and not while it's open" {
+  set_time_limit(120s)
+  (first, second) = (open_tab("/"), open_tab("/"))
+  for tab in [first, second] { tab.click("Delivery") }
+  first.type(time_field, "12")
+  expect second.value(time_field) == ""
+  second.reload()
+  second.click("Delivery")
+  expect second.value(time_field) == "12"
+  second.type(time_field, "30")
+  expect first.value(time_field) == "12"
+}
+
 test "a saved draft that no rider could finish is left out" {
   trip: List<Int> = each([99], [0, 0], [5], laps(6))
   tab = open_tab("/")

@@ -1,4 +1,4 @@
-import test_tabs { css, open_tab }
+import test_tabs { BrowserTab, css, open_tab }
 import ./playing { deliver, draw, send }
 import ./reading { drawn, itinerary, report, ways }
 import ./saves { SavedDraft, laps, store_draft }
@@ -140,4 +140,26 @@ test "a corner is too far if none of the shortest ways to it leaves a way home" 
 
   draw(tab, "C")
   expect report(tab)[1] == "15 of at most 16 streets"
+}
+
+fn preview(tab: BrowserTab) -> Text? {
+  line = css(".preview .line")
+  if tab.count(line) == 0 { none } else { tab.attribute(line, "d") }
+}
+
+test "the pointer previews the very line that a click draws, and a corner that's too far has none" {
+  set_time_limit(120s)
+  tab = open_tab("/")
+  tab.hover("Ride to corner G")
+  previewed = preview(tab)
+  expect previewed is not none and report(tab)[0] == "Draw a round trip."
+  draw(tab, "G")
+  expect drawn(tab) == previewed
+
+  tab.click("Clear route")
+  draw(tab, "ADGFEDABCFEDG")
+  tab.hover("Ride to corner A")
+  expect preview(tab) is none and report(tab)[0] == "Usually 40 min"
+  tab.hover("Ride to corner C")
+  expect preview(tab) is not none
 }

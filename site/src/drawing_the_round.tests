@@ -56,6 +56,21 @@ test "a parcel is due after the first ride along its street, and the customer at
   ]
 }
 
+test "the map goes on drawing the round while Trips or Notebook is open" {
+  set_time_limit(120s)
+  tab = open_tab("/")
+  take_round(tab)
+  draw(tab, "BA")
+  for (section, corner) in [("Trips", "D"), ("Notebook", "E")] {
+    tab.click(section)
+    draw(tab, corner)
+  }
+
+  expect report(tab)[0] == "Usually 10 min"
+  tab.click("Delivery")
+  expect itinerary(tab) == ["High Street 2", "Bell Row 2 Parcel due", "Church Road 4", "Kiln Row 2"]
+}
+
 test "a saved round that no rider could finish is left out" {
   set_time_limit(120s)
   round: List<Int> = each([99], [0, 0], laps(3) + [0, 3], laps(6))

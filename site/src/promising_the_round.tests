@@ -1,13 +1,9 @@
 import test_tabs { BrowserTab, css, open_tab, wait }
 import ./playing { draw, pencil, ride_round, send, take_round, time_field, type_times }
-import ./reading { answers, arrivals, copied_score, itinerary, missing, report, tally }
+import ./reading { answers, arrivals, copied_score, earned, itinerary, missing, report, tally }
 import ./saves { SavedDrop, SavedOutcome, SavedPromise, SavedShift, SavedVerdict, store_shift }
 
 with test_tabs
-
-fn earned(tab: BrowserTab) -> List<Text> {
-  tab.texts(css(".earned strong")).map(title => title.lower_ascii())
-}
 
 fn take_with_both_jams() -> BrowserTab {
   tab = open_tab("/")

@@ -27,6 +27,10 @@ pub fn arrivals(tab: BrowserTab) -> List<Text> { tab.texts(css(".arrivals tbody 
 // What a result says of each jam, and then of the quickest way.
 pub fn answers(tab: BrowserTab) -> List<Text> { tab.texts(css(".answers li")) }
 
+pub fn earned(tab: BrowserTab) -> List<Text> {
+  tab.texts(css(".earned strong")).map(title => title.lower_ascii())
+}
+
 // Copies the result, and gives its line of stamps.
 pub fn copied_score(tab: BrowserTab) -> Text {
   tab.click("Copy result")

@@ -2,7 +2,7 @@
 import random
 import test_tabs { BrowserTab, css, open_tab, wait }
 import ./playing { deliver, draw, fill_in_delivery, pencil, send, set_off, take_round }
-import ./reading { report, tally, ways }
+import ./reading { copied_score, drawn, report, tally, ways }
 import ./saves { SavedRide, SavedShift, lap, store_shift, store_trips }
 
 with test_tabs
@@ -148,6 +148,37 @@ test "a rider's coming in doesn't change the shift that the home page opens" {
   pencil(second, "Wool Gate", "+8")
   wait(10s)
   expect tally(first)[0] == "1 / par 7" and open_tab("/").is_visible("Market Circus · day 1")
+}
+
+test "the 24th rider is the last in every tab while they're out, and calling back frees their place" {
+  set_time_limit(120s)
+  (first, second) = (open_tab("/"), open_tab("/"))
+  store_trips(first, List.filled(23, lap))
+  set_off(first, "BC*")
+  draw(second, "AB*")
+  expect tally(second)[0] == "23 / par 7" and report(second)[0] == "All 24 riders have been out."
+  expect second.is_disabled("Send rider")
+  first.click("Call back")
+  expect report(second)[0] == "Usually 6 min"
+  send(second, "")
+  expect report(second)[0] == "Trip 24 took 6 min, on time"
+}
+
+test "calling back replaces another tab's hint on the map, but the hint still costs par's stamp" {
+  set_time_limit(120s)
+  (first, second) = (open_tab("/"), open_tab("/"))
+  draw(first, "ADEB*")
+  route = drawn(first)
+  set_off(first, "")
+  for target in ["Hint", "Draw me a trip"] { second.click(target) }
+  expect report(second)[1] == "6 of at most 16 streets"
+  first.click("Call back")
+  expect drawn(first) == route and drawn(second) == route
+  expect report(second)[1] == "5 of at most 16 streets"
+  pencil(first, "The Green", "+6")
+  pencil(first, "Orchard Way", "+5")
+  deliver(first, "ADG", 12)
+  expect copied_score(first) == "🟩🟩🟩⬜ in 0 trips (par 7)"
 }
 
 test "a trip counts once another tab has taken the round, or made the delivery" {
