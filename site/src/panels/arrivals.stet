@@ -1,8 +1,8 @@
 // A round's promised times beside the real ones, in order of arrival.
 import fields
 import extra/data_table
-import ../rules/progress { Outcome }
 import ../rules/town { Town }
+import ../rules/verdict { Outcome }
 import ../wording
 
 pub data Arrival { stop: Text, promised: Int, real: Int }

@@ -1,7 +1,6 @@
 // How the shift went.
 import icons { Icon }
-import ../rules/progress { Outcome }
-import ../rules/verdict { Stamp }
+import ../rules/verdict { Outcome, Stamp }
 import ../state/game { game }
 import ../wording
 import ./arrivals { Arrivals }
@@ -9,7 +8,7 @@ import ./onward { Onward }
 
 pub view Docket(game: game, outcome: Outcome) {
   (promise, verdict) = (outcome.promise, outcome.verdict)
-  whom = if outcome.is_round() { "the customer " } else { "" }
+  whom = if outcome.is_full_round() { "the customer " } else { "" }
 
   <hgroup class="headline" tabindex="-1" autofocus>
     <h2>{wording.punctuality(verdict.minutes - promise.minutes)}</h2>
@@ -17,7 +16,7 @@ pub view Docket(game: game, outcome: Outcome) {
       "You promised {whom}{wording.clock(promise.minutes)}, and the bell rang at {wording.clock(verdict.minutes)}."
     </p>
   </hgroup>
-  if outcome.is_round() { <Arrivals town={game.town} outcome={outcome}/> }
+  if outcome.is_full_round() { <Arrivals town={game.town} outcome={outcome}/> }
   <ul class="stamps">
     for stamp in outcome.possible_stamps() {
       <StampBox stamp={stamp} is_earned={outcome.stamps().has(stamp)}/>

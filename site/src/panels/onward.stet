@@ -3,7 +3,7 @@ import browser
 import icons { Icon }
 import widgets/toasts
 import ../atlas/district { District }
-import ../rules/progress { Outcome }
+import ../rules/verdict { Outcome }
 import ../state/game { game }
 import ../state/saved
 import ./districts { PostingLink }

@@ -72,7 +72,7 @@ view Report(game: game, pen: pen, rider: rider) {
     <strong>"The rider is out…"</strong>
     <span>"They won't say where they were held up."</span>
   } else if game.outcome is some(outcome) {
-    ending = if outcome.is_round() { "round" } else { "delivery" }
+    ending = if outcome.is_full_round() { "round" } else { "delivery" }
     <strong>"The {ending} took {outcome.verdict.minutes} min."</strong>
     <span>
       "The shift is over, and the map shows where the jams really were."

@@ -8,38 +8,12 @@ import ./route { is_legal, is_round_trip, is_trip_to }
 import ./shift { Shift, write_up }
 import ./town { Town, depot }
 import ./verdict {
-  Drop, Minutes, Promise, Stamp, Verdict, are_true_drops, is_fair, is_stamped_fairly, judge,
-  judge_round, time_drops,
+  Minutes, Outcome, Promise, are_true_drops, is_fair, is_stamped_fairly, judge, judge_round,
+  time_drops,
 }
 
 pub data Mark { street: Int, delay: Delay }
 pub Mark is Json
-
-// The promise and the verdict are about the customer. A plain delivery has no drops.
-pub data Outcome { promise: Promise, verdict: Verdict, drops: List<Drop> = [] }
-pub Outcome is Json
-
-pub fn Outcome.is_round(self) -> Bool { not @drops.is_empty() }
-
-pub fn Outcome.possible_stamps(self) -> List<Stamp> {
-  Stamp.all.filter(stamp => stamp != :round or @is_round())
-}
-
-// The fifth stamp follows from the times, and isn't saved. A tab that's still running the page from
-// before the round couldn't read it, and would drop the whole shift.
-pub fn Outcome.stamps(self) -> List<Stamp> {
-  spec is_all_right = @drops.size > 0
-    and @promise.minutes == @verdict.minutes
-    and every drop in @drops { drop.promised == drop.minutes }
-  claim every stamp: Stamp {
-    result.has(stamp) == (@verdict.stamps.has(stamp) or (stamp == :round and is_all_right))
-  }
-
-  is_full_round = @is_round()
-    and @promise.minutes == @verdict.minutes
-    and @drops.all(drop => drop.promised == drop.minutes)
-  if is_full_round { @verdict.stamps + [Stamp.round] } else { @verdict.stamps }
-}
 
 // A round trip whose rider is out. Two along one route from one moment can stand for each other.
 pub data Ride { route: List<Int>, left_at: Moment }

@@ -28,6 +28,32 @@ pub Verdict is Json
 pub data Drop { street: Int, promised: Int, minutes: Int }
 pub Drop is Json
 
+// The promise and the verdict are about the customer. A plain delivery has no drops.
+pub data Outcome { promise: Promise, verdict: Verdict, drops: List<Drop> = [] }
+pub Outcome is Json
+
+pub fn Outcome.is_full_round(self) -> Bool { not @drops.is_empty() }
+
+pub fn Outcome.possible_stamps(self) -> List<Stamp> {
+  Stamp.all.filter(stamp => stamp != :round or @is_full_round())
+}
+
+// The fifth stamp follows from the times, and isn't saved. A tab that's still running the page from
+// before the round couldn't read it, and would drop the whole shift.
+pub fn Outcome.stamps(self) -> List<Stamp> {
+  spec is_all_right = @drops.size > 0
+    and @promise.minutes == @verdict.minutes
+    and every drop in @drops { drop.promised == drop.minutes }
+  claim every stamp: Stamp {
+    result.has(stamp) == (@verdict.stamps.has(stamp) or (stamp == :round and is_all_right))
+  }
+
+  is_earned = @is_full_round()
+    and @promise.minutes == @verdict.minutes
+    and @drops.all(drop => drop.promised == drop.minutes)
+  if is_earned { @verdict.stamps + [Stamp.round] } else { @verdict.stamps }
+}
+
 // Whether the verdict has the delivery's real minutes, and just the stamps that were earned.
 pub spec fn is_fair(
   verdict: Verdict,
