@@ -11,7 +11,7 @@ pub view Delivery(game: game, pen: pen) {
   var minutes: Minutes? = pen.minutes
 
   fn promise() {
-    if @minutes is some(minutes) and pen.is_complete { game.promise(pen.route, minutes) }
+    if @minutes is some(minutes) and pen.is_complete { game.promise_delivery(pen.route, minutes) }
   }
 
   <figure>

@@ -125,9 +125,7 @@ pub fn Progress.call_back(edit self, ride: Ride) -> Bool {
   claim if result { is_all_but(@out, old @out, ride) } else { identical(self, old self) }
   claim identical(self, Progress { ..old self, out: @out })
 
-  at = @out.find_last_where(other => other == ride) else return false
-  @out = @out[..at] + @out[at + 1..]
-  true
+  @remove_ride(ride)
 }
 
 // Makes a ride the newest trip. Any tab may ask, since it does nothing unless the rider is out.
@@ -140,7 +138,14 @@ pub fn Progress.bring_in(edit self, ride: Ride) {
 
   claim identical(self, Progress { ..old self, routes: @routes, out: @out })
 
-  if @call_back(ride) { @routes.push(ride.route) }
+  if @remove_ride(ride) { @routes.push(ride.route) }
+}
+
+// A rider stops being out whether they're called back or brought in. Returns false if they weren't.
+fn Progress.remove_ride(edit self, ride: Ride) -> Bool {
+  at = @out.find_last_where(other => other == ride) else return false
+  @out = @out[..at] + @out[at + 1..]
+  true
 }
 
 // Whether just that one ride has gone, and the others have kept their order.
@@ -179,9 +184,16 @@ pub fn Progress.take_hint(edit self) {
   if @is_detecting() { @had_hint = true }
 }
 
-// Either ending counts the riders who are still out, so its labels have the ink from their trips.
+// Both endings begin here, by counting the riders who are still out, and returning the labels.
 // `subtracts` is whether the player's notebook does.
-pub fn Progress.labels_to_hand_in(self, puzzle: Puzzle, subtracts: Bool) -> List<Int> {
+fn Progress.hand_in(edit self, puzzle: Puzzle, subtracts: Bool) -> List<Int> {
+  labels = @labels_to_hand_in(puzzle, subtracts)
+  (@routes, @out) = (@routes_sent(), [])
+  labels
+}
+
+// These have the ink from the trips of riders who are still out.
+fn Progress.labels_to_hand_in(self, puzzle: Puzzle, subtracts: Bool) -> List<Int> {
   // Each label is the real delay where there's ink, and otherwise the pencil's, or else 0.
   claim result.size == puzzle.delays.size
   claim every street, inked in write_up(puzzle, @routes_sent(), subtracts).entries {
@@ -194,6 +206,43 @@ pub fn Progress.labels_to_hand_in(self, puzzle: Puzzle, subtracts: Bool) -> List
   })
 }
 
+// The plain ending. The jams are shown after a promise, so there's no second try.
+pub fn Progress.promise_delivery(
+  edit self,
+  shift: Shift,
+  subtracts: Bool,
+  route: [Int],
+  minutes: Int,
+) {
+  spec is_taken = old @is_detecting() and is_legal(shift.puzzle.town, route, shift.customer)
+  claim if not is_taken { identical(self, old self) }
+  claim if is_taken {
+    @outcome is some(outcome)
+      and outcome.promise.route == route
+      and outcome.promise.minutes == minutes
+      and outcome.promise.labels == old @labels_to_hand_in(shift.puzzle, subtracts)
+      and outcome.drops.is_empty()
+      and @routes == old @routes_sent()
+      and is_fair(
+        outcome.verdict,
+        shift,
+        outcome.promise,
+        @routes.size,
+        old @par(shift.puzzle),
+        @had_hint,
+      )
+  }
+
+  claim identical(self, Progress { ..old self, routes: @routes, out: @out, outcome: @outcome })
+
+  if not @is_detecting() { return }
+  if not is_trip_to(shift.puzzle.town, route, shift.customer) { return }
+  promise = Promise { route, minutes, labels: @hand_in(shift.puzzle, subtracts) }
+  verdict = judge(shift, promise, @routes.size, @par(shift.puzzle), @had_hint)
+  @outcome = Outcome { promise, verdict }
+}
+
+// The harder ending hands in the labels first, and makes its promises in `promise_round`.
 pub fn Progress.take_round(edit self, puzzle: Puzzle, subtracts: Bool) {
   claim if old @is_detecting() {
     @handed_in == old @labels_to_hand_in(puzzle, subtracts) and @routes == old @routes_sent()
@@ -204,9 +253,7 @@ pub fn Progress.take_round(edit self, puzzle: Puzzle, subtracts: Bool) {
   claim identical(self, Progress { ..old self, routes: @routes, out: [], handed_in: @handed_in })
 
   if not @is_detecting() { return }
-  labels = @labels_to_hand_in(puzzle, subtracts)
-  (@routes, @out) = (@routes_sent(), [])
-  @handed_in = labels
+  @handed_in = @hand_in(puzzle, subtracts)
 }
 
 // Two of the parcels give jams away, so there are none until the round is taken.
@@ -219,27 +266,6 @@ pub fn Progress.parcels(self, puzzle: Puzzle, day: Int) -> List<Int> {
   }
 
   if @has_round() { choose_parcels(puzzle.town, puzzle.delays, day) } else { [] }
-}
-
-// The jams are shown after a promise, so there's no second try.
-pub fn Progress.promise(edit self, shift: Shift, promise: Promise) {
-  spec is_taken = old @is_detecting() and is_legal(shift.puzzle.town, promise.route, shift.customer)
-  claim if not is_taken { identical(self, old self) }
-  claim if is_taken {
-    @outcome is some(outcome)
-      and outcome.promise == promise
-      and outcome.drops.is_empty()
-      and @routes == old @routes_sent()
-      and is_fair(outcome.verdict, shift, promise, @routes.size, old @par(shift.puzzle), @had_hint)
-  }
-
-  claim identical(self, Progress { ..old self, routes: @routes, out: @out, outcome: @outcome })
-
-  if not @is_detecting() { return }
-  if not is_trip_to(shift.puzzle.town, promise.route, shift.customer) { return }
-  (@routes, @out) = (@routes_sent(), [])
-  verdict = judge(shift, promise, @routes.size, @par(shift.puzzle), @had_hint)
-  @outcome = Outcome { promise, verdict }
 }
 
 // `promised` has a time for each parcel, in the order that they're listed, and `minutes` is the

@@ -44,7 +44,7 @@ test "no one is called back once the round is taken, or the shift is over" {
   if each(false, true) {
     progress.take_round(hamlet_shift().puzzle, true)
   } else {
-    progress.promise(hamlet_shift(), Promise { route: [3], minutes: 4, labels: [] })
+    progress.promise_delivery(hamlet_shift(), true, [3], 4)
   }
 
   expect not progress.call_back(ride_on([0, 1, 3]))
@@ -63,20 +63,23 @@ test "a pencil mark can be changed and rubbed out" {
 
 test "the first promise whose route reaches the customer ends the shift" {
   var progress = Progress()
-  progress.promise(hamlet_shift(), Promise { route: [0], minutes: 1, labels: [] })
+  progress.promise_delivery(hamlet_shift(), true, [0], 1)
   expect not progress.is_over()
-  progress.promise(hamlet_shift(), Promise { route: [3], minutes: 5, labels: [] })
-  progress.promise(hamlet_shift(), Promise { route: [3], minutes: 4, labels: [] })
+  progress.promise_delivery(hamlet_shift(), true, [3], 5)
+  progress.promise_delivery(hamlet_shift(), true, [3], 4)
   expect progress.outcome?.promise.minutes == 5
 }
 
-test "taking the round hands in ink, then pencil, then nothing" {
+test "either ending hands in ink, then pencil, then nothing" {
   var progress = Progress()
   progress.pencil(0, 7)
   progress.pencil(1, 3)
   send_and_wait(edit progress, hamlet, [0, 5, 6, 3])
   send_and_wait(edit progress, hamlet, [0, 1, 3])
   (subtracts, label) = each((true, 4), (false, 3))
+  var delivered = copy progress
+  delivered.promise_delivery(hamlet_shift(), subtracts, [3], 4)
+  expect delivered.outcome?.promise.labels == [0, label, 0, 0, 0, 0, 0]
   progress.take_round(hamlet_shift().puzzle, subtracts)
   expect progress.handed_in == [0, label, 0, 0, 0, 0, 0]
 }
@@ -90,7 +93,7 @@ test "once the round is taken, there's no trip, hint, mark, plain delivery or se
   send_and_wait(edit progress, hamlet, [0, 1, 3])
   progress.take_hint()
   progress.pencil(1, 4)
-  progress.promise(hamlet_shift(), Promise { route: [3], minutes: 4, labels: [] })
+  progress.promise_delivery(hamlet_shift(), true, [3], 4)
   progress.take_round(hamlet_shift().puzzle, true)
   expect progress == taken
 }
@@ -98,9 +101,7 @@ test "once the round is taken, there's no trip, hint, mark, plain delivery or se
 test "taking the round begins a shift, but not one that's over" {
   is_over = each(false, true)
   var progress = Progress()
-  if is_over {
-    progress.promise(hamlet_shift(), Promise { route: [3], minutes: 4, labels: [] })
-  }
+  if is_over { progress.promise_delivery(hamlet_shift(), true, [3], 4) }
 
   progress.take_round(hamlet_shift().puzzle, true)
   expect progress.has_round() != is_over and progress.is_under_way() != is_over

@@ -7,7 +7,7 @@ import ./shift { Shift, is_least_time, quickest }
 // A delivery's time. The slowest would be 16 streets of 9 + 9 minutes, which is 288.
 pub type Minutes = Int where 1 <= it <= 300, "Give whole minutes, from 1 to 300."
 
-// `labels` has the delay that the player's map showed for each street when they promised.
+// `labels` has the delay that was handed in for each street.
 pub data Promise { route: List<Int>, minutes: Int, labels: List<Int> }
 pub Promise is Json
 

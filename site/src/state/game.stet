@@ -4,7 +4,6 @@ import ../rules/progress { Ride }
 import ../rules/puzzle { Delay }
 import ../rules/round { quickest_round }
 import ../rules/shift { deal, quickest, write_up }
-import ../rules/verdict { Promise }
 import ./rider { rider }
 import ./saved { Posting }
 import ./screen
@@ -142,11 +141,10 @@ pub helper game(posting: Posting, rider: rider) {
     @picks = []
   }
 
-  pub fn promise(route: List<Int>, minutes: Int) {
+  pub fn promise_delivery(route: List<Int>, minutes: Int) {
     if not @is_open { return }
-    handed_in = @progress.labels_to_hand_in(@shift.puzzle, saved.subtracts)
-    (dealt, given) = (@shift, Promise { route, minutes, labels: handed_in })
-    saved.change(posting, it => it.promise(dealt, given))
+    (dealt, subtracts) = (@shift, saved.subtracts)
+    saved.change(posting, it => it.promise_delivery(dealt, subtracts, route, minutes))
     @picks = []
     rider.ride(route)
   }
