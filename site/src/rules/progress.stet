@@ -1,9 +1,10 @@
 // What a player has done in one shift. It's all that's saved, since the rest follows from it.
 import json { Json }
+import ./finishing { is_finished, is_legal_with_parcels }
 import ./label { Label }
 import ./parcels { choose_parcels }
 import ./puzzle { Delay, Puzzle, max_trips }
-import ./round { is_least_round_time, is_legal_round, is_round }
+import ./round { is_least_round_time }
 import ./route { is_legal, is_round_trip, is_trip_to }
 import ./shift { Shift, write_up }
 import ./town { Town, depot }
@@ -286,7 +287,7 @@ pub fn Progress.promise_round(
   spec is_taken = old @handed_in is not none
     and old @outcome is none
     and promised.size == 3
-    and is_legal_round(town, route, streets, shift.customer)
+    and is_legal_with_parcels(town, route, streets, shift.customer)
   claim if not is_taken { identical(self, old self) }
   claim if is_taken {
     @outcome is some(outcome)
@@ -318,7 +319,7 @@ pub fn Progress.promise_round(
   labels = @handed_in else return
   parcels = @parcels(shift.puzzle, day)
   if @is_over() or promised.size != parcels.size { return }
-  if not is_round(shift.puzzle.town, route, parcels, shift.customer) { return }
+  if not is_finished(shift.puzzle.town, route, parcels, shift.customer) { return }
   promise = Promise { route, minutes, labels }
   verdict = judge_round(shift, parcels, promise, @routes.size, @par(shift.puzzle), @had_hint)
   @outcome = Outcome { promise, verdict, drops: time_drops(shift, route, parcels, promised) }

@@ -1,5 +1,6 @@
 import random
 import ../atlas/district { District }
+import ./finishing { is_finished }
 import ./models { any_errand, has_round_under, turns }
 import ./route { total_minutes }
 import ./sample { hamlet }
@@ -7,8 +8,9 @@ import ./shift { across_town }
 import ./town { Street }
 
 test "a round rides each parcel's street in either direction, and ends at the customer" {
-  expect is_round(hamlet, [0, 1], [1, 0], 2) and is_round(hamlet, [3, 1, 0, 3], [1, 0], 2)
-  expect not is_round(hamlet, [0, 5, 6], [1, 0], 2) and not is_round(hamlet, [0, 1, 3], [1, 0], 2)
+  expect is_finished(hamlet, [0, 1], [1, 0], 2) and is_finished(hamlet, [3, 1, 0, 3], [1, 0], 2)
+  expect not is_finished(hamlet, [0, 5, 6], [1, 0], 2)
+    and not is_finished(hamlet, [0, 1, 3], [1, 0], 2)
 }
 
 test "a quicker way with 17 streets isn't the quickest round, but one with 16 is" {
@@ -24,7 +26,7 @@ test "the quickest round is legal, and no other beats it" {
   errand = any_errand(each(District.all), edit rng)
   way = quickest_round(errand.town, errand.delays, errand.parcels, errand.customer)
   minutes = total_minutes(errand.town, errand.delays, way)
-  expect is_round(errand.town, way, errand.parcels, errand.customer)
+  expect is_finished(errand.town, way, errand.parcels, errand.customer)
   expect has_round_under(errand, [], 0, minutes + 1) and not has_round_under(errand, [], 0, minutes)
 }
 
@@ -64,5 +66,5 @@ test "any three streets have a legal round, to any corner that can be the custom
 test "some parcels would have no legal round, if the customer weren't across town" {
   (town, parcels, corner_a) = (District.heights.plan().town, [4, 10, 15], 1)
   expect not ends_of_rounds(town, parcels).has(corner_a)
-  expect cheapest_round(town, [], parcels, corner_a, town.streets.map(_ => 1)) is none
+  expect cheapest_way(town, [], parcels, corner_a, town.streets.map(_ => 1)) is none
 }

@@ -1,6 +1,5 @@
-// What picking a corner does to a route that's being drawn. Every kind of route has the one rule,
-// since a round trip or a plain delivery is a round with no parcels.
-import ./round { can_finish_round }
+// What picking a corner does to a route that's being drawn. Every kind of route has the one rule.
+import ./finishing { can_be_finished }
 import ./route { is_trip_to }
 import ./town { Town }
 import ./wayfinding { end_of, most_direct }
@@ -10,11 +9,11 @@ import ./wayfinding { end_of, most_direct }
 pub fn steer(town: Town, route: [Int], corner: Int, parcels: [Int], finish: Int) -> List<Int>? {
   if has_just_left(town, route, corner) { return route[..route.size - 1] }
   usual = try most_direct(town, route, corner)
-  if can_finish_round(town, usual, parcels, finish) { return usual }
+  if can_be_finished(town, usual, parcels, finish) { return usual }
 
   // Another way that's just as short may drop a parcel, or leave the rider facing the right way.
   ways_on(town, route, usual.size).first_where(way => {
-    is_trip_to(town, way, corner) and can_finish_round(town, way, parcels, finish)
+    is_trip_to(town, way, corner) and can_be_finished(town, way, parcels, finish)
   })
 }
 

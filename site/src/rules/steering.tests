@@ -1,7 +1,7 @@
 import random
 import ../atlas/district { District }
+import ./finishing { is_finished }
 import ./models { any_errand, has_round_under, ramble, turns }
-import ./round { is_round }
 import ./route { is_round_trip }
 import ./sample { hamlet }
 import ./shift { across_town }
@@ -124,5 +124,5 @@ test "the next corner is refused exactly when no round could be finished, until 
     corner = turn.1
   }
 
-  expect is_round(errand.town, route, errand.parcels, errand.customer)
+  expect is_finished(errand.town, route, errand.parcels, errand.customer)
 }

@@ -1,6 +1,7 @@
 // How a shift is judged, once the customer has been given a time.
 import json { Json }
-import ./round { is_least_round_time, is_round, quickest_round }
+import ./finishing { is_finished }
+import ./round { is_least_round_time, quickest_round }
 import ./route { is_trip_to, total_minutes }
 import ./shift { Shift, is_least_time, quickest }
 
@@ -103,7 +104,7 @@ pub fn judge_round(
   par: Int,
   had_hint: Bool,
 ) -> Verdict {
-  require is_round(shift.puzzle.town, promise.route, parcels, shift.customer)
+  require is_finished(shift.puzzle.town, promise.route, parcels, shift.customer)
   claim is_stamped_fairly(result, shift, promise, trip_count, par, had_hint)
   claim is_least_round_time(
     shift.puzzle.town, shift.puzzle.delays, parcels, shift.customer, result.best_minutes,

@@ -1,5 +1,5 @@
+import ../rules/finishing { can_be_finished, is_finished }
 import ../rules/parcels { order_stops }
-import ../rules/round { can_finish_round, is_round }
 import ../rules/steering { steer }
 import ../rules/town { Town, depot }
 import ../rules/verdict { Minutes }
@@ -28,7 +28,7 @@ pub helper pen(posting: Posting, town: Town, finish: Int, parcels: List<Int>) {
   }
 
   // A draft that's damaged, or from another map, may not be one that a rider can follow.
-  live is_sound = can_finish_round(town, @kept, parcels, finish)
+  live is_sound = can_be_finished(town, @kept, parcels, finish)
 
   pub live route: List<Int> = if @is_sound { @kept } else { [] }
 
@@ -41,9 +41,9 @@ pub helper pen(posting: Posting, town: Town, finish: Int, parcels: List<Int>) {
 
   pub live is_round_trip = finish == depot
   pub live is_full_round = not parcels.is_empty()
-  pub live parcels_left = round.parcels_left(@route, parcels)
+  pub live parcels_left = finishing.parcels_left(@route, parcels)
   pub live end = end_of(town, @route)
-  pub live is_complete = is_round(town, @route, parcels, finish)
+  pub live is_complete = is_finished(town, @route, parcels, finish)
   pub live can_complete = @end != finish and @parcels_left.is_empty()
   pub live was_refused = @refusal == (finish, @route)
   pub live was_called_back = @is_round_trip and @called_back == @route

@@ -1,5 +1,5 @@
-// Why no legal round is missed, though only one walk to each place is kept.
-part of round
+// Why no legal way is missed, though only one walk to each place is kept.
+part of finishing
 
 spec fn cost_of(route: [Int], costs: [Int]) -> Int {
   require route.all(id => 0 <= id < costs.size)
@@ -142,18 +142,18 @@ spec fn is_as_good(
     and walk.cost <= cost_of(way, costs)
 }
 
-// Whether `other` is a legal round that begins with `route`, and passes these corners.
+// Whether `other` is a legal way that begins with `route`, and passes these corners.
 spec fn is_rival(
   other: [Int],
   corners: [Int],
   town: Town,
   route: [Int],
   parcels: [Int],
-  customer: Int,
+  finish: Int,
 ) -> Bool {
   passes(town, other, corners)
     and never_turns_back(other)
-    and corners[other.size] == customer
+    and corners[other.size] == finish
     and 1 <= other.size <= 16
     and parcels.all(street => other.has(street))
     and begins_with(other, route)
@@ -183,7 +183,7 @@ proof fn stays_matched(
   town: Town,
   route: [Int],
   parcels: [Int],
-  customer: Int,
+  finish: Int,
   costs: [Int],
   size: Int,
   walks: Map<Place, Walk>,
@@ -191,11 +191,11 @@ proof fn stays_matched(
   best: Walk?,
 ) {
   require costs.size == town.streets.size and costs.all(cost => cost >= 0)
-  require is_rival(other, corners, town, route, parcels, customer)
+  require is_rival(other, corners, town, route, parcels, finish)
   require is_matched(other, corners, walks, best, parcels, costs, size)
   require every place, walk in walks {
     is_beaten(walk.cost, best)
-      or ((size == 0 or not place.is_finish(customer))
+      or ((size == 0 or not place.is_finish(finish))
         and has_steps(longer, town, costs, place, walk.cost))
   }
 
