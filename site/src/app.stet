@@ -9,7 +9,7 @@ import ./map/town_map { TownMap }
 import ./panels/masthead { Masthead }
 import ./panels/route_bar { RouteBar }
 import ./panels/sidebar { Section, Sidebar }
-import ./rules/town { depot }
+import ./rules/route_kind { RouteKind }
 import ./state/game { game }
 import ./state/pen { pen }
 import ./state/rider
@@ -38,6 +38,13 @@ view NotFound() at else {
   </div>
 }
 
+// Once the round is taken, the map draws it whichever section is open.
+table kind_drawn(has_round: Bool, section: Section) -> RouteKind {
+  true  | _                   => :full_round
+  false | :delivery           => :plain_delivery
+  false | :trips or :notebook => :round_trip
+}
+
 view Desk(posting: Posting) {
   var section = if saved.progress(posting).is_detecting() {
     Section.trips
@@ -49,11 +56,11 @@ view Desk(posting: Posting) {
 
   live courier = rider.rider()
   live shift = game(posting, @courier)
-  live finish = if @section == :delivery or @shift.has_round { @shift.customer } else { depot }
-  live drawing = pen(posting, @shift.town, @finish, @shift.parcels)
+  live kind = kind_drawn(@shift.has_round, @section)
+  live drawing = pen(posting, @shift.town, @kind, @shift.customer, @shift.parcels)
 
   fn send() {
-    if not (@drawing.is_round_trip and @drawing.is_complete and @shift.can_send) { return }
+    if not (@kind == :round_trip and @drawing.is_complete and @shift.can_send) { return }
     @shift.send(@drawing.route)
     @drawing.set([])
   }
