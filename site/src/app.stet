@@ -12,7 +12,7 @@ import ./panels/sidebar { Section, Sidebar }
 import ./rules/route_kind { RouteKind }
 import ./state/game { game }
 import ./state/pen { pen }
-import ./state/rider
+import ./state/playback
 import ./state/saved { Day, Posting }
 
 view Page(district: District?, day: Day = 1) at "/" {
@@ -54,8 +54,8 @@ view Desk(posting: Posting) {
 
   var listener = shortcuts.Listener()
 
-  live courier = rider.rider()
-  live shift = game(posting, @courier)
+  live bicycle = playback.playback()
+  live shift = game(posting, @bicycle)
   live kind = kind_drawn(@shift.has_round, @section)
   live drawing = pen(posting, @shift.town, @kind, @shift.customer, @shift.parcels)
 
@@ -91,12 +91,12 @@ view Desk(posting: Posting) {
     <Masthead posting={posting}/>
     <main>
       <div class="map-room">
-        <TownMap game={@shift} pen={@drawing} rider={@courier}/>
+        <TownMap game={@shift} pen={@drawing} playback={@bicycle}/>
       </div>
       <RouteBar
         game={@shift}
         pen={@drawing}
-        rider={@courier}
+        playback={@bicycle}
         on.send={send()}
         on.call_back={call_back()}
       />

@@ -1,7 +1,7 @@
 import ../rules/route { is_trip_to }
 import ../state/game { game }
 import ../state/pen { pen }
-import ../state/rider { rider }
+import ../state/playback { playback }
 import ./bicycle { Bicycle }
 import ./corners { Corners }
 import ./landscape { Landscape }
@@ -10,7 +10,7 @@ import ./signs { Signs }
 import ./streets { Streets }
 import ./trail { Trail }
 
-pub view TownMap(game: game, pen: pen, rider: rider) {
+pub view TownMap(game: game, pen: pen, playback: playback) {
   var hovered: Int? = none
 
   <div class="map" role="group" aria-label="Map of {game.district.title}">
@@ -19,7 +19,7 @@ pub view TownMap(game: game, pen: pen, rider: rider) {
     </svg>
     <svg class="traffic" viewBox="0 0 {game.plan.size.svg()}" aria-hidden="true">
       <Streets plan={game.plan} labels={game.labels} parcels={game.parcels}/>
-      <Trail plan={game.plan} route={rider.route} purpose={:preview}/>
+      <Trail plan={game.plan} route={playback.route} purpose={:preview}/>
       <Trails game={game} pen={pen} hovered={@hovered}/>
     </svg>
     <Parcels plan={game.plan} streets={game.parcels} customer={game.customer}/>
@@ -31,7 +31,7 @@ pub view TownMap(game: game, pen: pen, rider: rider) {
       is_locked={game.is_over}
       hovered={edit @hovered}
     />
-    <Bicycle plan={game.plan} rider={rider}/>
+    <Bicycle plan={game.plan} playback={playback}/>
   </div>
 }
 

@@ -6,18 +6,18 @@ import ../rules/route_kind { RouteKind }
 import ../rules/town { corner_name }
 import ../state/game { game }
 import ../state/pen { pen }
-import ../state/rider { rider }
+import ../state/playback { playback }
 import ../wording
 import ./hint { HintButton }
 import ./stopwatch { Stopwatch }
 
-pub view RouteBar(game: game, pen: pen, rider: rider, on.send, on.call_back) {
+pub view RouteBar(game: game, pen: pen, playback: playback, on.send, on.call_back) {
   <div class="route-bar">
     <Stopwatch
       minutes={game.outcome?.verdict.minutes else game.notebook.trips.last()?.total else 0}
-      is_running={rider.is_out}
+      is_running={playback.is_playing}
     />
-    <p class="report" role="status"><Report game={game} pen={pen} rider={rider}/></p>
+    <p class="report" role="status"><Report game={game} pen={pen} playback={playback}/></p>
     if game.outcome is none {
       <Tools game={game} pen={pen} on.send={on.send()} on.call_back={on.call_back()}/>
     }
@@ -89,8 +89,8 @@ table duty(kind: RouteKind) -> Str {
   :full_round                    => "drop every parcel and finish"
 }
 
-view Report(game: game, pen: pen, rider: rider) {
-  if rider.is_out {
+view Report(game: game, pen: pen, playback: playback) {
+  if playback.is_playing {
     <strong>"The rider is out…"</strong>
     <span>"They won't say where they were held up."</span>
   } else if game.outcome is some(outcome) {

@@ -70,7 +70,7 @@ fn solve(town: Town, delays: [Int], routes: [List<Int>], method: Method) -> List
       :hints => old_hand.suggest(notebook, jam_count, routes)
     }
 
-    notebook.record(try ride(town, delays, next else break))
+    notebook.record(try time_trip(town, delays, next else break))
     deduce(edit notebook)
   }
 
@@ -83,8 +83,8 @@ fn solve(town: Town, delays: [Int], routes: [List<Int>], method: Method) -> List
 
 pub fn Puzzle.par(self) -> Int { @survey.size }
 
-// Times a rider. It's none unless the route is a legal round trip.
-pub fn ride(town: Town, delays: [Int], route: [Int]) -> Trip? {
+// It's none unless the route is a legal round trip.
+pub fn time_trip(town: Town, delays: [Int], route: [Int]) -> Trip? {
   require delays.size == town.streets.size
   claim (result is not none) == is_round_trip(town, route)
   claim if result is some(trip) { trip.route == route and is_true_trip(trip, town, delays) }

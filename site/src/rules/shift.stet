@@ -2,7 +2,7 @@
 import random
 import ./deduction { clear_on_time, deduce }
 import ./notebook { Notebook }
-import ./puzzle { Puzzle, is_true_trip, max_delay, ride }
+import ./puzzle { Puzzle, is_true_trip, max_delay, time_trip }
 import ./route { is_round_trip, reaches, total_minutes, usual_minutes }
 import ./town { Town }
 import ./wayfinding { cheapest, most_direct }
@@ -79,7 +79,7 @@ pub fn quickest(town: Town, delays: [Int], corner: Int) -> List<Int> {
   cheapest(town, [], corner, costs) else panic("every corner can be reached")
 }
 
-// Rides each route in turn, and writes up the notebook. An illegal route is left out.
+// Times each route in turn, and writes up the notebook. An illegal route is left out.
 pub fn write_up(puzzle: Puzzle, routes: [List<Int>], subtracts: Bool) -> Notebook {
   claim every trip in result.trips { is_true_trip(trip, puzzle.town, puzzle.delays) }
   claim result.trips.map(trip => trip.route)
@@ -92,7 +92,7 @@ pub fn write_up(puzzle: Puzzle, routes: [List<Int>], subtracts: Bool) -> Noteboo
 
   var notebook = Notebook(puzzle.delays.size)
   for route in routes {
-    notebook.record(ride(puzzle.town, puzzle.delays, route) else continue)
+    notebook.record(time_trip(puzzle.town, puzzle.delays, route) else continue)
     if subtracts { deduce(edit notebook) } else { clear_on_time(edit notebook) }
   }
 

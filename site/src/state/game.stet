@@ -1,21 +1,17 @@
 import ../rules/label { Label }
 import ../rules/old_hand
+import ../rules/pace { overdue_after }
 import ../rules/progress { Ride }
 import ../rules/puzzle { Delay }
 import ../rules/round { quickest_round }
 import ../rules/shift { deal, quickest, write_up }
-import ./rider { rider }
+import ./playback { playback }
 import ./saved { Posting }
 import ./screen
 
-const ms_to_call_back = 3000.0
-
-// The longest ride takes a little over four seconds.
-const overdue_after = 6s
-
 // One shift as it's being played. A move is saved at once, but what it found out isn't shown until
 // the rider is back. For a round trip, every tab learns that from the save.
-pub helper game(posting: Posting, rider: rider) {
+pub helper game(posting: Posting, playback: playback) {
   var picks: List<Int> = []
 
   // The round trip that this tab has out.
@@ -33,12 +29,12 @@ pub helper game(posting: Posting, rider: rider) {
   pub live par = @progress.par(@shift.puzzle)
   pub live customer = @shift.customer
   pub live notebook = write_up(@shift.puzzle, @progress.routes, saved.subtracts)
-  pub live outcome = if rider.is_out { none } else { @progress.outcome }
+  pub live outcome = if playback.is_playing { none } else { @progress.outcome }
   pub live had_hint = @progress.had_hint
   pub live has_round = @progress.has_round()
   pub live parcels = @progress.parcels(@shift.puzzle, posting.day)
   pub live is_over = @progress.is_over()
-  pub live is_open = not rider.is_out and not @is_over
+  pub live is_open = not playback.is_playing and not @is_over
   pub live can_send = @is_open and @progress.can_send()
   pub live can_call_back = @own_ride is some(ride) and @progress.out.has(ride)
 
@@ -69,7 +65,7 @@ pub helper game(posting: Posting, rider: rider) {
 
   // The trip counts when its rider is back, or as soon as this tab leaves the shift or the page.
   task see_rider_in {
-    run while rider.is_out
+    run while playback.is_playing
 
     on_exit(() => count_trip())
     await Window.wait_for(["pagehide"])
@@ -103,10 +99,10 @@ pub helper game(posting: Posting, rider: rider) {
     (streets, ride) = (@town, Ride { route, left_at: Clock.now() })
     saved.change(posting, it => it.send(streets, ride))
     (@picks, @own_ride) = ([], ride)
-    rider.ride(route, min_ms: ms_to_call_back)
+    playback.play(route, pace.round_trip_time(route.size))
 
     // With reduced motion, there's no ride to wait for.
-    if not rider.is_out { count_trip() }
+    if not playback.is_playing { count_trip() }
   }
 
   // Returns the rider's route, or none if there's no one to call back.
@@ -115,7 +111,7 @@ pub helper game(posting: Posting, rider: rider) {
     ride = try @own_ride
     if not saved.change(posting, it => it.call_back(ride)) { return none }
     @own_ride = none
-    rider.stop()
+    playback.stop()
     ride.route
   }
 
@@ -146,7 +142,7 @@ pub helper game(posting: Posting, rider: rider) {
     (dealt, subtracts) = (@shift, saved.subtracts)
     saved.change(posting, it => it.promise_delivery(dealt, subtracts, route, minutes))
     @picks = []
-    rider.ride(route)
+    playback.play(route, pace.delivery_time(route.size))
   }
 
   pub fn promise_round(route: List<Int>, promised: List<Int>, minutes: Int) {
@@ -154,6 +150,6 @@ pub helper game(posting: Posting, rider: rider) {
     (dealt, today) = (@shift, @day)
     saved.change(posting, it => it.promise_round(dealt, today, route, promised, minutes))
     @picks = []
-    rider.ride(route)
+    playback.play(route, pace.delivery_time(route.size))
   }
 }
