@@ -10,6 +10,7 @@ import ./panels/masthead { Masthead }
 import ./panels/route_bar { RouteBar }
 import ./panels/sidebar { Section, Sidebar }
 import ./rules/route_kind { RouteKind }
+import ./state/dispatch { dispatch }
 import ./state/game { game }
 import ./state/pen { pen }
 import ./state/playback
@@ -55,18 +56,20 @@ view Desk(posting: Posting) {
   var listener = shortcuts.Listener()
 
   live bicycle = playback.playback()
+  live riders = dispatch(posting, @bicycle)
   live shift = game(posting, @bicycle)
   live kind = kind_drawn(@shift.has_round, @section)
   live drawing = pen(posting, @shift.town, @kind, @shift.customer, @shift.parcels)
 
   fn send() {
     if not (@kind == :round_trip and @drawing.is_complete and @shift.can_send) { return }
-    @shift.send(@drawing.route)
+    @riders.send(@shift.town, @drawing.route)
+    @shift.picked.clear()
     @drawing.set([])
   }
 
   fn call_back() {
-    route = @shift.call_back() else return
+    route = @riders.call_back() else return
     @drawing.put_back(route)
 
     // Under Delivery, the map draws the way to the customer and not the round trip.
@@ -97,13 +100,14 @@ view Desk(posting: Posting) {
         game={@shift}
         pen={@drawing}
         playback={@bicycle}
+        can_call_back={@riders.can_call_back}
         on.send={send()}
         on.call_back={call_back()}
       />
     </main>
     <Sidebar game={@shift} pen={@drawing} section={edit @section}/>
     // A tooltip would take the Escape that calls the rider back.
-    if not @shift.can_call_back { <Tooltips/> }
+    if not @riders.can_call_back { <Tooltips/> }
     <ToastList/>
     <ConfirmDialog/>
   </div>

@@ -39,7 +39,7 @@ view Trails(game: game, pen: pen, hovered: Int?) {
   if game.missed_way is some(way) {
     <Trail plan={game.plan} route={way} purpose={:quickest}/>
   }
-  for i, trip in game.picked key i {
+  for i, trip in game.picked.trips key i {
     route = game.notebook.trips[trip].route
     <Trail plan={game.plan} route={route} purpose={if i == 0 { :added } else { :subtracted }}/>
   }

@@ -11,7 +11,14 @@ import ../wording
 import ./hint { HintButton }
 import ./stopwatch { Stopwatch }
 
-pub view RouteBar(game: game, pen: pen, playback: playback, on.send, on.call_back) {
+pub view RouteBar(
+  game: game,
+  pen: pen,
+  playback: playback,
+  can_call_back: Bool,
+  on.send,
+  on.call_back,
+) {
   <div class="route-bar">
     <Stopwatch
       minutes={game.outcome?.verdict.minutes else game.notebook.trips.last()?.total else 0}
@@ -19,15 +26,21 @@ pub view RouteBar(game: game, pen: pen, playback: playback, on.send, on.call_bac
     />
     <p class="report" role="status"><Report game={game} pen={pen} playback={playback}/></p>
     if game.outcome is none {
-      <Tools game={game} pen={pen} on.send={on.send()} on.call_back={on.call_back()}/>
+      <Tools
+        game={game}
+        pen={pen}
+        can_call_back={can_call_back}
+        on.send={on.send()}
+        on.call_back={on.call_back()}
+      />
     }
   </div>
 }
 
 // What the kinds share is drawn in one place, so a button keeps the focus when the kind changes.
-view Tools(game: game, pen: pen, on.send, on.call_back) {
+view Tools(game: game, pen: pen, can_call_back: Bool, on.send, on.call_back) {
   <div class="tools">
-    <CallBack kind={pen.kind} is_offered={game.can_call_back} on.press={on.call_back()}/>
+    <CallBack kind={pen.kind} is_offered={can_call_back} on.press={on.call_back()}/>
     if pen.kind == :round_trip { <HintButton game={game} pen={pen}/> }
     <PenButtons pen={pen}/>
     if pen.kind == :round_trip {

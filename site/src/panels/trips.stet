@@ -7,10 +7,10 @@ import ../wording
 
 pub view Trips(game: game) {
   fn toggle(number: Int) {
-    game.toggle_trip(number)
+    game.picked.toggle(number)
 
     // The answer sticks to the window's foot, but can't rise above the top of the list.
-    if game.picked.size == 2 { Window.scroll_into_view("subtraction") }
+    if game.picked.trips.size == 2 { Window.scroll_into_view("subtraction") }
   }
 
   trips = game.notebook.trips
@@ -20,8 +20,8 @@ pub view Trips(game: game) {
       <li>
         <button
           class="plain trip"
-          class.subtracted={game.picked.get(1) == number}
-          aria-pressed={game.picked.has(number)}
+          class.subtracted={game.picked.trips.get(1) == number}
+          aria-pressed={game.picked.trips.has(number)}
           on.click={toggle(number)}
         >
           <Ticket game={game} number={number} trip={trips[number]}/>
@@ -54,7 +54,7 @@ view Ticket(game: game, number: Int, trip: Trip) {
 
 view Subtraction(game: game) {
   <p id="subtraction" class="subtraction" role="status">
-    match game.picked {
+    match game.picked.trips {
       [added, subtracted] => {
         <strong>"Trip {added + 1} − trip {subtracted + 1}"</strong>
         <span class="equation">

@@ -16,7 +16,8 @@ import ./verdict {
 pub data Mark { street: Int, delay: Delay }
 pub Mark is Json
 
-// A round trip whose rider is out. Two along one route from one moment can stand for each other.
+// A round trip whose rider is out, as state/dispatch.stet tells. Two along one route from one
+// moment can stand for each other.
 pub data Ride { route: List<Int>, left_at: Moment }
 pub Ride is Json
 
