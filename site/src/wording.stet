@@ -49,6 +49,8 @@ pub fn labeled(count: Int, jam_count: Int) -> Text {
   "You've labeled {count.with_noun("jam", "jams")}, and there are {jam_count}."
 }
 
+pub fn wrong_end(customer: Int) -> Text { "The route has to end at {corner_name(customer)}." }
+
 // Writes "this, that and the other".
 pub fn list(names: [Text]) -> Text {
   if names.size < 2 { return names.join("") }

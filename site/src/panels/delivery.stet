@@ -1,13 +1,15 @@
-// The form on which the player adds up the delivery, and promises its time.
-import ../map/signs { Sign }
+// The plain delivery, which the player adds up and promises a time for.
 import ../rules/town { corner_name }
 import ../rules/verdict { Minutes }
 import ../state/game { game }
 import ../state/pen { pen }
 import ../wording
+import ./itinerary { Itinerary }
+import ./promise_form { MinutesBox, PromiseForm }
 import ./round_offer { RoundOffer }
 
 pub view Delivery(game: game, pen: pen) {
+  // Unlike the round's boxes, this one keeps its text when another tab types, until it's reopened.
   var minutes: Minutes? = pen.minutes
 
   fn promise() {
@@ -25,23 +27,22 @@ pub view Delivery(game: game, pen: pen) {
   } else {
     <Itinerary game={game} route={pen.route}/>
     if not pen.is_complete {
-      <p class="late">"The route has to end at {corner_name(game.customer)}."</p>
+      <p class="late">{wording.wrong_end(game.customer)}</p>
     }
   }
-  <form on.submit={promise()}>
-    <label>
-      "Minutes after {wording.clock(0)}"
-      <input
-        inputmode="numeric"
-        autocomplete="off"
-        value={edit @minutes}
-        on.input={pen.set_minutes(@minutes)}
-      />
-    </label>
-    <button class="primary" disabled={@minutes is none or not pen.is_complete or not game.is_open}>
+  <PromiseForm
+    label={
       if @minutes is some(minutes) { "Promise {wording.clock(minutes)}" } else { "Promise a time" }
-    </button>
-  </form>
+    }
+    is_enabled={@minutes is not none and pen.is_complete and game.is_open}
+    on.promise={promise()}
+  >
+    <MinutesBox
+      label="Minutes after {wording.clock(0)}"
+      minutes={edit @minutes}
+      on.type={pen.set_minutes(value)}
+    />
+  </PromiseForm>
   <p class="caution muted">
     "A promise ends the shift."
     if game.jams_labeled != game.district.jam_count {
@@ -49,15 +50,4 @@ pub view Delivery(game: game, pen: pen) {
     }
   </p>
   <RoundOffer game={game}/>
-}
-
-view Itinerary(game: game, route: [Int]) {
-  <ol class="leaders itinerary">
-    for i, id in route key i {
-      <li>
-        "{game.town.streets[id].name} "
-        <Sign street={game.town.streets[id]} label={game.labels[id]}/>
-      </li>
-    }
-  </ol>
 }

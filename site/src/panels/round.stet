@@ -1,10 +1,11 @@
 // The full round, once it's taken.
-import ../map/signs { Sign }
 import ../rules/town { corner_name }
 import ../rules/verdict { Minutes }
 import ../state/game { game }
 import ../state/pen { pen }
 import ../wording
+import ./itinerary { Itinerary }
+import ./promise_form { MinutesBox, PromiseForm }
 
 pub view Round(game: game, pen: pen) {
   <hgroup id="round" tabindex="-1">
@@ -24,24 +25,24 @@ pub view Round(game: game, pen: pen) {
       "Draw the round on the map. A parcel arrives at the end of the first ride along its street."
     </p>
   } else {
-    <Itinerary game={game} pen={pen}/>
+    <Itinerary
+      class="shaded"
+      aria-label="Itinerary"
+      game={game}
+      route={pen.route}
+      dues={dues(game, pen)}
+    />
   }
   <Promises game={game} pen={pen}/>
   <p class="muted">"The promises end the shift."</p>
 }
 
-view Itinerary(game: game, pen: pen) {
-  <ol class="leaders itinerary" aria-label="Itinerary">
-    for i, id in pen.route key i {
-      is_drop = game.parcels.has(id) and pen.route.find(id) == i
-      is_end = pen.is_complete and i == pen.route.size - 1
-      <li class.stop={is_drop or is_end}>
-        "{game.town.streets[id].name} "
-        <Sign street={game.town.streets[id]} label={game.labels[id]}/>
-        if due(is_drop, is_end) is some(words) { <b class="due">" {words}"</b> }
-      </li>
-    }
-  </ol>
+// Only the round marks its stops, since a plain delivery has just the one, at its end.
+fn dues(game: game, pen: pen) -> List<Str?> {
+  List.filled_by(pen.route.size, i => {
+    is_drop = game.parcels.has(pen.route[i]) and pen.route.find(pen.route[i]) == i
+    due(is_drop, pen.is_complete and i == pen.route.size - 1)
+  })
 }
 
 table due(is_drop: Bool, is_end: Bool) -> Str? {
@@ -60,11 +61,15 @@ view Promises(game: game, pen: pen) {
     if @is_ready { game.promise_round(pen.route, @times[..last], @times[last]) }
   }
 
-  <form on.submit={promise()}>
+  <PromiseForm
+    label="Promise all four"
+    is_enabled={@is_ready and game.is_open}
+    on.promise={promise()}
+  >
     <fieldset>
       <legend>"Your promises, in minutes after {wording.clock(0)}"</legend>
       for stop in pen.stop_order key stop {
-        <TimeField
+        <StopBox
           name={street_name(game, stop) else "Customer"}
           minutes={pen.stop_minutes[stop]}
           on.type={pen.set_stop_minutes(stop, value)}
@@ -72,11 +77,11 @@ view Promises(game: game, pen: pen) {
       }
     </fieldset>
     <Missing game={game} pen={pen}/>
-    <button class="primary" disabled={not (@is_ready and game.is_open)}>"Promise all four"</button>
-  </form>
+  </PromiseForm>
 }
 
-view TimeField(name: Str, minutes: Minutes?, on.type: Minutes?) {
+// Unlike the plain delivery's box, this one follows what another tab types.
+view StopBox(name: Str, minutes: Minutes?, on.type: Minutes?) {
   var typed: Minutes? = minutes
 
   task follow_other_tabs {
@@ -85,10 +90,7 @@ view TimeField(name: Str, minutes: Minutes?, on.type: Minutes?) {
     @typed = minutes
   }
 
-  <label>
-    {name}
-    <input inputmode="numeric" autocomplete="off" value={edit @typed} on.input={on.type(@typed)}/>
-  </label>
+  <MinutesBox label={name} minutes={edit @typed} on.type={on.type(value)}/>
 }
 
 // It's none for the last stop, which is the customer's.
@@ -96,6 +98,7 @@ fn street_name(game: game, stop: Int) -> Text? {
   game.town.streets[try game.parcels.get(stop)].name
 }
 
+// The round lists all that it lacks from the start, where a plain delivery waits for a street.
 view Missing(game: game, pen: pen) {
   streets = pen.parcels_left.map(id => game.town.streets[id].name)
   untimed = List
@@ -110,7 +113,7 @@ view Missing(game: game, pen: pen) {
       </p>
     }
     if pen.end != game.customer {
-      <p>"The route has to end at {corner_name(game.customer)}."</p>
+      <p>{wording.wrong_end(game.customer)}</p>
     }
     if not untimed.is_empty() { <p>"Give a time for {wording.list(untimed)}."</p> }
   </div>

@@ -1,0 +1,2 @@
+form { display: grid; gap: 0.5rem; }
+form button { width: 100%; }
