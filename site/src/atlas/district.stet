@@ -13,6 +13,7 @@ pub data Plan {
   corners: List<Point>,
   river: List<Point> = [],
   parks: List<Point> = [],
+  // app.css sizes the map's room for this shape.
   size: Point = Point(1000, 680),
 }
 

@@ -34,6 +34,8 @@ pub view Corners(plan: Plan, pen: pen, customer: Int, is_locked: Bool, edit hove
     on.pointerup={@dragged_over = none}
     on.pointercancel={@dragged_over = none}
   >
+    // A corner's empty `on.pointermove`, beside its `on.pointerdown`, makes it follow the pointer.
+    // Only so does a drag reach the handlers above from between the corners, or from off the map.
     for corner, place in plan.corners key corner {
       <Pin plan={plan} at={place}>
         <button

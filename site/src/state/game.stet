@@ -73,6 +73,8 @@ pub helper game(posting: Posting, playback: playback) {
 
   pub fn take_hint() { saved.change(posting, it => it.take_hint()) }
 
+  // Each of these three copies what it needs to locals, since the closure that `saved.change` takes
+  // may run twice, and so isn't allowed to read a live value.
   pub fn take_round() {
     if not @is_open { return }
     (puzzle, subtracts) = (@shift.puzzle, saved.subtracts)

@@ -105,6 +105,8 @@ pub fn progress(posting: Posting) -> Progress {
   @career.value.shifts.get(posting.key()) else Progress()
 }
 
+// `make_change` is given the newest save, and runs again if another tab saves meanwhile. So it may
+// not read a var, a live value or a helper's parameter, and callers copy those to locals first.
 pub fn change<R: Owned>(posting: Posting, make_change: pure fn(edit Progress) -> R) -> R {
   @career.change(it => {
     it.latest = posting
