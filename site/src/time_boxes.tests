@@ -51,3 +51,14 @@ test "a box that another tab moves keeps its text and the focus, and its minutes
   first.reload()
   expect boxes(first) == ["The Green: 19", "Bell Row: ", "Orchard Way: ", "Customer: "]
 }
+
+test "a round's mistyped time is wiped as its way changes, and one from 1 to 300 stays" {
+  set_time_limit(120s)
+  tab = open_tab("/")
+  take_round(tab)
+  draw(tab, "BA")
+  tab.type("Customer", "300")
+  tab.type("Bell Row", each("5:29", "305"))
+  tab.click("Undo")
+  expect boxes(tab) == ["Bell Row: ", "Orchard Way: ", "The Green: ", "Customer: 300"]
+}
